@@ -1,0 +1,48 @@
+// The routes for live files, which all staff may use.
+import error
+import json { Json }
+import server/attachments { File }
+import server/http { Request, SignedIn }
+import server/rules
+import server/verbs { Verbs }
+import ./live
+import ./state { database }
+import ./tree_path { TreePath }
+
+const max_file_bytes = 4 << 30
+
+// Every upload counts against one quota, since the files are the cooperative's and not a clerk's.
+const quota_owner = "cooperative"
+
+pub fn add_routes(edit router: http.Router<Text>) {
+  router.with(http.Options { max_body: max_file_bytes, stream_body: true }, group => {
+    group.write_stream("PUT /files/*", upload)
+  })
+}
+
+data FileView is Json { path: Text, bytes: Int, sha256: Text }
+
+fn FileView.new(path: Str, file: File) -> FileView {
+  FileView { path, bytes: file.blob.size, sha256: file.sha256 }
+}
+
+fn upload(caller: SignedIn<Text>, edit out: http.Stream, rest: http.Rest, request: Request) {
+  path = TreePath.of(rest.text)
+    else fail error.bad_request("a path is 1 to 32 names joined by /, in 1,024 bytes", "bad_path")
+  attachments.receive(
+    request,
+    rules.caller(caller),
+    database.upload_folder(),
+    max_file_bytes,
+    edit out,
+    database,
+    (_, _) => quota_owner,
+    (state, _, file) => {
+      is_new = live.add(edit state.files, path, file) catch live.PathTaken(_) {
+        fail error.conflict("another file or folder is in the way", "path_taken")
+      }
+
+      http.json_of(if is_new { 201 } else { 200 }, FileView(path, file))
+    },
+  )
+}

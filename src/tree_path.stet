@@ -1,0 +1,28 @@
+// Paths in the stored tree, such as "loans/2019/ledger.xls". They're compared byte for byte, and
+// never name anything on the server's own disk.
+
+const max_bytes = 1024
+const max_names = 32
+
+pub type TreePath = Text where is_valid(it), "must be 1 to 32 names joined by /, in 1,024 bytes"
+
+fn is_valid(text: Str) -> Bool {
+  text.size <= max_bytes
+    and not text.has(0)
+    and text.split('/').count() <= max_names
+    and text.split('/').all(name => name != "" and name != "." and name != "..")
+}
+
+// Whether `path` is somewhere below `folder`.
+pub fn is_inside(path: Str, folder: Str) -> Bool {
+  path.size > folder.size and path.starts_with(folder) and path[folder.size] == '/'
+}
+
+expect ["a", "copy of backup/Mikopo – 2019/.hidden", "a\\b/..."].all(text => is_valid(text))
+expect not ["", "/a", "a/", "a//b", "a/../b", "./a", "a\0"].any(text => is_valid(text))
+expect is_valid("a".repeat(1024)) and not is_valid("a".repeat(1025))
+expect is_valid("a/".repeat(31) + "a") and not is_valid("a/".repeat(32) + "a")
+
+expect is_inside("old/a/b", "old")
+  and not is_inside("older/a", "old")
+  and not is_inside("old", "old")
