@@ -6,6 +6,7 @@ import server/http { Request, SignedIn }
 import server/rules
 import server/verbs { Verbs }
 import ./live
+import ./paging
 import ./state { database }
 import ./tree_path { TreePath }
 
@@ -15,6 +16,8 @@ const max_file_bytes = 4 << 30
 const quota_owner = "cooperative"
 
 pub fn add_routes(edit router: http.Router<Text>) {
+  router.read("GET /files", list)
+  router.stream("GET /files/*", download)
   router.with(http.Options { max_body: max_file_bytes, stream_body: true }, group => {
     group.write_stream("PUT /files/*", upload)
   })
@@ -44,5 +47,32 @@ fn upload(caller: SignedIn<Text>, edit out: http.Stream, rest: http.Rest, reques
 
       http.json_of(if is_new { 201 } else { 200 }, FileView(path, file))
     },
+  )
+}
+
+data Scope is http.Query { under: TreePath? }
+data FileList is Json { files: List<FileView>, next: Text? }
+
+fn list(_: SignedIn<Text>, request: Request, scope: Scope, wanted: paging.Wanted) -> FileList {
+  database.read(request, state => {
+    rows = state.files.all().with_prefix(tree_path.prefix(scope.under))
+    page = rows.page(wanted.from, wanted.limit, (path, file) => FileView(path, file))
+    FileList { files: page.items, next: page.next }
+  })
+}
+
+fn download(_: SignedIn<Text>, edit out: http.Stream, rest: http.Rest, request: Request) {
+  send(request, rest.text, error.found(database.state().files.get(rest.text)), edit out)
+}
+
+fn send(request: Request, path: Str, file: File, edit out: http.Stream) {
+  name = tree_path.last_name(path)
+  attachments.send(
+    request,
+    database.upload_folder(),
+    file,
+    "application/octet-stream",
+    name,
+    edit out,
   )
 }

@@ -55,3 +55,21 @@ test "an upload needs a login and a valid path" {
     }
   })
 }
+
+test "files are listed in pages, and come back as they were sent" {
+  with_server(() => {
+    amina = log_in("amina")
+    for path in ["old/b/c", "old/a", "older/a"] { _ = upload(amina, path, "text of {path}") }
+    _ = upload(amina, "empty", "")
+
+    expect amina.get("/files").int_at("files.size") == 4
+    first = amina.get("/files?under=old&limit=1")
+    expect first.text_at("files.0.path") == "old/a"
+    rest = amina.get("/files?under=old&from={first.text_at("next")}")
+    expect rest.int_at("files.size") == 1 and rest.text_at("files.0.path") == "old/b/c"
+
+    expect amina.get("/files/old/b/c").body == "text of old/b/c"
+    expect amina.get("/files/empty").status() == 200 and amina.get("/files/empty").body == ""
+    expect amina.get("/files/old/b").status() == 404
+  })
+}

@@ -18,6 +18,12 @@ pub fn is_inside(path: Str, folder: Str) -> Bool {
   path.size > folder.size and path.starts_with(folder) and path[folder.size] == '/'
 }
 
+// What the paths inside `folder` start with. None stands for the whole store.
+pub fn prefix(folder: TreePath?) -> Text { folder.map(path => "{path}/") else "" }
+
+pub fn last_name(path: Str) -> Str { path.cut_last('/').1 else path }
+
+expect last_name("a/b/c") == "c" and last_name("a") == "a"
 expect ["a", "copy of backup/Mikopo – 2019/.hidden", "a\\b/..."].all(text => is_valid(text))
 expect not ["", "/a", "a/", "a//b", "a/../b", "./a", "a\0"].any(text => is_valid(text))
 expect is_valid("a".repeat(1024)) and not is_valid("a".repeat(1025))
