@@ -1,5 +1,8 @@
 // These tests run the real server on a simulated network, disk and clock.
+import json
 import tasks
+import server/access_test { Customer }
+import server/request_search
 import server/scenarios { Reply, TestClient, anonymous, as_user, kill, start }
 
 with scenarios
@@ -11,6 +14,16 @@ fn with_server(scene: fn()) {
 fn log_in(name: Str) -> TestClient {
   as_user(name)
     .with_login(anonymous().post("/login", "name={name}&password={name}+password", :form))
+}
+
+fn hire(boss: TestClient, name: Str, role: Str) -> Reply {
+  account = json.object().put("name", name).put("password", "{name} password").put("role", role)
+  boss.post("/staff", account.finish())
+}
+
+fn hired(name: Str, role: Str) -> TestClient {
+  expect hire(log_in("amina"), name, role).status() == 201
+  log_in(name)
 }
 
 fn upload(client: TestClient, path: Str, content: Str) -> Reply {
@@ -72,4 +85,51 @@ test "files are listed in pages, and come back as they were sent" {
     expect amina.get("/files/empty").status() == 200 and amina.get("/files/empty").body == ""
     expect amina.get("/files/old/b").status() == 404
   })
+}
+
+test "staff are added and shut out only by those above them" {
+  with_server(() => {
+    (manager, clerk) = (hired("wanjiku", "manager"), hired("otieno", "clerk"))
+    expect hire(clerk, "kip", "clerk").status() == 403
+    expect hire(manager, "kip", "admin").status() == 403
+
+    staff = manager.get("/staff")
+    expect staff.int_at("staff.size") == 3 and staff.text_at("staff.2.role") == "clerk"
+    expect manager.delete("/staff/{staff.text_at("staff.0.id")}").status() == 403
+    expect manager.delete("/staff/{staff.text_at("staff.2.id")}").status() == 204
+    expect log_in("amina").delete("/staff/{staff.text_at("staff.1.id")}").status() == 204
+    expect clerk.get("/files").status() == 401 and manager.get("/files").status() == 401
+  })
+}
+
+test "a clerk replaces the password that they were given" {
+  with_server(() => {
+    change = `{"old_password":"otieno password","new_password":"known only to me"}`
+    clerk = as_user("otieno").with_login(hired("otieno", "clerk").put("/password", change))
+    expect anonymous().post("/login", "name=otieno&password=otieno+password", :form).status() == 401
+    expect clerk.get("/files").status() == 200
+    expect clerk.post("/logout", "").status() == 204
+    expect clerk.get("/files").status() == 401
+  })
+}
+
+// The next two tests find each route by themselves. If one of them can't make a request work, send
+// that route one here.
+fn set_up_office(name: Str) -> Customer {
+  (manager, clerk) = (hired(name, "manager"), hired("{name}_clerk", "clerk"))
+  _ = hire(log_in("amina"), "{name}_admin", "admin")
+  leaver = hire(manager, "{name}_leaver", "clerk").text_at("id")
+  _ = manager.delete("/staff/{leaver}")
+  _ = upload(clerk, "{name}/loans/a", "{name} a")
+  _ = clerk.get("/files/{name}/loans/a")
+  Customer { people: [manager, clerk], refused: [(clerk, "/staff/*")] }
+}
+
+test "strangers are refused everywhere, and clerks on managers' routes" {
+  set_time_limit(5m)
+  access_test.run(with_server, set_up_office, [:shared("/*")])
+}
+
+test "no sequence of requests breaks a rule" (seed: request_search.Seed) {
+  request_search.run(with_server, seed, set_up_office)
 }
