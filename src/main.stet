@@ -12,6 +12,7 @@ import server/members
 import server/saved_state
 import ./accounts
 import ./file_routes
+import ./match_routes
 import ./roles { Role }
 import ./state { database }
 
@@ -22,6 +23,7 @@ const store_options = saved_state.Options {
 fn add_routes(edit router: http.Router<Text>) {
   accounts.add_routes(edit router)
   file_routes.add_routes(edit router)
+  match_routes.add_routes(edit router)
   router.health("/healthz", () => true)
 }
 

@@ -30,6 +30,14 @@ fn upload(client: TestClient, path: Str, content: Str) -> Reply {
   client.call_with_bytes("PUT", "/files/{path}", content)
 }
 
+// Takes words such as "old/a=text", each a file's path and its content.
+fn upload_all(client: TestClient, listing: Str) {
+  for word in listing.words() {
+    (path, content) = word.cut('=')
+    expect upload(client, path, content else "").status() == 201
+  }
+}
+
 test "an upload survives a crash, and sending it again changes nothing" {
   with_server(() => {
     amina = log_in("amina")
@@ -113,6 +121,21 @@ test "a clerk replaces the password that they were given" {
   })
 }
 
+test "the report describes the largest identical pairs" {
+  with_server(() => {
+    clerk = hired("otieno", "clerk")
+    upload_all(clerk, "loans/a=ledger loans/b=ledger old/c=ledger hr/x/1=cv hr/y/1=cv")
+    report = clerk.get("/matches")
+    expect report.int_at("identical.size") == 2
+    expect report.json_at("identical.0.folder") == `{"path":"old","files":1,"contents":1,"bytes":6}`
+    expect report.json_at("identical.0.other")
+      == `{"path":"loans","files":2,"contents":1,"bytes":6}`
+    expect report.json_at("identical.0.shared") == `{"contents":1,"bytes":6}`
+    expect clerk.get("/matches?limit=1").int_at("identical.size") == 1
+    expect clerk.get("/matches?under=hr").text_at("identical.0.folder.path") == "hr/y"
+  })
+}
+
 // The next two tests find each route by themselves. If one of them can't make a request work, send
 // that route one here.
 fn set_up_office(name: Str) -> Customer {
@@ -120,7 +143,7 @@ fn set_up_office(name: Str) -> Customer {
   _ = hire(log_in("amina"), "{name}_admin", "admin")
   leaver = hire(manager, "{name}_leaver", "clerk").text_at("id")
   _ = manager.delete("/staff/{leaver}")
-  _ = upload(clerk, "{name}/loans/a", "{name} a")
+  upload_all(clerk, "{name}/loans/a={name}_a {name}/backup/a={name}_a")
   _ = clerk.get("/files/{name}/loans/a")
   Customer { people: [manager, clerk], refused: [(clerk, "/staff/*")] }
 }

@@ -111,3 +111,7 @@ pub fn Survey.largest_first(self) -> List<FolderId> {
 pub fn Folder.encloses(self, inner: Folder) -> Bool {
   @depth <= inner.depth and @first_file <= inner.first_file and inner.end_file <= @end_file
 }
+
+pub fn Survey.are_apart(self, a: FolderId, b: FolderId) -> Bool {
+  not @folders[a].encloses(@folders[b]) and not @folders[b].encloses(@folders[a])
+}
