@@ -136,6 +136,17 @@ test "the report describes the largest identical pairs" {
   })
 }
 
+test "the report finds a backup inside the folder that it was made from" {
+  with_server(() => {
+    clerk = hired("otieno", "clerk")
+    upload_all(clerk, "loans/a=ledger loans/b=minutes loans/backup/c=ledger")
+    report = clerk.get("/matches")
+    expect report.int_at("identical.size") == 0 and report.int_at("contained.size") == 1
+    expect report.text_at("contained.0.folder.path") == "loans/backup"
+    expect report.text_at("contained.0.other.path") == "loans"
+  })
+}
+
 // The next two tests find each route by themselves. If one of them can't make a request work, send
 // that route one here.
 fn set_up_office(name: Str) -> Customer {

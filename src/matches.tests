@@ -8,7 +8,7 @@ fn named(survey: Survey, pairs: [Pair], sign: Str) -> List<Text> {
 fn report(listing: Str) -> Text {
   survey = Survey(sample.files(listing), "")
   found = find(survey, 100)
-  named(survey, found.identical, "=").join(", ")
+  (named(survey, found.identical, "=") + named(survey, found.contained, "<")).join(", ")
 }
 
 test "names, layout and repeats don't matter, and content does" {
@@ -34,6 +34,22 @@ test "matches inside an identical pair aren't counted again" {
   expect report("a/p/1=x a/q/1=x b/p/1=x b/q/1=x") == "b = a, a/q = a/p"
 }
 
+test "the outermost contained folder is paired with its smallest container" {
+  expect report("old/p/1=x old/q/1=y new/a/1=x new/a/2=y new/a/3=z new/4=w") == "old < new/a"
+  expect report("a/1=x b/1=x b/2=y c/1=x c/2=y c/3=z") == "b < c, a < b"
+}
+
+test "a folder is contained in its ancestor only by the ancestor's other files" {
+  expect report("loans/1=x loans/backup/1=x") == "loans/backup < loans"
+  expect report("loans/1=x loans/backup/1=x loans/backup/2=y") == ""
+  expect report("loans/1=y loans/backup/1=x loans/backup/2=x") == ""
+}
+
+test "an identical pair isn't counted again as a contained one" {
+  expect report("a/1=x b/copy/1=x b/2=y") == "b/copy = a"
+  expect report("a/1=x a/2=y b/1=x b/2=y c/1=x") == "b = a, c < a"
+}
+
 // The rest compares the report with a plain model, which works on paths and sets of hashes.
 
 fn is_within(path: Str, folder: Str) -> Bool { "{path}/".starts_with("{folder}/") }
@@ -49,8 +65,7 @@ fn bytes_of(files: live.Files, contents: Set<Text>) -> Int {
   contents.keys().sum(hash => sizes[hash])
 }
 
-// Every folder that isn't within one that's reported as an identical copy.
-fn uncounted_folders(files: live.Files, survey: Survey, found: Matches) -> List<Text> {
+fn all_folders(files: live.Files) -> List<Text> {
   var folders = Set<Text>()
   for path in files.all().keys() {
     for at, byte in path.bytes {
@@ -59,6 +74,11 @@ fn uncounted_folders(files: live.Files, survey: Survey, found: Matches) -> List<
   }
 
   folders.keys()
+}
+
+// Every folder that isn't within one that's reported as an identical copy.
+fn uncounted_folders(files: live.Files, survey: Survey, found: Matches) -> List<Text> {
+  all_folders(files)
     .filter(path => not found.identical.any(pair => is_within(path, survey.path(pair.folder))))
 }
 
@@ -80,5 +100,37 @@ test "identical pairs are true, counted once and all found" (drawn: List<DrawnFi
   left = uncounted_folders(files, survey, found)
   for a in left {
     expect not left.any(b => are_unrelated(a, b) and hashes(files, a) == hashes(files, b))
+  }
+}
+
+// Whether `other` would still have all of the folder's contents if the folder were gone.
+fn is_contained(files: live.Files, folder: Str, other: Str) -> Bool {
+  left =
+    files.all().with_prefix("{other}/").to_list().filter(((path, _)) => not is_within(path, folder))
+  Set.of(left.map(((_, file)) => copy file.sha256)).has_all(hashes(files, folder))
+}
+
+test "contained pairs are true, outermost and all found" (drawn: List<DrawnFile>) {
+  files = sample.drawn_files(drawn)
+  survey = Survey(files, "")
+  found = find(survey, 1000)
+  left = uncounted_folders(files, survey, found)
+
+  var expected = Map<Text, List<Text>>()
+  for folder in left.sorted_by(path => path.size) {
+    if expected.any((outer, _) => is_within(folder, outer)) { continue }
+    containers = all_folders(files).filter(other => is_contained(files, folder, other))
+    innermost = containers.filter(
+      other => left.has(other) and containers.count(inner => is_within(inner, other)) == 1
+    )
+    if not innermost.is_empty() { expected[folder] = innermost }
+  }
+
+  expect found.contained.map(pair => "{survey.path(pair.folder)}").sorted()
+    == expected.keys().sorted()
+  expect found.contained.map(pair => -pair.shared.bytes).is_sorted()
+  for pair in found.contained {
+    expect expected[survey.path(pair.folder)].has(survey.path(pair.other))
+    expect pair.shared.bytes == bytes_of(files, hashes(files, survey.path(pair.folder)))
   }
 }

@@ -115,3 +115,9 @@ pub fn Folder.encloses(self, inner: Folder) -> Bool {
 pub fn Survey.are_apart(self, a: FolderId, b: FolderId) -> Bool {
   not @folders[a].encloses(@folders[b]) and not @folders[b].encloses(@folders[a])
 }
+
+// How many files below `folder` have this content.
+pub fn Content.copies_in(self, folder: Folder) -> Int {
+  @copies.partition_point(file => file < folder.end_file)
+    - @copies.partition_point(file => file < folder.first_file)
+}
