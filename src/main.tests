@@ -147,6 +147,16 @@ test "the report finds a backup inside the folder that it was made from" {
   })
 }
 
+test "the report finds folders that are 80% alike, unless it's asked for another share" {
+  with_server(() => {
+    clerk = hired("otieno", "clerk")
+    for i in 0..9 { upload_all(clerk, "loans/{i}={i} old/{i}={i + 1}") }
+    expect clerk.get("/matches").int_at("near.0.shared.contents") == 8
+    expect clerk.get("/matches?similarity=81").int_at("near.size") == 0
+    expect clerk.get("/matches?similarity=0").status() == 400
+  })
+}
+
 // The next two tests find each route by themselves. If one of them can't make a request work, send
 // that route one here.
 fn set_up_office(name: Str) -> Customer {

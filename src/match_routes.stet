@@ -35,13 +35,22 @@ fn views(survey: Survey, pairs: [Pair]) -> List<PairView> {
   })
 }
 
-data Wanted is http.Query { under: TreePath?, limit: matches.Limit = 50 }
-data Report is Json { identical: List<PairView>, contained: List<PairView> }
+data Wanted is http.Query {
+  under: TreePath?,
+  similarity: matches.Percent = 80,
+  limit: matches.Limit = 50,
+}
+
+data Report is Json { identical: List<PairView>, contained: List<PairView>, near: List<PairView> }
 
 fn report(_: SignedIn<Text>, request: Request, wanted: Wanted) -> Report {
   database.read(request, state => {
     survey = Survey(state.files, tree_path.prefix(wanted.under))
-    found = matches.find(survey, wanted.limit)
-    Report { identical: views(survey, found.identical), contained: views(survey, found.contained) }
+    found = matches.find(survey, wanted.similarity, wanted.limit)
+    Report {
+      identical: views(survey, found.identical),
+      contained: views(survey, found.contained),
+      near: views(survey, found.near),
+    }
   })
 }

@@ -4,21 +4,23 @@ import ./survey { ContentId, Folder, FolderId, Survey }
 // What two folders have in common, counting each content once.
 pub data Shared { contents: Int, bytes: Int }
 
-// `folder` is the one that `other` makes redundant.
+// `folder` is the one that `other` makes redundant, or the smaller of two that nearly match.
 pub data Pair { folder: FolderId, other: FolderId, shared: Shared }
 
 // Each list begins with the pair that shares the most bytes.
-pub data Matches { identical: List<Pair>, contained: List<Pair> }
+pub data Matches { identical: List<Pair>, contained: List<Pair>, near: List<Pair> }
 
 pub type Limit = Int where 1 <= it <= 1000
+pub type Percent = Int where 1 <= it <= 100
 
 // Returns at most `limit` pairs of each kind.
-pub fn find(survey: Survey, limit: Limit) -> Matches {
+pub fn find(survey: Survey, min_similarity: Percent, limit: Limit) -> Matches {
   largest_first = survey.largest_first()
   Identical { pairs, counted } = identical_pairs(survey, largest_first)
   Matches {
     identical: pairs.first_items(limit),
     contained: contained_pairs(survey, largest_first, counted, limit),
+    near: near_pairs(survey, largest_first, counted, min_similarity, limit),
   }
 }
 
@@ -94,5 +96,94 @@ fn contains(survey: Survey, other: Folder, folder: Folder) -> Bool {
     content = survey.contents[id]
     own_copies = if is_ancestor { content.copies_in(folder) } else { 0 }
     content.copies_in(other) > own_copies
+  })
+}
+
+// Comparing every two folders would take too long, so each folder is only compared with the smaller
+// ones that hold one of its rarer contents.
+fn near_pairs(
+  survey: Survey,
+  largest_first: [FolderId],
+  counted: [Bool],
+  min_similarity: Percent,
+  limit: Limit,
+) -> List<Pair> {
+  var best = List<Pair>(), is_done = copy counted
+  for id in largest_first {
+    if is_done[id] { continue }
+    is_done[id] = true
+    bytes_to_beat = best.get(limit - 1)?.shared.bytes
+    for smaller in candidates(survey, survey.folders[id], min_similarity, bytes_to_beat) {
+      if is_done[smaller] { continue }
+      shared = near_match(survey, smaller, id, min_similarity) else continue
+      pair = Pair { folder: smaller, other: id, shared }
+      place = best.partition_point(earlier => earlier.shared.bytes >= shared.bytes)
+      if place < limit and not is_a_subfolders_match(survey, pair, min_similarity) {
+        best.insert(place, pair)
+        best.truncate(limit)
+      }
+    }
+  }
+
+  best
+}
+
+// Goes through the folder's contents from the rarest, and collects their holders. It stops once a
+// folder that had all the rest would still be too unlike it, or share too little to be listed.
+fn candidates(
+  survey: Survey,
+  folder: Folder,
+  min_similarity: Percent,
+  bytes_to_beat: Int?,
+) -> Set<FolderId> {
+  var holders = Set<FolderId>(), rest = all_of(folder)
+  for id in folder.contents {
+    if rest.contents * 100 < folder.contents.size * min_similarity { break }
+    if bytes_to_beat is some(bytes) and rest.bytes <= bytes { break }
+    content = survey.contents[id]
+    holders.extend(content.holders)
+    rest.contents -= 1
+    rest.bytes -= content.bytes
+  }
+
+  holders
+}
+
+// Two folders nearly match if neither is inside the other, each has something that the other
+// lacks, and they share at least `min_similarity` of the contents that they have between them.
+fn near_match(survey: Survey, a: FolderId, b: FolderId, min_similarity: Percent) -> Shared? {
+  if not survey.are_apart(a, b) { return none }
+  (first, second) = (survey.folders[a].contents.size, survey.folders[b].contents.size)
+  (fewer, more) = (min(first, second), max(first, second))
+  if fewer * 100 < more * min_similarity { return none }  // This only saves time.
+
+  shared = shared_by(survey, survey.folders[a], survey.folders[b])
+  between_them = fewer + more - shared.contents
+  if shared.contents < fewer and shared.contents * 100 >= between_them * min_similarity {
+    shared
+  } else {
+    none
+  }
+}
+
+fn shared_by(survey: Survey, a: Folder, b: Folder) -> Shared {
+  var shared = Shared { contents: 0, bytes: 0 }, at = 0
+  for id in a.contents {
+    while at < b.contents.size and b.contents[at] < id { at += 1 }
+    if b.contents.get(at) == id {
+      shared.contents += 1
+      shared.bytes += survey.contents[id].bytes
+    }
+  }
+
+  shared
+}
+
+// Whether a subfolder of one side nearly matches the other side by the very same contents.
+fn is_a_subfolders_match(survey: Survey, pair: Pair, min_similarity: Percent) -> Bool {
+  [(pair.folder, pair.other), (pair.other, pair.folder)].any(((side, opposite)) => {
+    survey.folders[side].children.any(
+      child => near_match(survey, child, opposite, min_similarity) == pair.shared
+    )
   })
 }

@@ -5,10 +5,14 @@ fn named(survey: Survey, pairs: [Pair], sign: Str) -> List<Text> {
   pairs.map(pair => "{survey.path(pair.folder)} {sign} {survey.path(pair.other)}")
 }
 
-fn report(listing: Str) -> Text {
+fn report(listing: Str, min_similarity: Percent = 80) -> Text {
   survey = Survey(sample.files(listing), "")
-  found = find(survey, 100)
-  (named(survey, found.identical, "=") + named(survey, found.contained, "<")).join(", ")
+  found = find(survey, min_similarity, 100)
+  (
+    named(survey, found.identical, "=")
+      + named(survey, found.contained, "<")
+      + named(survey, found.near, "~")
+  ).join(", ")
 }
 
 test "names, layout and repeats don't matter, and content does" {
@@ -50,6 +54,20 @@ test "an identical pair isn't counted again as a contained one" {
   expect report("a/1=x a/2=y b/1=x b/2=y c/1=x") == "b = a, c < a"
 }
 
+test "folders nearly match from exactly the similarity that's asked for" {
+  half_shared = "a/1=x a/2=y a/3=long b/1=x b/2=y b/3=z"
+  expect report(half_shared, 50) == "b ~ a" and report(half_shared, 51) == ""
+}
+
+test "a near match isn't repeated for the folders around it, or for an identical copy" {
+  expect report("a/1=x a/2=y a/3=long old/b/1=x old/b/2=y old/b/3=z old/4=w", 30) == "old/b ~ a"
+  expect report("a/1=x a/2=long b/1=x b/2=long c/1=x c/2=z", 30) == "b = a, c ~ a"
+}
+
+test "a folder doesn't nearly match its own descendant" {
+  expect report("a/1=x a/2=y a/3=z a/b/1=x a/b/2=y a/b/4=w", 1) == ""
+}
+
 // The rest compares the report with a plain model, which works on paths and sets of hashes.
 
 fn is_within(path: Str, folder: Str) -> Bool { "{path}/".starts_with("{folder}/") }
@@ -85,7 +103,7 @@ fn uncounted_folders(files: live.Files, survey: Survey, found: Matches) -> List<
 test "identical pairs are true, counted once and all found" (drawn: List<DrawnFile>) {
   files = sample.drawn_files(drawn)
   survey = Survey(files, "")
-  found = find(survey, 1000)
+  found = find(survey, 80, 1000)
   for at, pair in found.identical {
     (folder, other) = (survey.path(pair.folder), survey.path(pair.other))
     expect are_unrelated(folder, other) and hashes(files, folder) == hashes(files, other)
@@ -113,7 +131,7 @@ fn is_contained(files: live.Files, folder: Str, other: Str) -> Bool {
 test "contained pairs are true, outermost and all found" (drawn: List<DrawnFile>) {
   files = sample.drawn_files(drawn)
   survey = Survey(files, "")
-  found = find(survey, 1000)
+  found = find(survey, 80, 1000)
   left = uncounted_folders(files, survey, found)
 
   var expected = Map<Text, List<Text>>()
@@ -132,5 +150,58 @@ test "contained pairs are true, outermost and all found" (drawn: List<DrawnFile>
   for pair in found.contained {
     expect expected[survey.path(pair.folder)].has(survey.path(pair.other))
     expect pair.shared.bytes == bytes_of(files, hashes(files, survey.path(pair.folder)))
+  }
+}
+
+// Returns what two folders share, if they nearly match.
+fn nearly_shared(files: live.Files, a: Str, b: Str, percent: Int) -> Set<Text>? {
+  (of_a, of_b) = (hashes(files, a), hashes(files, b))
+  if not are_unrelated(a, b) or of_a.has_all(of_b) or of_b.has_all(of_a) { return none }
+  both = of_a.intersection(of_b)
+  if 100 * both.size / of_a.union(of_b).size >= percent { both } else { none }
+}
+
+test "near pairs are those that comparing every two folders finds" (
+  drawn: List<DrawnFile>,
+  percent: Percent,
+) {
+  files = sample.drawn_files(drawn)
+  survey = Survey(files, "")
+  found = find(survey, percent, 1000)
+  (folders, left) = (all_folders(files), uncounted_folders(files, survey, found))
+
+  var expected = List<(Text, Text, Int)>()
+  for a in left {
+    for b in left.filter(b => a < b) {
+      both = nearly_shared(files, a, b, percent) else continue
+      is_repeat = folders.any(child => {
+        (parent, name) = child.cut_last('/')
+        name is not none
+          and (parent == a or parent == b)
+          and nearly_shared(files, child, if parent == a { b } else { a }, percent) == both
+      })
+
+      if not is_repeat { expected.push((a, b, bytes_of(files, both))) }
+    }
+  }
+
+  var reported = List<(Text, Text, Int)>()
+  for pair in found.near {
+    (a, b) = (survey.path(pair.folder), survey.path(pair.other))
+    reported.push(if a < b { (a, b, pair.shared.bytes) } else { (b, a, pair.shared.bytes) })
+  }
+
+  expect reported.sorted() == expected.sorted()
+  expect found.near.map(pair => -pair.shared.bytes).is_sorted()
+}
+
+test "a limit keeps the largest pairs" (drawn: List<DrawnFile>) {
+  survey = Survey(sample.drawn_files(drawn), "")
+  whole = find(survey, 20, 1000)
+  for limit in 1..4 {
+    cut = find(survey, 20, limit)
+    expect cut.identical == whole.identical.first_items(limit)
+    expect cut.contained == whole.contained.first_items(limit)
+    expect cut.near == whole.near.first_items(limit)
   }
 }
