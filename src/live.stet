@@ -27,6 +27,11 @@ pub fn is_vacant(files: Files, path: Str) -> Bool {
   not files.has(path) and not is_folder(files, path)
 }
 
+// The first path that starts with `prefix` and has this content.
+pub fn first_copy(files: Files, sha256: Str, prefix: Str) -> Text? {
+  files.all_with_key(it => it.content, sha256).with_prefix(prefix).limit(1).keys().first()
+}
+
 // Returns false, and changes nothing, if the path already has this content.
 pub fn add(edit files: Files, path: TreePath, file: File) -> Bool {
   if files.get(path) is some(there) and there.sha256 == file.sha256 { return false }

@@ -18,6 +18,14 @@ pub fn is_inside(path: Str, folder: Str) -> Bool {
   path.size > folder.size and path.starts_with(folder) and path[folder.size] == '/'
 }
 
+pub fn overlap(a: Str, b: Str) -> Bool { a == b or is_inside(a, b) or is_inside(b, a) }
+
+// Where `path` would be if its folder `from` were called `to`, or none if that's too long or deep.
+pub fn moved(path: Str, from: Str, to: Str) -> TreePath? {
+  rest = path.strip_prefix(from) else panic("the path is inside the folder")
+  TreePath.of("{to}{rest}")
+}
+
 // What the paths inside `folder` start with. None stands for the whole store.
 pub fn prefix(folder: TreePath?) -> Text { folder.map(path => "{path}/") else "" }
 

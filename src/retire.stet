@@ -1,0 +1,91 @@
+// Takes folders out of the live files, and rescues what would be lost with them. A preview runs the
+// same code on a copy of the files.
+import json { Json }
+import server/attachments { File }
+import ./live
+import ./tree_path { TreePath }
+
+pub data Choice { retire: TreePath, keep: TreePath }
+pub Choice is Json
+
+// Why a retired file's content is still live.
+pub type Fate = in_kept_folder | elsewhere | rescued
+
+// A retired file, and the path of a live one with the same content.
+pub data Departure { path: Text, file: File, fate: Fate, live_copy: Text }
+
+pub data Outcome { choice: Choice, departures: List<Departure> }
+
+pub type Refusal = no_such_folder | retired_twice | kept_folder_retired | rescue_path_too_long
+
+// Applies the choices together. If it fails, `files` may be half changed and has to be discarded.
+pub fn apply(edit files: live.Files, choices: [Choice]) -> List<Outcome> {
+  check_choices(files, choices)
+  before = copy files
+
+  // Every folder goes before anything is rescued. That way no file counts as safe because of a copy
+  // that's leaving too, whether in a subfolder or in another of the choices.
+  for choice in choices { _ = files.remove_range(:prefix("{choice.retire}/")) }
+  if not choices.all(choice => live.is_folder(files, choice.keep)) {
+    fail Refusal.kept_folder_retired
+  }
+
+  var outcomes = List<Outcome>()
+  for choice in choices { outcomes.push(rescue_folder(edit files, before, choice)) }
+  outcomes
+}
+
+fn check_choices(files: live.Files, choices: [Choice]) {
+  for at, choice in choices {
+    if not live.is_folder(files, choice.retire) or not live.is_folder(files, choice.keep) {
+      fail Refusal.no_such_folder
+    }
+
+    if choices[..at].any(earlier => tree_path.overlap(earlier.retire, choice.retire)) {
+      fail Refusal.retired_twice
+    }
+  }
+}
+
+fn rescue_folder(edit files: live.Files, before: live.Files, choice: Choice) -> Outcome {
+  shelter = new_shelter(files, before, choice)
+  var departures = List<Departure>()
+  for (path, file) in before.all().with_prefix("{choice.retire}/").to_list() {
+    departures.push(rescue_if_last(edit files, choice, shelter, path, file))
+  }
+
+  Outcome { choice, departures }
+}
+
+// Names the folder for rescued files. It's always a new one, so they can't clash with anything, or
+// bring back a folder that's being retired.
+fn new_shelter(files: live.Files, before: live.Files, choice: Choice) -> Text {
+  plain = "{choice.keep}/rescued from {tree_path.last_name(choice.retire)}"
+  var shelter = copy plain, number = 1
+  while not (live.is_vacant(files, shelter) and live.is_vacant(before, shelter)) {
+    number += 1
+    shelter = "{plain} ({number})"
+  }
+
+  shelter
+}
+
+fn rescue_if_last(
+  edit files: live.Files,
+  choice: Choice,
+  shelter: Str,
+  path: Str,
+  file: File,
+) -> Departure {
+  if live.first_copy(files, file.sha256, "{choice.keep}/") is some(live_copy) {
+    return Departure { path, file, fate: :in_kept_folder, live_copy }
+  }
+
+  if live.first_copy(files, file.sha256, "") is some(live_copy) {
+    return Departure { path, file, fate: :elsewhere, live_copy }
+  }
+
+  new_path = tree_path.moved(path, choice.retire, shelter) else fail Refusal.rescue_path_too_long
+  files.insert(new_path, file)
+  Departure { path, file, fate: :rescued, live_copy: new_path }
+}
