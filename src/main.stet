@@ -13,6 +13,7 @@ import server/saved_state
 import ./accounts
 import ./file_routes
 import ./match_routes
+import ./retire_routes
 import ./roles { Role }
 import ./state { database }
 
@@ -24,6 +25,7 @@ fn add_routes(edit router: http.Router<Text>) {
   accounts.add_routes(edit router)
   file_routes.add_routes(edit router)
   match_routes.add_routes(edit router)
+  retire_routes.add_routes(edit router)
   router.health("/healthz", () => true)
 }
 

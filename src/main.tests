@@ -4,6 +4,7 @@ import tasks
 import server/access_test { Customer }
 import server/request_search
 import server/scenarios { Reply, TestClient, anonymous, as_user, kill, start }
+import ./retire { Choice }
 
 with scenarios
 
@@ -157,6 +158,26 @@ test "the report finds folders that are 80% alike, unless it's asked for another
   })
 }
 
+// Each pair is the folder to retire and the one to keep.
+fn choices(pairs: [(Str, Str)]) -> Text {
+  json.object().put("retirements", pairs.map(((retire, keep)) => Choice { retire, keep })).finish()
+}
+
+test "a preview lists what the kept folder lacks, and changes nothing" {
+  with_server(() => {
+    manager = hired("wanjiku", "manager")
+    upload_all(manager, "loans/a=ledger hr/b=cv old/a=ledger old/b=cv old/2019/c=deed")
+    before = manager.get("/files")
+    preview = manager.post("/retirements/preview", choices([("old", "loans")]))
+    expect preview.int_at("retirements.0.files") == 3
+    expect preview.json_at("retirements.0.rescued")
+      == `[{"path":"old/2019/c","bytes":4,"live_copy":"loans/rescued from old/2019/c"}]`
+    expect preview.json_at("retirements.0.elsewhere")
+      == `[{"path":"old/b","bytes":2,"live_copy":"hr/b"}]`
+    expect manager.get("/files").body == before.body
+  })
+}
+
 // The next two tests find each route by themselves. If one of them can't make a request work, send
 // that route one here.
 fn set_up_office(name: Str) -> Customer {
@@ -166,7 +187,11 @@ fn set_up_office(name: Str) -> Customer {
   _ = manager.delete("/staff/{leaver}")
   upload_all(clerk, "{name}/loans/a={name}_a {name}/backup/a={name}_a")
   _ = clerk.get("/files/{name}/loans/a")
-  Customer { people: [manager, clerk], refused: [(clerk, "/staff/*")] }
+  _ = manager.post("/retirements/preview", choices([("{name}/backup", "{name}/loans")]))
+  Customer {
+    people: [manager, clerk],
+    refused: [(clerk, "/staff/*"), (clerk, "POST /retirements/*")],
+  }
 }
 
 test "strangers are refused everywhere, and clerks on managers' routes" {

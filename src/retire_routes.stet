@@ -1,0 +1,69 @@
+// The routes by which a manager previews and applies retirements.
+import error
+import json { Json }
+import server/http { Request }
+import server/verbs { Verbs }
+import ./live
+import ./retire { Choice, Fate, Outcome }
+import ./roles { Manager }
+import ./state { database }
+
+pub fn add_routes(edit router: http.Router<Text>) {
+  router.with(http.Options { time_limit: 2m, memory: 4 << 30, max_body: 4 << 20 }, group => {
+    group.read("POST /retirements/preview", preview)
+  })
+}
+
+type Choices = List<Choice> where 1 <= it.size <= 1000
+
+fn apply_or_refuse(edit files: live.Files, choices: [Choice]) -> List<Outcome> {
+  retire.apply(edit files, choices) catch refusal {
+    fail match refusal {
+      :no_such_folder => error.new(404, "there's no such live folder", "no_such_folder")
+      :retired_twice => error.bad_request("two of the folders to retire overlap", "retired_twice")
+      :kept_folder_retired =>
+        error.conflict("nothing would be left of a folder to keep", "kept_folder_retired")
+      :rescue_path_too_long =>
+        error.conflict("a rescued file's path would be too long or deep", "path_too_long")
+    }
+  }
+}
+
+data DepartureView is Json { path: Text, bytes: Int, live_copy: Text }
+
+data OutcomeView is Json {
+  retire: Text,
+  keep: Text,
+  files: Int,
+  rescued: List<DepartureView>,
+  elsewhere: List<DepartureView>,
+}
+
+fn OutcomeView.new(outcome: Outcome) -> OutcomeView {
+  OutcomeView {
+    retire: outcome.choice.retire,
+    keep: outcome.choice.keep,
+    files: outcome.departures.size,
+    rescued: with_fate(outcome, :rescued),
+    elsewhere: with_fate(outcome, :elsewhere),
+  }
+}
+
+fn with_fate(outcome: Outcome, fate: Fate) -> List<DepartureView> {
+  outcome.departures.filter(gone => gone.fate == fate).map(gone => {
+    DepartureView { path: gone.path, bytes: gone.file.blob.size, live_copy: gone.live_copy }
+  })
+}
+
+data Proposal is Json { retirements: Choices }
+data Preview is Json { retirements: List<OutcomeView> }
+
+fn preview(_: Manager, request: Request, proposal: Proposal) -> Preview {
+  database.read(request, state => {
+    var files = copy state.files
+
+    // allow(lost-edit): a preview is a dry run
+    outcomes = apply_or_refuse(edit files, proposal.retirements)
+    Preview { retirements: outcomes.map(outcome => OutcomeView(outcome)) }
+  })
+}
