@@ -19,6 +19,7 @@ import ./state { database }
 
 const store_options = saved_state.Options {
   files: attachments.Options { max_bytes_per_owner: system.no_limit, max_files_per_owner: 200_000 },
+  max_change_bytes: system.no_limit,  // One retirement may move nearly every file.
 }
 
 fn add_routes(edit router: http.Router<Text>) {

@@ -178,6 +178,77 @@ test "a preview lists what the kept folder lacks, and changes nothing" {
   })
 }
 
+fn live_paths(client: TestClient) -> List<Text> {
+  listed = client.get("/files")
+  List.filled_by(listed.int_at("files.size"), i => listed.text_at("files.{i}.path"))
+}
+
+test "a retirement carries the unique files over, and says who made it" {
+  with_server(() => {
+    manager = hired("wanjiku", "manager")
+    upload_all(manager, "loans/a=ledger old/a=ledger old/b=deed")
+    expect hired("otieno", "clerk").post("/retirements", choices([("old", "loans")])).status()
+      == 403
+
+    done = manager.post("/retirements", choices([("old", "loans")]))
+    expect done.status() == 201 and done.text_at("retirements.0.retired.by") == "wanjiku"
+    expect done.int_at("retirements.0.files") == 2 and done.int_at("retirements.0.rescued") == 1
+    expect live_paths(manager) == ["loans/a", "loans/rescued from old/b"]
+    expect manager.get("/files/loans/rescued%20from%20old/b").body == "deed"
+  })
+}
+
+test "if one of several retirements is refused, none is applied" {
+  with_server(() => {
+    manager = hired("wanjiku", "manager")
+    upload_all(manager, "a/1=x b/1=x c/1=x")
+    for (second, code) in [
+      (("b", "a"), "kept_folder_retired"),
+      (("z", "b"), "no_such_folder"),
+      (("a", "c"), "retired_twice"),
+    ] {
+      expect manager.post("/retirements", choices([("a", "b"), second])).text_at("error") == code
+    }
+
+    expect manager.post("/retirements", choices([])).status() == 400
+    expect live_paths(manager) == ["a/1", "b/1", "c/1"]
+  })
+}
+
+test "two managers who each retire the other's choice don't both succeed" {
+  with_server(() => {
+    managers = [hired("wanjiku", "manager"), hired("kamau", "manager")]
+    upload_all(managers[0], "a/1=x b/1=x")
+    bodies = [choices([("a", "b")]), choices([("b", "a")])]
+    statuses = simulate(
+      only: [],
+      () => tasks.map_index(2, i => managers[i].post("/retirements", bodies[i]).status()),
+    )
+    expect statuses.sorted() == [201, 404] and live_paths(managers[0]).size == 1
+  })
+}
+
+// Each fault is tried at each write: a crash, a power loss, a full disk and a failed sync.
+test "whatever fails, retiring the last two copies at once leaves one" {
+  with_server(() => {
+    manager = log_in("amina")
+    upload_all(manager, "a/1=deed b/1=deed keep/1=ledger")
+    _ = simulate(() => tasks.map(["a", "b"], folder => retire_once(manager, folder)))
+    expect live_paths(manager).any(path => download(manager, path) == "deed")
+
+    expect ["a", "b"].all(folder => retire_once(manager, folder).status() == 201)
+    expect live_paths(manager).map(path => download(manager, path)) == ["ledger", "deed"]
+  })
+}
+
+fn retire_once(manager: TestClient, folder: Str) -> Reply {
+  manager.with_header("idempotency-key", folder).post("/retirements", choices([(folder, "keep")]))
+}
+
+fn download(client: TestClient, path: Str) -> Text {
+  client.get("/files/{path.replace(" ", "%20")}").body
+}
+
 // The next two tests find each route by themselves. If one of them can't make a request work, send
 // that route one here.
 fn set_up_office(name: Str) -> Customer {
@@ -188,6 +259,8 @@ fn set_up_office(name: Str) -> Customer {
   upload_all(clerk, "{name}/loans/a={name}_a {name}/backup/a={name}_a")
   _ = clerk.get("/files/{name}/loans/a")
   _ = manager.post("/retirements/preview", choices([("{name}/backup", "{name}/loans")]))
+  upload_all(clerk, "{name}/old/a={name}_a {name}/old/b={name}_b")
+  _ = manager.post("/retirements", choices([("{name}/old", "{name}/loans")]))
   Customer {
     people: [manager, clerk],
     refused: [(clerk, "/staff/*"), (clerk, "POST /retirements/*")],

@@ -1,16 +1,20 @@
 // The routes by which a manager previews and applies retirements.
 import error
 import json { Json }
-import server/http { Request }
+import server/http { Request, Response }
 import server/verbs { Verbs }
+import ./archive_routes { RetirementView }
 import ./live
 import ./retire { Choice, Fate, Outcome }
 import ./roles { Manager }
-import ./state { database }
+import ./state { database, stamp_of }
 
 pub fn add_routes(edit router: http.Router<Text>) {
   router.with(http.Options { time_limit: 2m, memory: 4 << 30, max_body: 4 << 20 }, group => {
     group.read("POST /retirements/preview", preview)
+
+    // However large the folders are, they go in one change, so that none is ever half retired.
+    group.with(http.Options { cpu: 60s }, slow => slow.write("POST /retirements", apply))
   })
 }
 
@@ -65,5 +69,19 @@ fn preview(_: Manager, request: Request, proposal: Proposal) -> Preview {
     // allow(lost-edit): a preview is a dry run
     outcomes = apply_or_refuse(edit files, proposal.retirements)
     Preview { retirements: outcomes.map(outcome => OutcomeView(outcome)) }
+  })
+}
+
+data Applied is Json { retirements: List<RetirementView> }
+
+fn apply(caller: Manager, request: Request, proposal: Proposal) -> Response {
+  database.write(request, caller, (state, tx) => {
+    var retirements = List<RetirementView>()
+    for outcome in apply_or_refuse(edit state.files, proposal.retirements) {
+      id = tx.new_id()
+      retirements.push(RetirementView(id, state.archive.add(id, outcome, stamp_of(tx))))
+    }
+
+    http.json_of(201, Applied { retirements })
   })
 }

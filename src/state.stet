@@ -1,21 +1,52 @@
 // The stored data, and the rules that every change to it has to pass.
 import server/saved_state { Tx }
 import server/store
+import ./archive { Archive, Stamp }
 import ./live
+import ./roles { Role }
 
-pub type State { pub files: live.Files = store.Table() }
+pub type State { pub files: live.Files = store.Table(), pub archive: Archive = Archive {} }
 pub State is store.Tables
 
 pub const database = saved_state.Database<State>.new()
+
+pub fn stamp_of(tx: Tx) -> Stamp {
+  member = tx.members.get(tx.user_id) else panic("the change is made for a member of staff")
+  Stamp { by: member.name, at: tx.now }
+}
 
 pub State is saved_state.Stored {
   keeps_members = true
   keeps_files = true
 
   fn rules(before: State, after: State, edit tx: Tx) {
-    State { files } = after  // A new table won't compile until it's listed here.
+    // A new table won't compile until it's listed here.
+    State { files, archive: Archive { retirements, files: retired } } = after
 
     none_overwritten = files.all_changes(before.files, (_, was, now) => was is none or now is none)
+      and retired.all_changes(before.archive.files, (_, was, now) => was is none or now is none)
     tx.guard_rule("no file is overwritten", none_overwritten)
+
+    still_live =
+      files.all_old_rows(before.files, file => files.count_by(it => it.content, file.sha256) > 0)
+    tx.guard_rule("every content keeps a live copy", still_live)
+
+    recoverable = files.all_changes(before.files, (path, was, _) => {
+      file = was else return true
+      retired.count_by(it => it.original, (path, file.sha256))
+        > before.archive.files.count_by(it => it.original, (path, file.sha256))
+    })
+
+    tx.guard_rule("a live file only leaves for the recoverable area", recoverable)
+
+    none_dropped = retired.all_old_rows(before.archive.files, _ => false)
+    tx.guard_rule("a retired file is kept", none_dropped)
+
+    archive_untouched = retirements.all_changes(before.archive.retirements, (_, _, _) => false)
+      and retired.all_changes(before.archive.files, (_, _, _) => false)
+    tx.guard_rule(
+      "only a manager changes the recoverable area",
+      archive_untouched or tx.role >= Role.manager.rank,
+    )
   }
 }

@@ -1,18 +1,52 @@
 // These tests break each rule in `State.rules` on purpose. The routes never do, so nothing else
 // would notice if a rule were weakened or removed.
 import server/attachments { fake_file }
+import ./archive { RetiredFile }
+import ./sample
 
 // Returns the name of the rule that this edit breaks, if any.
-fn broken_rule(make_edit: fn(edit State)) -> Text? {
-  var before = State {}
-  before.files.put("old/a", fake_file("a"))
-  var after = copy before, tx = saved_state.fake_tx("wanjiku", Moment.epoch())
+fn broken_rule(role: Role, make_edit: fn(edit State)) -> Text? {
+  var before = State { files: sample.files("new/a=x old/a=x old/last=y gone/a=x") }
+  move_to_archive(edit before, "gone/a")
+  var after = copy before, tx = saved_state.fake_tx("wanjiku", Moment.epoch(), role.rank)
   make_edit(edit after)
   saved_state.run_rules(before, after, edit tx)
   tx.broken_rule.map(rule => "{rule.text()}")
 }
 
+fn move_to_archive(edit state: State, path: Str) {
+  file = state.files.get(path) else panic("the file is live")
+  state.files.remove(path)
+  state.archive.files.put(("id", path), RetiredFile { file, rescued_to: none })
+}
+
 test "no file is overwritten" {
-  expect broken_rule(state => state.files.put("old/b", fake_file("b"))) is none
-  expect broken_rule(state => state.files.put("old/a", fake_file("b"))) == "no file is overwritten"
+  file = fake_file("z")
+  expect broken_rule(:clerk, state => state.files.put("old/b", file)) is none
+  expect broken_rule(:clerk, state => state.files.put("old/a", file)) == "no file is overwritten"
+  expect broken_rule(:manager, state => state.archive.files.put(("id", "gone/a"), RetiredFile {
+    file,
+    rescued_to: none,
+  })) == "no file is overwritten"
+}
+
+test "every content keeps a live copy" {
+  expect broken_rule(:manager, state => move_to_archive(edit state, "old/a")) is none
+  paths = each("old/last", "old/a new/a")
+  expect broken_rule(
+    :manager,
+    state => for path in paths.words() { move_to_archive(edit state, path) },
+  ) == "every content keeps a live copy"
+}
+
+test "no file is deleted" {
+  expect broken_rule(:manager, state => state.files.remove("old/a"))
+    == "a live file only leaves for the recoverable area"
+  expect broken_rule(:manager, state => state.archive.files.remove(("id", "gone/a")))
+    == "a retired file is kept"
+}
+
+test "a clerk can't retire a file" {
+  expect broken_rule(:clerk, state => move_to_archive(edit state, "old/a"))
+    == "only a manager changes the recoverable area"
 }
