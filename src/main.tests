@@ -198,6 +198,31 @@ test "a retirement carries the unique files over, and says who made it" {
   })
 }
 
+test "a retirement that names a preview is refused once that's out of date" {
+  with_server(() => {
+    manager = hired("wanjiku", "manager")
+    upload_all(manager, "loans/a=ledger old/a=ledger")
+    stale = previewed(manager, "old", "loans")
+    upload_all(manager, "old/b=deed")
+    expect manager.post("/retirements", stale).text_at("error") == "stale_preview"
+    expect live_paths(manager) == ["loans/a", "old/a", "old/b"]
+
+    fresh = previewed(manager, "old", "loans")
+    upload_all(manager, "loans/unrelated=minutes")
+    expect manager.post("/retirements", fresh).status() == 201
+  })
+}
+
+// Previews one retirement, and returns the body that applies just what was shown.
+fn previewed(manager: TestClient, retire: Str, keep: Str) -> Text {
+  fingerprint =
+    manager.post("/retirements/preview", choices([(retire, keep)])).text_at("fingerprint")
+  json.object()
+    .put("retirements", [Choice { retire, keep }])
+    .put("fingerprint", fingerprint)
+    .finish()
+}
+
 test "if one of several retirements is refused, none is applied" {
   with_server(() => {
     manager = hired("wanjiku", "manager")

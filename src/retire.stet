@@ -1,6 +1,8 @@
 // Takes folders out of the live files, and rescues what would be lost with them. A preview runs the
 // same code on a copy of the files.
+import codec
 import json { Json }
+import sha256
 import server/attachments { File }
 import ./live
 import ./tree_path { TreePath }
@@ -88,4 +90,18 @@ fn rescue_if_last(
   new_path = tree_path.moved(path, choice.retire, shelter) else fail Refusal.rescue_path_too_long
   files.insert(new_path, file)
   Departure { path, file, fate: :rescued, live_copy: new_path }
+}
+
+// Changes if any retired file, or what becomes of it, does.
+pub fn fingerprint(outcomes: [Outcome]) -> Text {
+  var hash = sha256.Sha256()
+  for outcome in outcomes {
+    // No path has a NUL, so different outcomes can't give the same text.
+    hash.add("{outcome.choice.retire}\0{outcome.choice.keep}\0{outcome.departures.size}\0")
+    for gone in outcome.departures {
+      hash.add("{gone.path}\0{gone.file.sha256}\0{gone.fate.name}\0{gone.live_copy}\0")
+    }
+  }
+
+  codec.hex(hash.digest())
 }

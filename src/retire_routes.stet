@@ -60,7 +60,7 @@ fn with_fate(outcome: Outcome, fate: Fate) -> List<DepartureView> {
 }
 
 data Proposal is Json { retirements: Choices }
-data Preview is Json { retirements: List<OutcomeView> }
+data Preview is Json { fingerprint: Text, retirements: List<OutcomeView> }
 
 fn preview(_: Manager, request: Request, proposal: Proposal) -> Preview {
   database.read(request, state => {
@@ -68,16 +68,26 @@ fn preview(_: Manager, request: Request, proposal: Proposal) -> Preview {
 
     // allow(lost-edit): a preview is a dry run
     outcomes = apply_or_refuse(edit files, proposal.retirements)
-    Preview { retirements: outcomes.map(outcome => OutcomeView(outcome)) }
+    Preview {
+      fingerprint: retire.fingerprint(outcomes),
+      retirements: outcomes.map(outcome => OutcomeView(outcome)),
+    }
   })
 }
 
+// With a preview's fingerprint, it's only applied if it would do just what the manager saw.
+data Order is Json { retirements: Choices, fingerprint: Text? }
 data Applied is Json { retirements: List<RetirementView> }
 
-fn apply(caller: Manager, request: Request, proposal: Proposal) -> Response {
+fn apply(caller: Manager, request: Request, order: Order) -> Response {
   database.write(request, caller, (state, tx) => {
+    outcomes = apply_or_refuse(edit state.files, order.retirements)
+    if order.fingerprint is some(seen) and seen != retire.fingerprint(outcomes) {
+      fail error.conflict("the folders have changed since that preview", "stale_preview")
+    }
+
     var retirements = List<RetirementView>()
-    for outcome in apply_or_refuse(edit state.files, proposal.retirements) {
+    for outcome in outcomes {
       id = tx.new_id()
       retirements.push(RetirementView(id, state.archive.add(id, outcome, stamp_of(tx))))
     }
