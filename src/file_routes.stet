@@ -65,7 +65,7 @@ fn download(_: SignedIn<Text>, edit out: http.Stream, rest: http.Rest, request: 
   send(request, rest.text, error.found(database.state().files.get(rest.text)), edit out)
 }
 
-fn send(request: Request, path: Str, file: File, edit out: http.Stream) {
+pub fn send(request: Request, path: Str, file: File, edit out: http.Stream) {
   name = tree_path.last_name(path)
   attachments.send(
     request,

@@ -11,6 +11,7 @@ import server/http
 import server/members
 import server/saved_state
 import ./accounts
+import ./archive_routes
 import ./file_routes
 import ./match_routes
 import ./retire_routes
@@ -27,6 +28,7 @@ fn add_routes(edit router: http.Router<Text>) {
   file_routes.add_routes(edit router)
   match_routes.add_routes(edit router)
   retire_routes.add_routes(edit router)
+  archive_routes.add_routes(edit router)
   router.health("/healthz", () => true)
 }
 

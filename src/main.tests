@@ -3,7 +3,7 @@ import json
 import tasks
 import server/access_test { Customer }
 import server/request_search
-import server/scenarios { Reply, TestClient, anonymous, as_user, kill, start }
+import server/scenarios { Reply, TestClient, anonymous, as_user, kill, power_loss, start }
 import ./retire { Choice }
 
 with scenarios
@@ -274,6 +274,33 @@ fn download(client: TestClient, path: Str) -> Text {
   client.get("/files/{path.replace(" ", "%20")}").body
 }
 
+// Returns the retirement's id.
+fn retired(manager: TestClient, retire: Str, keep: Str) -> Text {
+  manager.post("/retirements", choices([(retire, keep)])).text_at("retirements.0.id")
+}
+
+test "a clerk can find and download a retired file after a power loss" {
+  with_server(() => {
+    (manager, clerk) = (hired("wanjiku", "manager"), hired("otieno", "clerk"))
+    upload_all(clerk, "loans/a=ledger old/a=ledger old/b=deed backup/a=ledger")
+    id = retired(manager, "old", "loans")
+    other_id = retired(manager, "backup", "loans")
+    power_loss()
+    start([])
+
+    listed = clerk.get("/retirements")
+    expect listed.text_at("retirements.0.folder") == "backup"
+      and listed.text_at("retirements.1.id") == id
+    files = clerk.get("/retirements/{id}/files")
+    expect files.int_at("files.size") == 2 and files.text_at("files.1.path") == "old/b"
+    expect files.text_at("files.1.rescued_to") == "loans/rescued from old/b"
+    expect clerk.get("/retirements/{id}/files/old/a").body == "ledger"
+    for path in ["/files/old/a", "/retirements/{other_id}/files/old/a", "/retirements/z/files"] {
+      expect clerk.get(path).status() == 404
+    }
+  })
+}
+
 // The next two tests find each route by themselves. If one of them can't make a request work, send
 // that route one here.
 fn set_up_office(name: Str) -> Customer {
@@ -285,7 +312,8 @@ fn set_up_office(name: Str) -> Customer {
   _ = clerk.get("/files/{name}/loans/a")
   _ = manager.post("/retirements/preview", choices([("{name}/backup", "{name}/loans")]))
   upload_all(clerk, "{name}/old/a={name}_a {name}/old/b={name}_b")
-  _ = manager.post("/retirements", choices([("{name}/old", "{name}/loans")]))
+  id = retired(manager, "{name}/old", "{name}/loans")
+  _ = clerk.get("/retirements/{id}/files/{name}/old/a")
   Customer {
     people: [manager, clerk],
     refused: [(clerk, "/staff/*"), (clerk, "POST /retirements/*")],
