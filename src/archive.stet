@@ -2,13 +2,25 @@
 import json { Json }
 import server/attachments { File }
 import server/store
+import ./live
 import ./retire { Outcome }
+import ./tree_path { TreePath }
 
 // Who did something, by name, and when.
 pub data Stamp { by: Text, at: Moment }
 pub Stamp is Json
 
-pub data Retirement { folder: Text, kept: Text, files: Int, rescued: Int, retired: Stamp }
+pub data Restoration { to: Text, by: Text, at: Moment }
+pub Restoration is Json
+
+pub data Retirement {
+  folder: Text,
+  kept: Text,
+  files: Int,
+  rescued: Int,
+  retired: Stamp,
+  restored: Restoration? = none,
+}
 
 pub data RetiredFile { file: File, rescued_to: Text? }
 
@@ -44,5 +56,34 @@ pub fn Archive.add(edit self, id: Str, outcome: Outcome, stamp: Stamp) -> Retire
   }
 
   @retirements.insert(id, retirement)
+  retirement
+}
+
+pub type Refusal = no_such_retirement | already_restored | path_taken | path_too_long
+
+// Makes a retired folder live again, where it was or else as `to`. The files that were rescued from
+// it stay where they are. If it fails, what it has changed so far has to be discarded.
+pub fn Archive.restore(
+  edit self,
+  edit live_files: live.Files,
+  id: Str,
+  to: TreePath?,
+  stamp: Stamp,
+) -> Retirement {
+  var retirement = @retirements.get(id) else fail Refusal.no_such_retirement
+  if retirement.restored is not none { fail Refusal.already_restored }
+
+  folder: Text = to else retirement.folder
+  for (key, row) in @files.all().under(id).to_list() {
+    path = tree_path.moved(key.1, retirement.folder, folder) else fail Refusal.path_too_long
+    _ = live.add(edit live_files, path, row.file) catch live.PathTaken(_) {
+      fail Refusal.path_taken
+    }
+
+    @files.remove(key)
+  }
+
+  retirement.restored = Restoration { to: folder, by: stamp.by, at: stamp.at }
+  @retirements.put(id, retirement)
   retirement
 }

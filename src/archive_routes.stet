@@ -1,17 +1,24 @@
-// The routes for the recoverable area. All staff may look in it.
+// The routes for the recoverable area. All staff may look in it, and managers may restore from it.
 import error
 import json { Json }
-import server/http { Request, SignedIn }
+import server/http { Request, Response, SignedIn }
 import server/verbs { Verbs }
-import ./archive { Retirement, Stamp }
+import ./archive { Restoration, Retirement, Stamp }
 import ./file_routes
 import ./paging
-import ./state { database }
+import ./roles { Manager }
+import ./state { database, stamp_of }
+import ./tree_path { TreePath }
 
 pub fn add_routes(edit router: http.Router<Text>) {
   router.read("GET /retirements", list)
   router.read("GET /retirements/:id/files", list_files)
   router.stream("GET /retirements/:id/files/*", download)
+
+  // Like a retirement, this is one change however large the folder is.
+  router.with(http.Options { time_limit: 2m, memory: 4 << 30, cpu: 60s }, group => {
+    group.write("POST /retirements/:id/restore", restore)
+  })
 }
 
 pub data RetirementView {
@@ -21,13 +28,14 @@ pub data RetirementView {
   files: Int,
   rescued: Int,
   retired: Stamp,
+  restored: Restoration?,
 }
 
 pub RetirementView is Json
 
 pub fn RetirementView.new(id: Str, retirement: Retirement) -> RetirementView {
-  Retirement { folder, kept, files, rescued, retired } = retirement
-  RetirementView { id, folder, kept, files, rescued, retired }
+  Retirement { folder, kept, files, rescued, retired, restored } = retirement
+  RetirementView { id, folder, kept, files, rescued, retired, restored }
 }
 
 data RetirementList is Json { retirements: List<RetirementView>, next: Text? }
@@ -64,4 +72,31 @@ fn list_files(_: SignedIn<Text>, request: Request, id: Str, wanted: paging.Wante
 fn download(_: SignedIn<Text>, edit out: http.Stream, id: Str, rest: http.Rest, request: Request) {
   row = error.found(database.state().archive.files.get((id, rest.text)))
   file_routes.send(request, rest.text, row.file, edit out)
+}
+
+data Destination is http.Query { to: TreePath? }
+
+fn restore(caller: Manager, request: Request, id: Str, destination: Destination) -> Response {
+  database.write(request, caller, (state, tx) => {
+    retirement = state.archive.restore(
+      edit state.files,
+      id,
+      destination.to,
+      stamp_of(tx),
+    ) catch refusal {
+      fail error_for(refusal)
+    }
+
+    http.json_of(200, RetirementView(id, retirement))
+  })
+}
+
+fn error_for(refusal: archive.Refusal) -> error.Error {
+  match refusal {
+    :no_such_retirement => error.not_found()
+    :already_restored => error.conflict("it has been restored already", "already_restored")
+    :path_taken =>
+      error.conflict("a live file is in the way, so name another folder in ?to=", "path_taken")
+    :path_too_long => error.conflict("a file's path would be too long or deep", "path_too_long")
+  }
 }

@@ -14,7 +14,7 @@ pub Indexes is store.Indexes<Text, File> {
 // Each file under its path.
 pub type Files = store.Table<Text, File, store.InMemory, Indexes>
 
-pub data PathTaken { path: Text }
+pub data PathTaken {}
 
 pub fn is_folder(files: Files, path: Str) -> Bool { files.count_prefix("{path}/") > 0 }
 
@@ -35,7 +35,7 @@ pub fn first_copy(files: Files, sha256: Str, prefix: Str) -> Text? {
 // Returns false, and changes nothing, if the path already has this content.
 pub fn add(edit files: Files, path: TreePath, file: File) -> Bool {
   if files.get(path) is some(there) and there.sha256 == file.sha256 { return false }
-  if not is_vacant(files, path) { fail PathTaken { path } }
+  if not is_vacant(files, path) { fail PathTaken {} }
   files.insert(path, file)
   true
 }

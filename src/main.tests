@@ -301,6 +301,39 @@ test "a clerk can find and download a retired file after a power loss" {
   })
 }
 
+test "a manager restores a folder once, and its rescued files stay" {
+  with_server(() => {
+    manager = hired("wanjiku", "manager")
+    upload_all(manager, "loans/a=ledger old/a=ledger old/b=deed")
+    restore = "/retirements/{retired(manager, "old", "loans")}/restore"
+    expect hired("otieno", "clerk").post(restore, "").status() == 403
+
+    statuses = simulate(only: [], () => tasks.map_index(2, _ => manager.post(restore, "").status()))
+    expect statuses.sorted() == [200, 409]
+    expect live_paths(manager) == ["loans/a", "loans/rescued from old/b", "old/a", "old/b"]
+    expect manager.get("/retirements").text_at("retirements.0.restored.by") == "wanjiku"
+
+    kill()
+    start([])
+    expect download(manager, "old/a") == "ledger" and download(manager, "old/b") == "deed"
+  })
+}
+
+test "a restore that would overwrite a file is refused, and can go elsewhere" {
+  with_server(() => {
+    manager = hired("wanjiku", "manager")
+    upload_all(manager, "loans/a=ledger old/a=ledger old/b=ledger")
+    restore = "/retirements/{retired(manager, "old", "loans")}/restore"
+    upload_all(manager, "old/b=newer")
+    expect manager.post(restore, "").text_at("error") == "path_taken"
+    expect manager.post("{restore}?to=loans/a", "").text_at("error") == "path_taken"
+    expect manager.post("{restore}?to={"n".repeat(1023)}", "").text_at("error") == "path_too_long"
+    expect manager.post("{restore}?to=back/again", "").text_at("restored.to") == "back/again"
+    expect live_paths(manager) == ["back/again/a", "back/again/b", "loans/a", "old/b"]
+    expect download(manager, "old/b") == "newer"
+  })
+}
+
 // The next two tests find each route by themselves. If one of them can't make a request work, send
 // that route one here.
 fn set_up_office(name: Str) -> Customer {
@@ -312,6 +345,7 @@ fn set_up_office(name: Str) -> Customer {
   _ = clerk.get("/files/{name}/loans/a")
   _ = manager.post("/retirements/preview", choices([("{name}/backup", "{name}/loans")]))
   upload_all(clerk, "{name}/old/a={name}_a {name}/old/b={name}_b")
+  _ = manager.post("/retirements/{retired(manager, "{name}/old", "{name}/loans")}/restore", "")
   id = retired(manager, "{name}/old", "{name}/loans")
   _ = clerk.get("/retirements/{id}/files/{name}/old/a")
   Customer {

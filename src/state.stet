@@ -1,4 +1,5 @@
 // The stored data, and the rules that every change to it has to pass.
+import server/attachments { File }
 import server/saved_state { Tx }
 import server/store
 import ./archive { Archive, Stamp }
@@ -39,8 +40,12 @@ pub State is saved_state.Stored {
 
     tx.guard_rule("a live file only leaves for the recoverable area", recoverable)
 
-    none_dropped = retired.all_old_rows(before.archive.files, _ => false)
-    tx.guard_rule("a retired file is kept", none_dropped)
+    kept_until_restored = retired.all_changes(before.archive.files, ((id, path), was, _) => {
+      row = was else return true
+      after.restored_file(id, path)?.sha256 == row.file.sha256
+    })
+
+    tx.guard_rule("a retired file is kept until it's restored", kept_until_restored)
 
     archive_untouched = retirements.all_changes(before.archive.retirements, (_, _, _) => false)
       and retired.all_changes(before.archive.files, (_, _, _) => false)
@@ -49,4 +54,11 @@ pub State is saved_state.Stored {
       archive_untouched or tx.role >= Role.manager.rank,
     )
   }
+}
+
+// The live file at the place to which this retired one was restored.
+fn State.restored_file(self, id: Str, path: Str) -> File? {
+  retirement = try @archive.retirements.get(id)
+  restoration = try retirement.restored
+  @files.get("{restoration.to}{try path.strip_prefix(retirement.folder)}")
 }

@@ -43,7 +43,7 @@ test "no file is deleted" {
   expect broken_rule(:manager, state => state.files.remove("old/a"))
     == "a live file only leaves for the recoverable area"
   expect broken_rule(:manager, state => state.archive.files.remove(("id", "gone/a")))
-    == "a retired file is kept"
+    == "a retired file is kept until it's restored"
 }
 
 test "a clerk can't retire a file" {
