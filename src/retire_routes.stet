@@ -10,12 +10,14 @@ import ./roles { Manager }
 import ./state { database, stamp_of }
 
 pub fn add_routes(edit router: http.Router<Text>) {
-  router.with(http.Options { time_limit: 2m, memory: 4 << 30, max_body: 4 << 20 }, group => {
-    group.read("POST /retirements/preview", preview)
-
-    // However large the folders are, they go in one change, so that none is ever half retired.
-    group.with(http.Options { cpu: 60s }, slow => slow.write("POST /retirements", apply))
-  })
+  // However large the folders are, they go in one change, so that none is ever half retired.
+  router.with(
+    http.Options { time_limit: 2m, memory: 4 << 30, cpu: 60s, max_body: 4 << 20 },
+    group => {
+      group.read("POST /retirements/preview", preview)
+      group.write("POST /retirements", apply)
+    },
+  )
 }
 
 type Choices = List<Choice> where 1 <= it.size <= 1000

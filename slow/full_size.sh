@@ -1,0 +1,19 @@
+#!/bin/sh
+# Runs test/real_server.py with a nearly full store of each shape, and once with the largest file.
+# Build the program first.
+set -e
+top=$(cd "$(dirname "$0")/.." && pwd)
+export PROGRAM="${PROGRAM:-$top/tmp/main}" PORT="${PORT:-8391}"
+scratch=$(mktemp -d)
+trap 'rm -rf "$scratch"' EXIT
+cd "$scratch"
+
+run() {
+  echo "$1"
+  LARGE_FILE_MIB=$2 "$top/test/real_server.py" "$1" 199800
+  rm -r data
+}
+
+run forms 4096
+run snapshots 1
+run deep 1

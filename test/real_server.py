@@ -1,0 +1,133 @@
+#!/usr/bin/env python3
+"""Fills the built server, and then reports, retires, kills it and restores.
+
+Usage: real_server.py [SHAPE [FILES]], in an empty folder, with PROGRAM and PORT set.
+"""
+import hashlib
+import http.client
+import json
+import os
+import subprocess
+import sys
+import time
+from concurrent.futures import ThreadPoolExecutor
+
+LOGIN = {"name": "amina", "password": "a long password"}
+UPLOADERS = 16
+MIB = 1 << 20
+
+
+def forms(count):
+    """Members' folders that all nearly match, since each has nine blank forms, and a backup."""
+    for top in ("old", "backup"):
+        for i in range(count // 2):
+            member, form = divmod(i, 10)
+            yield f"{top}/{member}/{form}", f"form {form}" if form else f"member {member}"
+
+
+def snapshots(count):
+    """Daily copies of 200 files, of which one changes each day."""
+    for i in range(count):
+        day, name = divmod(i, 200)
+        yield f"old/{day}/{name}", f"version {day + name}"
+
+
+def deep(count):
+    """Unique files, each at the end of its own chain of folders, as long as can be rescued."""
+    chain = "/".join(["n" * 33] * 28)
+    for i in range(count):
+        yield f"old/{i}/{chain}/file", f"file {i}"
+
+
+# Each shape, with how many identical, contained and near pairs the report should list.
+SHAPES = {"forms": (forms, [1, 0, 50]), "snapshots": (snapshots, [0, 50, 50]), "deep": (deep, [0, 0, 0])}
+
+
+class Server:
+    def __init__(self):
+        self.headers = {"content-type": "application/json"}
+
+    def start(self):
+        env = dict(os.environ, ADMIN_NAME=LOGIN["name"], ADMIN_PASSWORD=LOGIN["password"])
+        with open("server.log", "a") as log:
+            self.process = subprocess.Popen([env["PROGRAM"]], env=env, stdout=subprocess.PIPE, stderr=log)
+        assert self.process.stdout.readline(), "the server didn't start"
+
+    def kill(self):
+        self.process.kill()
+        self.process.wait()
+
+    def connect(self):
+        return http.client.HTTPConnection("127.0.0.1", int(os.environ["PORT"]), timeout=300)
+
+    def send(self, method, path, body=None, connection=None):
+        connection = connection or self.connect()
+        connection.request(method, path, body, self.headers)
+        reply = connection.getresponse()
+        assert reply.status < 300, (method, path, reply.status, reply.read())
+        return reply
+
+    def call(self, method, path, body=None):
+        began = time.monotonic()
+        text = self.send(method, path, body and json.dumps(body)).read()
+        print(f"{time.monotonic() - began:6.2f} s  {method} {path}", flush=True)
+        return json.loads(text)
+
+    def upload(self, files):
+        connection = self.connect()
+        for path, content in files:
+            self.send("PUT", f"/files/{path}", content, connection).read()
+
+    def hashes_under(self, folder):
+        hashes, cursor = {}, ""
+        while cursor is not None:
+            page = json.load(self.send("GET", f"/files?under={folder}&limit=1000&from={cursor}"))
+            hashes.update((file["path"], file["sha256"]) for file in page["files"])
+            cursor = page.get("next")
+        return hashes
+
+
+def check_large_file(server, mebibytes):
+    chunk = os.urandom(MIB)
+    server.send("PUT", "/files/keep/scan.tif", (chunk for _ in range(mebibytes))).read()
+    reply = server.send("GET", "/files/keep/scan.tif")
+    assert all(reply.read(MIB) == chunk for _ in range(mebibytes)) and not reply.read()
+
+
+def check(server, shape, count):
+    server.headers["authorization"] = "Bearer " + server.call("POST", "/login", LOGIN)["token"]
+    check_large_file(server, int(os.environ.get("LARGE_FILE_MIB", 64)))
+
+    make_files, pair_counts = SHAPES[shape]
+    files = list(make_files(count))
+    with ThreadPoolExecutor(UPLOADERS) as pool:
+        list(pool.map(server.upload, [files[i::UPLOADERS] for i in range(UPLOADERS)]))
+
+    report = server.call("GET", "/matches")
+    assert [len(report[kind]) for kind in ("identical", "contained", "near")] == pair_counts
+    server.call("GET", "/matches?similarity=1&limit=1000")
+
+    order = {"retirements": [{"retire": "old", "keep": "keep"}]}
+    order["fingerprint"] = server.call("POST", "/retirements/preview", order)["fingerprint"]
+    [retirement] = server.call("POST", "/retirements", order)["retirements"]
+    server.kill()
+    server.start()
+
+    sent = {path: hashlib.sha256(content.encode()).hexdigest() for path, content in files}
+    assert not server.hashes_under("old")
+    assert set(server.hashes_under("").values()) >= set(sent.values())
+
+    server.call("POST", f"/retirements/{retirement['id']}/restore")
+    assert server.hashes_under("").items() >= sent.items()
+
+
+def main(shape="forms", count="2000"):
+    server = Server()
+    server.start()
+    try:
+        check(server, shape, int(count))
+    finally:
+        server.kill()
+
+
+main(*sys.argv[1:])
