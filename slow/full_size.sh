@@ -15,5 +15,6 @@ run() {
 }
 
 run forms 4096
+run letters 1
 run snapshots 1
 run deep 1

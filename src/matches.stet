@@ -79,7 +79,9 @@ fn contained_pairs(
 
 fn smallest_container(survey: Survey, folder: Folder, counted: [Bool]) -> FolderId? {
   rarest = survey.contents[folder.contents[0]]
-  containers = rarest.holders.filter(id => contains(survey, survey.folders[id], folder))
+  containers = rarest.holders
+    .map(holder => holder.folder)
+    .filter(id => contains(survey, survey.folders[id], folder))
 
   // Whatever is around a container only repeats its match, even one that's already been counted.
   around = Set.of(containers.filter_map(id => survey.folders[id].parent))
@@ -128,8 +130,9 @@ fn near_pairs(
   best
 }
 
-// Goes through the folder's contents from the rarest, and collects their holders. It stops once a
-// folder that had all the rest would still be too unlike it, or share too little to be listed.
+// Goes through the folder's contents from the rarest, and collects their holders. A holder that's
+// met for the first time shares at most the `rest` of those, and none of its own rarer ones. It's
+// left out if that makes it too unlike the folder, or is too little to be listed.
 fn candidates(
   survey: Survey,
   folder: Folder,
@@ -138,10 +141,14 @@ fn candidates(
 ) -> Set<FolderId> {
   var holders = Set<FolderId>(), rest = all_of(folder)
   for id in folder.contents {
-    if rest.contents * 100 < folder.contents.size * min_similarity { break }
     if bytes_to_beat is some(bytes) and rest.bytes <= bytes { break }
     content = survey.contents[id]
-    holders.extend(content.holders)
+    for holder in content.holders {
+      fewest_between_them = folder.contents.size + holder.rarer_contents
+      if rest.contents * 100 < fewest_between_them * min_similarity { break }
+      holders.add(holder.folder)
+    }
+
     rest.contents -= 1
     rest.bytes -= content.bytes
   }

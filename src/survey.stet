@@ -20,10 +20,13 @@ pub data Folder {
   bytes: Int = 0,                  // The size of those contents, counting each once.
 }
 
+// A folder that has some content, and how many of its contents come before that one.
+pub data Holder { folder: FolderId, rarer_contents: Int }
+
 pub data Content {
   bytes: Int,
-  copies: List<Int> = [],        // The numbers of the files that have it, in order.
-  holders: List<FolderId> = [],  // Every folder with one of those files below it.
+  copies: List<Int> = [],      // The numbers of the files that have it, in order.
+  holders: List<Holder> = [],  // Every folder above those files, by `rarer_contents`.
 }
 
 pub type Survey {
@@ -77,18 +80,19 @@ fn Survey.add_file(edit self, path: Str, edit open: List<FolderId>) {
 
 fn Survey.add_content(edit self, take content: Content) {
   content_id = @contents.size
-  var holders = List<FolderId>()
+  var holders = List<Holder>()
   for file in content.copies {
     var next = @file_folders[file]
     while next is some(id) and @folders[id].contents.last() != content_id {
       edit folder = @folders[id]
+      holders.push(Holder { folder: id, rarer_contents: folder.contents.size })
       folder.contents.push(content_id)
       folder.bytes += content.bytes
-      holders.push(id)
       next = folder.parent
     }
   }
 
+  holders.sort_by_int(holder => holder.rarer_contents)
   @contents.push(Content { ..content, holders })
 }
 

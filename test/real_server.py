@@ -25,6 +25,13 @@ def forms(count):
             yield f"{top}/{member}/{form}", f"form {form}" if form else f"member {member}"
 
 
+def letters(count):
+    """Members' folders that all just miss matching, since each has four letters and its own file."""
+    for i in range(count):
+        member, letter = divmod(i, 5)
+        yield f"old/{member}/{letter}", f"letter {letter}" if letter else f"member {member}"
+
+
 def snapshots(count):
     """Daily copies of 200 files, of which one changes each day."""
     for i in range(count):
@@ -40,7 +47,12 @@ def deep(count):
 
 
 # Each shape, with how many identical, contained and near pairs the report should list.
-SHAPES = {"forms": (forms, [1, 0, 50]), "snapshots": (snapshots, [0, 50, 50]), "deep": (deep, [0, 0, 0])}
+SHAPES = {
+    "forms": (forms, [1, 0, 50]),
+    "letters": (letters, [0, 0, 0]),
+    "snapshots": (snapshots, [0, 50, 50]),
+    "deep": (deep, [0, 0, 0]),
+}
 
 
 class Server:
