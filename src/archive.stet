@@ -70,6 +70,8 @@ pub fn Archive.restore(
   to: TreePath?,
   stamp: Stamp,
 ) -> Retirement {
+  claim live.keeps_all(live_files, old live_files)
+
   var retirement = @retirements.get(id) else fail Refusal.no_such_retirement
   if retirement.restored is not none { fail Refusal.already_restored }
 

@@ -16,7 +16,31 @@ pub type Files = store.Table<Text, File, store.InMemory, Indexes>
 
 pub data PathTaken {}
 
-pub fn is_folder(files: Files, path: Str) -> Bool { files.count_prefix("{path}/") > 0 }
+pub spec fn has_content(files: Files, sha256: Text) -> Bool {
+  any path: Text { files.row(path) is some(file) and file.sha256 == sha256 }
+}
+
+// Whether each file of `before` is still there, under the same path.
+pub spec fn keeps_all(files: Files, before: Files) -> Bool {
+  every path: Text {
+    before.row(path) is none or identical(files.row(path), before.row(path))
+  }
+}
+
+pub fn is_folder(files: Files, path: Str) -> Bool {
+  claim if result {
+    any inner: Text {
+      files.row(inner) is not none and inner.starts_with("{path}/")
+    }
+  }
+
+  first = files.all().with_prefix("{path}/").limit(1).keys().first()
+  prove if first is some(inner) {
+    files.row(inner) is not none and inner.starts_with("{path}/")
+  }
+
+  first is not none
+}
 
 // Whether nothing has this path, and no file is where one of its folders would be.
 pub fn is_vacant(files: Files, path: Str) -> Bool {
@@ -29,11 +53,18 @@ pub fn is_vacant(files: Files, path: Str) -> Bool {
 
 // The first path that starts with `prefix` and has this content.
 pub fn first_copy(files: Files, sha256: Str, prefix: Str) -> Text? {
+  claim if result is some(path) { files.row(path) is some(file) and file.sha256 == sha256 }
+
   files.all_with_key(it => it.content, sha256).with_prefix(prefix).limit(1).keys().first()
 }
 
 // Returns false, and changes nothing, if the path already has this content.
 pub fn add(edit files: Files, path: TreePath, file: File) -> Bool {
+  claim keeps_all(files, old files)
+  claim if succeeds {
+    files.row(path) is some(saved) and saved.sha256 == file.sha256
+  }
+
   if files.get(path) is some(there) and there.sha256 == file.sha256 { return false }
   if not is_vacant(files, path) { fail PathTaken {} }
   files.insert(path, file)

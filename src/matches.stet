@@ -15,12 +15,24 @@ pub type Percent = Int where 1 <= it <= 100
 
 // Returns at most `limit` pairs of each kind.
 pub fn find(survey: Survey, min_similarity: Percent, limit: Limit) -> Matches {
+  claim none_with_own_descendant(survey, result.identical)
+  claim none_with_own_descendant(survey, result.contained)
+  claim none_with_own_descendant(survey, result.near)
+
   largest_first = survey.largest_first()
   Identical { pairs, counted } = identical_pairs(survey, largest_first)
   Matches {
     identical: pairs.first_items(limit),
     contained: contained_pairs(survey, largest_first, counted, limit),
     near: near_pairs(survey, largest_first, counted, min_similarity, limit),
+  }
+}
+
+spec fn none_with_own_descendant(survey: Survey, pairs: [Pair]) -> Bool {
+  every pair in pairs {
+    survey.folders.get(pair.folder) is some(folder)
+      and survey.folders.get(pair.other) is some(other)
+      and not folder.encloses(other)
   }
 }
 

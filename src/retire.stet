@@ -22,19 +22,52 @@ pub type Refusal = no_such_folder | retired_twice | kept_folder_retired | rescue
 
 // Applies the choices together. If it fails, `files` may be half changed and has to be discarded.
 pub fn apply(edit files: live.Files, choices: [Choice]) -> List<Outcome> {
+  // No content loses its last live copy.
+  claim if succeeds {
+    every path: Text {
+      if (old files).row(path) is some(file) { live.has_content(files, file.sha256) }
+    }
+  }
+
+  // A file outside the retired folders is left as it is.
+  claim every path: Text {
+    if (old files).row(path) is not none and not is_retired(path, choices) {
+      identical(files.row(path), (old files).row(path))
+    }
+  }
+
+  // No folder is retired in favor of itself, its descendant or anything else that's leaving.
+  claim if succeeds {
+    every choice in choices { not is_retired("{choice.keep}/", choices) }
+  }
+
   check_choices(files, choices)
   before = copy files
 
   // Every folder goes before anything is rescued. That way no file counts as safe because of a copy
   // that's leaving too, whether in a subfolder or in another of the choices.
   for choice in choices { _ = files.remove_range(:prefix("{choice.retire}/")) }
+  prove every path: Text { files.row(path) is none or not is_retired(path, choices) }
   if not choices.all(choice => live.is_folder(files, choice.keep)) {
     fail Refusal.kept_folder_retired
   }
 
   var outcomes = List<Outcome>()
-  for choice in choices { outcomes.push(rescue_folder(edit files, before, choice)) }
+  for at, choice in choices {
+    invariant every path: Text {
+      if before.row(path) is some(file) {
+        is_retired(path, choices[at..]) or live.has_content(files, file.sha256)
+      }
+    }
+
+    outcomes.push(rescue_folder(edit files, before, choice))
+  }
+
   outcomes
+}
+
+spec fn is_retired(path: Text, choices: [Choice]) -> Bool {
+  any choice in choices { path.starts_with("{choice.retire}/") }
 }
 
 fn check_choices(files: live.Files, choices: [Choice]) {
@@ -50,6 +83,15 @@ fn check_choices(files: live.Files, choices: [Choice]) {
 }
 
 fn rescue_folder(edit files: live.Files, before: live.Files, choice: Choice) -> Outcome {
+  claim live.keeps_all(files, old files)
+  claim if succeeds {
+    every path: Text {
+      if path.starts_with("{choice.retire}/") and before.row(path) is some(file) {
+        live.has_content(files, file.sha256)
+      }
+    }
+  }
+
   shelter = new_shelter(files, before, choice)
   var departures = List<Departure>()
   for (path, file) in before.all().with_prefix("{choice.retire}/").to_list() {
@@ -79,6 +121,9 @@ fn rescue_if_last(
   path: Str,
   file: File,
 ) -> Departure {
+  claim live.keeps_all(files, old files)
+  claim if succeeds { live.has_content(files, file.sha256) }
+
   if live.first_copy(files, file.sha256, "{choice.keep}/") is some(live_copy) {
     return Departure { path, file, fate: :in_kept_folder, live_copy }
   }
