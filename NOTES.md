@@ -4,6 +4,7 @@
 - **Should anything ever be deleted for good?** The spec doesn't say so, so nothing is. A file that was uploaded by mistake stays, and retiring a folder frees no disk space.
 - **Is a file "unique" if the kept folder lacks it, but a third folder has it?** The spec says "found nowhere else", so it isn't carried over. The preview lists it apart, with the place of its other copy.
 - **Does the layout of a folder matter?** The spec ignores filenames, and we take that to cover subfolders' names and repeated copies too. A folder is the set of different contents anywhere below it.
+- **What if someone forgets their password?** The service sends no mail, so there's no reset. They need a new account, under another name.
 
 ## Rules that must always hold
 1. Retiring never removes the last live copy of any content, even when several retirements are applied together or at the same moment.
@@ -13,3 +14,17 @@
 5. Every file of a retired folder can be got back as it was.
 6. No upload, rescue or restore overwrites a file.
 7. Only staff see the files, and only a manager retires or restores a folder.
+
+## Other rules
+- A folder exists only while it has a live file, so empty folders aren't stored.
+- Paths are compared byte for byte, so `Old` and `old` are two folders.
+- An empty file is a content like any other.
+- Of identical folders, the shallowest is the `other`, and then the first by path. That's no advice on which to keep.
+- A match isn't repeated for the folders around it. So if `old` is identical to `loans/2019`, it isn't also listed as contained in `loans`.
+- A contained or near pair may have an identical pair inside it. Both are listed, and the outer one's `shared` includes the inner one's.
+- A manager may retire any folder in favor of any other, whether or not the report pairs them.
+- A request is refused if nothing would be left of a folder that it keeps. That covers a circle, and a chain such as a for b and b for c, where the manager should keep c for both. It's also refused if two folders to retire overlap.
+- Rescued files go in a new folder inside the kept one, `rescued from NAME` or else `rescued from NAME (2)` and so on, with their layout intact. If such a path would be too long or deep, the request is refused.
+- Each content is rescued once: by the first retirement in the request that has it, under its first path there.
+- A retirement can be restored once, and its rescued copies stay. If any other file is in the way, nothing is restored.
+- Nobody signs up by themselves. Managers and admins add accounts up to their own role, and shut out those below it. Whoever adds an account knows its first password.
