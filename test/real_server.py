@@ -132,6 +132,11 @@ def check(server, shape, count):
     server.call("POST", f"/retirements/{retirement['id']}/restore")
     assert server.hashes_under("").items() >= sent.items()
 
+    # As many retirements as one request may have.
+    folders = sorted({"/".join(path.split("/")[:2]) for path in sent})[:1000]
+    server.call("POST", "/retirements", {"retirements": [{"retire": f, "keep": "keep"} for f in folders]})
+    assert set(server.hashes_under("").values()) >= set(sent.values())
+
 
 def main(shape="forms", count="2000"):
     server = Server()
