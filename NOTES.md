@@ -19,7 +19,8 @@
 - A folder exists only while it has a live file, so empty folders aren't stored.
 - Paths are compared byte for byte, so `Old` and `old` are two folders.
 - An empty file is a content like any other.
-- Of identical folders, the shallowest is the `other`, and then the first by path. That's no advice on which to keep.
+- Of identical folders, the shallowest is the `other`, and then the one whose files are listed first, so `old (2)` comes before `old`. That's no advice on which to keep.
+- The smallest container is the one with the fewest bytes, and then the one whose files are listed first.
 - A match isn't repeated for the folders around it. So if `old` is identical to `loans/2019`, it isn't also listed as contained in `loans`.
 - A contained or near pair may have an identical pair inside it. Both are listed, and the outer one's `shared` includes the inner one's.
 - A manager may retire any folder in favor of any other, whether or not the report pairs them.

@@ -1,5 +1,6 @@
 import ./live
-import ./sample { DrawnFile }
+import ./sample { DrawnFile, DrawnFolder }
+import ./tree_path
 
 fn named(survey: Survey, pairs: [Pair], sign: Str) -> List<Text> {
   pairs.map(pair => "{survey.path(pair.folder)} {sign} {survey.path(pair.other)}")
@@ -41,6 +42,12 @@ test "matches inside an identical pair aren't counted again" {
 test "the outermost contained folder is paired with its smallest container" {
   expect report("old/p/1=x old/q/1=y new/a/1=x new/a/2=y new/a/3=z new/4=w") == "old < new/a"
   expect report("a/1=x b/1=x b/2=y c/1=x c/2=y c/3=z") == "b < c, a < b"
+  expect report("a/1=x b/1=x b/2=large c/1=x c/2=y c/3=z") == "a < c"
+}
+
+test "of two folders that tie, the other is the one whose files are listed first" {
+  expect report("a/1=x b/1=x b/2=y c/1=x c/2=z") == "a < b"
+  expect report("old/1=x old.bak/1=x") == "old = old.bak"
 }
 
 test "a folder is contained in its ancestor only by the ancestor's other files" {
@@ -83,6 +90,10 @@ fn bytes_of(files: live.Files, contents: Set<Text>) -> Int {
   contents.keys().sum(hash => sizes[hash])
 }
 
+fn measure(files: live.Files, contents: Set<Text>) -> Shared {
+  Shared { contents: contents.size, bytes: bytes_of(files, contents) }
+}
+
 fn all_folders(files: live.Files) -> List<Text> {
   var folders = Set<Text>()
   for path in files.all().keys() {
@@ -107,7 +118,7 @@ test "identical pairs are true, counted once and all found" (drawn: List<DrawnFi
   for at, pair in found.identical {
     (folder, other) = (survey.path(pair.folder), survey.path(pair.other))
     expect are_unrelated(folder, other) and hashes(files, folder) == hashes(files, other)
-    expect pair.shared.bytes == bytes_of(files, hashes(files, folder))
+    expect pair.shared == measure(files, hashes(files, folder))
     for second_at, second in found.identical {
       expect not is_within(survey.path(second.other), folder)
       expect second_at == at or not is_within(survey.path(second.folder), folder)
@@ -128,28 +139,31 @@ fn is_contained(files: live.Files, folder: Str, other: Str) -> Bool {
   Set.of(left.map(((_, file)) => copy file.sha256)).has_all(hashes(files, folder))
 }
 
-test "contained pairs are true, outermost and all found" (drawn: List<DrawnFile>) {
+test "contained pairs are true, outermost, all found and name the smallest container" (
+  drawn: List<DrawnFile>,
+) {
   files = sample.drawn_files(drawn)
   survey = Survey(files, "")
   found = find(survey, 80, 1000)
   left = uncounted_folders(files, survey, found)
 
-  var expected = Map<Text, List<Text>>()
+  var expected = Map<Text, Text>()
   for folder in left.sorted_by(path => path.size) {
     if expected.any((outer, _) => is_within(folder, outer)) { continue }
     containers = all_folders(files).filter(other => is_contained(files, folder, other))
     innermost = containers.filter(
       other => left.has(other) and containers.count(inner => is_within(inner, other)) == 1
     )
-    if not innermost.is_empty() { expected[folder] = innermost }
+    expected[folder] =
+      innermost.min_by(other => (bytes_of(files, hashes(files, other)), "{other}/")) else continue
   }
 
   expect found.contained.map(pair => "{survey.path(pair.folder)}").sorted()
     == expected.keys().sorted()
   expect found.contained.map(pair => -pair.shared.bytes).is_sorted()
   for pair in found.contained {
-    expect expected[survey.path(pair.folder)].has(survey.path(pair.other))
-    expect pair.shared.bytes == bytes_of(files, hashes(files, survey.path(pair.folder)))
+    expect expected[survey.path(pair.folder)] == survey.path(pair.other)
+    expect pair.shared == measure(files, hashes(files, survey.path(pair.folder)))
   }
 }
 
@@ -188,6 +202,8 @@ test "near pairs are those that comparing every two folders finds" (
   var reported = List<(Text, Text, Int)>()
   for pair in found.near {
     (a, b) = (survey.path(pair.folder), survey.path(pair.other))
+    expect pair.shared == measure(files, hashes(files, a).intersection(hashes(files, b)))
+    expect bytes_of(files, hashes(files, a)) <= bytes_of(files, hashes(files, b))
     reported.push(if a < b { (a, b, pair.shared.bytes) } else { (b, a, pair.shared.bytes) })
   }
 
@@ -203,5 +219,33 @@ test "a limit keeps the largest pairs" (drawn: List<DrawnFile>) {
     expect cut.identical == whole.identical.first_items(limit)
     expect cut.contained == whole.contained.first_items(limit)
     expect cut.near == whole.near.first_items(limit)
+  }
+}
+
+// The tests above hold the second report to the model.
+test "a report under a folder is that of a store with nothing else in it" (
+  drawn: List<DrawnFile>,
+  under: DrawnFolder,
+  percent: Percent,
+) {
+  // Few drawn files fall under any one folder, so each is put there as well.
+  var files = sample.drawn_files(drawn)
+  for file in drawn { files.put("{under.path()}/{file.path()}", file.file()) }
+  var alone = copy files
+  for path in files.all().keys() {
+    if not is_within(path, under.path()) { alone.remove(path) }
+  }
+
+  (survey, survey_alone) = (Survey(files, tree_path.prefix(under.path())), Survey(alone, ""))
+  (found, found_alone) = (find(survey, percent, 1000), find(survey_alone, percent, 1000))
+  expect found == found_alone
+
+  // The survey has only a part of each folder around `under`, so no pair may name one of those.
+  for pair in found.identical + found.contained + found.near {
+    for id in [pair.folder, pair.other] {
+      path = survey.path(id)
+      expect path == survey_alone.path(id) and is_within(path, under.path())
+      expect all_of(survey.folders[id]) == measure(files, hashes(files, path))
+    }
   }
 }

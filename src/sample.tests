@@ -1,5 +1,5 @@
 // Builds small stores for tests.
-import server/attachments { fake_file }
+import server/attachments { File, fake_file }
 import server/store
 import ./live
 
@@ -18,6 +18,10 @@ pub fn files(listing: Str) -> live.Files {
 // and "a/b".
 const names: List<Text> = ["a", "a.b", "b"]
 
+// Some have the same size, and some add up to the size of another, so that a size never stands in
+// for a content, and folders often tie.
+const contents: List<Text> = ["x", "y", "", "xx", "yy", "xxx", "xxxxxxx"]
+
 pub data DrawnFolder { top: u8, middle: u8?, bottom: u8? }
 pub data DrawnFile { folder: DrawnFolder, name: u8, content: u8 }
 
@@ -27,10 +31,14 @@ pub fn DrawnFolder.path(self) -> Text {
     .join("/")
 }
 
+pub fn DrawnFile.path(self) -> Text { "{@folder.path()}/{@name % 4}" }
+
+pub fn DrawnFile.file(self) -> File { fake_file(contents[Int(@content) % contents.size]) }
+
 pub fn drawn_files(drawn: [DrawnFile]) -> live.Files {
   var all: live.Files = store.Table()
   for file in drawn {
-    all.put("{file.folder.path()}/{file.name % 4}", fake_file("x".repeat(file.content % 7)))
+    all.put(file.path(), file.file())
   }
 
   all
