@@ -213,6 +213,42 @@ test "a retirement that names a preview is refused once that's out of date" {
   })
 }
 
+test "a preview goes out of date by changes outside the retired folder too" {
+  with_server(() => {
+    manager = log_in("amina")
+    upload_all(manager, "loans/a=ledger hr/b=cv audit/c=report old/b=cv old/d=deed")
+    stale = previewed(manager, "old", "loans")
+    match each("kept", "third", "shelter", "moved") {
+      "kept" => upload_all(manager, "loans/b=cv")
+      "third" => upload_all(manager, "audit/d=deed")
+      "shelter" => upload_all(manager, "loans/rescued%20from%20old/e=minutes")
+      else => _ = retired(manager, "hr", "audit")
+    }
+
+    before = live_paths(manager)
+    expect manager.post("/retirements", stale).text_at("error") == "stale_preview"
+    expect live_paths(manager) == before
+  })
+}
+
+test "an upload that races a previewed retirement is never retired unseen" {
+  with_server(() => {
+    manager = log_in("amina")
+    upload_all(manager, "loans/a=ledger old/a=ledger")
+    order = previewed(manager, "old", "loans")
+    statuses = simulate(only: [], () => tasks.map_index(2, i => match i {
+      0 => upload(manager, "old/b", "deed").status()
+      else => manager.post("/retirements", order).status()
+    }))
+
+    if statuses == [201, 201] {
+      expect live_paths(manager) == ["loans/a", "old/b"]
+    } else {
+      expect statuses == [201, 409] and live_paths(manager) == ["loans/a", "old/a", "old/b"]
+    }
+  })
+}
+
 // Previews one retirement, and returns the body that applies just what was shown.
 fn previewed(manager: TestClient, retire: Str, keep: Str) -> Text {
   fingerprint =

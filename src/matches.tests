@@ -1,5 +1,5 @@
 import ./live
-import ./sample { DrawnFile, DrawnFolder }
+import ./sample { DrawnFile, DrawnFolder, all_folders }
 import ./tree_path
 
 fn named(survey: Survey, pairs: [Pair], sign: Str) -> List<Text> {
@@ -92,17 +92,6 @@ fn bytes_of(files: live.Files, contents: Set<Text>) -> Int {
 
 fn measure(files: live.Files, contents: Set<Text>) -> Shared {
   Shared { contents: contents.size, bytes: bytes_of(files, contents) }
-}
-
-fn all_folders(files: live.Files) -> List<Text> {
-  var folders = Set<Text>()
-  for path in files.all().keys() {
-    for at, byte in path.bytes {
-      if byte == '/' { folders.add(path[..at]) }
-    }
-  }
-
-  folders.keys()
 }
 
 // Every folder that isn't within one that's reported as an identical copy.

@@ -2,6 +2,7 @@
 import server/attachments { File, fake_file }
 import server/store
 import ./live
+import ./retire { Choice }
 
 // Takes words such as "old/a=text", each a file's path and its content.
 pub fn files(listing: Str) -> live.Files {
@@ -37,9 +38,31 @@ pub fn DrawnFile.file(self) -> File { fake_file(contents[Int(@content) % content
 
 pub fn drawn_files(drawn: [DrawnFile]) -> live.Files {
   var all: live.Files = store.Table()
-  for file in drawn {
-    all.put(file.path(), file.file())
-  }
+  for file in drawn { all.put(file.path(), file.file()) }
 
   all
+}
+
+pub fn all_folders(files: live.Files) -> List<Text> {
+  var folders = Set<Text>()
+  for path in files.all().keys() {
+    for at, byte in path.bytes {
+      if byte == '/' { folders.add(path[..at]) }
+    }
+  }
+
+  folders.keys()
+}
+
+// A retirement of one of a store's own folders for another. Far fewer of these are refused than of
+// two folders that are drawn by name.
+pub data DrawnChoice { retire: u8, keep: u8 }
+
+pub fn drawn_choices(files: live.Files, drawn: [DrawnChoice]) -> List<Choice> {
+  folders = all_folders(files)
+  if folders.is_empty() { return [] }
+  drawn.map(choice => Choice {
+    retire: folders[Int(choice.retire) % folders.size],
+    keep: folders[Int(choice.keep) % folders.size],
+  })
 }
