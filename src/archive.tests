@@ -1,5 +1,5 @@
 import ./retire { Choice }
-import ./sample { DrawnFile }
+import ./sample { DrawnChoice, DrawnFile, DrawnFolder }
 
 const stamp = Stamp { by: "wanjiku", at: Moment.epoch() }
 
@@ -24,4 +24,128 @@ test "restoring undoes retirements in any order, apart from the rescued copies" 
 
   _ = files.remove_range(:prefix("keep/rescued from "))
   expect files.all().to_list() == before.all().to_list() and archive.files.size() == 0
+}
+
+test "a restore is refused if any one path would be too long or deep" {
+  (inner, longest) = each(("n".repeat(1000), "n".repeat(23)), ("n/".repeat(29) + "n", "n/n"))
+  var files = sample.files("old/a=x old/{inner}=y keep/a=x keep/b=y"), archive = Archive {}
+  outcomes = retire.apply(edit files, [Choice { retire: "old", keep: "keep" }])
+  _ = archive.add("id", outcomes[0], stamp)
+  if each(true, false) {
+    expect archive.restore(edit files, "id", longest, stamp) succeeds
+  } else {
+    expect archive.restore(edit files, "id", "{longest}/n", stamp) fails :path_too_long
+  }
+}
+
+// The rest compares the live files and the archive with a plain model, through any history.
+
+// An upload or a restore may name a file's path as its folder, or the other way round.
+type Step =
+  | upload(DrawnFile)
+  | upload_at_folder(DrawnFile)
+  | retire(DrawnChoice)
+  | restore(u8)
+  | restore_to(u8, DrawnFolder)
+  | restore_to_file(u8, DrawnFile)
+
+// Each file's path, and its hash.
+type Listing = Map<Text, Text>
+
+data ModelRetirement { folder: Text, files: Listing, restored_to: Text? = none }
+data Model { live: Listing, retired: List<ModelRetirement> = [] }
+data Real { files: live.Files, archive: Archive = Archive {} }
+
+fn listing(files: live.Files) -> Listing {
+  Map.of(files.all().to_list(), ((path, file)) => (copy path, copy file.sha256))
+}
+
+fn Model.has_room(self, path: Str, hash: Str) -> Bool {
+  @live.all((other, its_hash) => {
+    if other == path { return its_hash == hash }
+    not other.starts_with("{path}/") and not path.starts_with("{other}/")
+  })
+}
+
+fn upload(edit real: Real, edit model: Model, path: Str, file: File) {
+  if model.has_room(path, file.sha256) {
+    expect live.add(edit real.files, path, file) == not model.live.has(path)
+    model.live[path] = file.sha256
+  } else {
+    expect live.add(edit real.files, path, file) fails live.PathTaken {}
+  }
+}
+
+// Which retirements are accepted, and what they rescue, is tested beside that code.
+fn retire_one(edit real: Real, edit model: Model, drawn: DrawnChoice) {
+  var files = copy real.files
+  outcomes = retire.apply(edit files, sample.drawn_choices(files, [drawn])) catch _ { return }
+  outcome = outcomes.first() else return
+  real.files = files
+  _ = real.archive.add("{model.retired.size}", outcome, stamp)
+
+  folder = outcome.choice.retire
+  var inside = copy model.live
+  inside.retain((path, _) => path.starts_with("{folder}/"))
+  model.live.retain((path, _) => not inside.has(path))
+  for gone in outcome.departures.filter(gone => gone.fate is :rescued) {
+    model.live[gone.live_copy] = inside[gone.path]
+  }
+
+  model.retired.push(ModelRetirement { folder, files: inside })
+}
+
+// Returns why it's refused, if it is.
+fn Model.restore(edit self, at: Int, to: TreePath?) -> Refusal? {
+  retirement = @retired.get(at) else return :no_such_retirement
+  if retirement.restored_to is not none { return :already_restored }
+
+  folder: Text = to else retirement.folder
+  back =
+    retirement.files.map((path, hash) => ("{folder}{path[retirement.folder.size..]}", copy hash))
+  if not back.all(((path, hash)) => @has_room(path, hash)) { return :path_taken }
+
+  for (path, hash) in back { @live[path] = hash }
+  @retired[at].files = Map()
+  @retired[at].restored_to = folder
+  none
+}
+
+fn restore(edit real: Real, edit model: Model, pick: u8, to: TreePath?) {
+  at = Int(pick) % (model.retired.size + 1)
+  expected = model.restore(at, to)
+  var draft = copy real  // The store discards a change that fails.
+  _ = draft.archive.restore(edit draft.files, "{at}", to, stamp) catch refusal {
+    expect expected == refusal
+    return
+  }
+
+  expect expected is none
+  real = draft
+}
+
+test "every retired file is kept, and comes back wherever there's room for it" (
+  drawn: List<DrawnFile>,
+  opening: [DrawnChoice; 2],
+  steps: List<Step>,
+) {
+  var real = Real { files: sample.drawn_files(drawn) }
+  var model = Model { live: listing(real.files) }
+  for step in opening.map(choice => Step.retire(choice)) + steps {
+    match step {
+      :upload(new) => upload(edit real, edit model, new.path(), new.file())
+      :upload_at_folder(new) => upload(edit real, edit model, new.folder.path(), new.file())
+      :retire(choice) => retire_one(edit real, edit model, choice)
+      :restore(pick) => restore(edit real, edit model, pick, none)
+      :restore_to(pick, to) => restore(edit real, edit model, pick, to.path())
+      :restore_to_file(pick, to) => restore(edit real, edit model, pick, to.path())
+    }
+
+    expect listing(real.files) == model.live
+    for at, retirement in model.retired {
+      rows = real.archive.files.all().under("{at}").to_list()
+      expect Map.of(rows, ((key, row)) => (copy key.1, copy row.file.sha256)) == retirement.files
+      expect real.archive.retirements.get("{at}")?.restored?.to == retirement.restored_to
+    }
+  }
 }
