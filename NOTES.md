@@ -28,4 +28,5 @@
 - Rescued files go in a new folder inside the kept one, `rescued from NAME` or else `rescued from NAME (2)` and so on, with their layout intact. If such a path would be too long or deep, the request is refused.
 - Each content is rescued once: by the first retirement in the request that has it, under its first path there.
 - A retirement can be restored once, and its rescued copies stay. If any other file is in the way, nothing is restored.
+- Once the store has 200,000 uploaded files, live or retired, a new one gets 507. Rescued copies don't count, so retiring and restoring still work, and so does sending a file again.
 - Nobody signs up by themselves. Managers and admins add accounts up to their own role, and shut out those below it. Whoever adds an account knows its first password.

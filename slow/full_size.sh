@@ -1,5 +1,5 @@
 #!/bin/sh
-# Runs test/real_server.py with a nearly full store of each shape, and once with the largest file.
+# Runs test/real_server.py with a full store of each shape, and once with the largest file.
 # Build the program first.
 set -e
 top=$(cd "$(dirname "$0")/.." && pwd)
@@ -10,7 +10,7 @@ cd "$scratch"
 
 run() {
   echo "$1"
-  LARGE_FILE_MIB=$2 "$top/test/real_server.py" "$1" 199800
+  LARGE_FILE_MIB=$2 "$top/test/real_server.py" "$1" 199800 full
   rm -r data
 }
 

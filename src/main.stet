@@ -18,9 +18,14 @@ import ./retire_routes
 import ./roles { Role }
 import ./state { database }
 
-const store_options = saved_state.Options {
-  files: attachments.Options { max_bytes_per_owner: system.no_limit, max_files_per_owner: 200_000 },
-  max_change_bytes: system.no_limit,  // One retirement may move nearly every file.
+fn store_options(max_files: Int) -> saved_state.Options {
+  saved_state.Options {
+    files: attachments.Options {
+      max_bytes_per_owner: system.no_limit,
+      max_files_per_owner: max_files,
+    },
+    max_change_bytes: system.no_limit,  // One retirement may move nearly every file.
+  }
 }
 
 fn add_routes(edit router: http.Router<Text>) {
@@ -36,7 +41,9 @@ fn sign_in(request: http.SignInRequest) -> auth.SignIn<Text> {
   members.identify_caller(request, database.members())
 }
 
-fn main() {
+fn main() { serve(max_files: 200_000) }
+
+fn serve(max_files: Int) {
   system.private_file_modes()  // so that this machine's other users can't read what it saves
   host = settings.host("HOST") else "127.0.0.1"
   port = settings.port("PORT") else 8080
@@ -48,7 +55,7 @@ fn main() {
 
   // Check the settings first, since opening the data may upgrade it, and that can't be undone.
   http_config.validate(host)
-  with saved_state.Store = database.open(store_options) {
+  with saved_state.Store = database.open(store_options(max_files)) {
     members.add_admin_from_env("ADMIN_NAME", "ADMIN_PASSWORD", database, Role.admin.rank)
     cores.each(config.core_count(port), _ => {
       http.serve(

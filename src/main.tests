@@ -8,9 +8,9 @@ import ./retire { Choice }
 
 with scenarios
 
-fn with_server(scene: fn()) {
-  scenarios.run(main, settings: ["ADMIN_NAME=amina", "ADMIN_PASSWORD=amina password"], scene)
-}
+const first_admin: [Str] = ["ADMIN_NAME=amina", "ADMIN_PASSWORD=amina password"]
+
+fn with_server(scene: fn()) { scenarios.run(main, settings: first_admin, scene) }
 
 fn log_in(name: Str) -> TestClient {
   as_user(name)
@@ -367,6 +367,52 @@ test "a restore that would overwrite a file is refused, and can go elsewhere" {
     expect manager.post("{restore}?to=back/again", "").text_at("restored.to") == "back/again"
     expect live_paths(manager) == ["back/again/a", "back/again/b", "loans/a", "old/b"]
     expect download(manager, "old/b") == "newer"
+  })
+}
+
+fn with_room_for(max_files: Int, scene: fn()) {
+  scenarios.run(() => {
+    serve(max_files)
+    0
+  }, settings: first_admin, scene)
+}
+
+// slow/full_size.sh does this at the real limit.
+test "a full store refuses new files, and still retires and restores" {
+  with_room_for(4, () => {
+    (manager, clerk) = (log_in("amina"), hired("otieno", "clerk"))
+    upload_all(manager, "loans/a=ledger old/a=ledger")
+    upload_all(clerk, "old/b=deed old/c=cv")
+    expect_full(clerk)
+    expect upload(clerk, "old/b", "deed").status() == 200
+
+    id = retired(manager, "old", "loans")
+    expect live_paths(clerk) == ["loans/a", "loans/rescued from old/b", "loans/rescued from old/c"]
+    expect_full(clerk)
+    kill()
+    start([])
+    expect_full(clerk)
+
+    expect manager.post("/retirements/{id}/restore", "").status() == 200
+    expect live_paths(clerk).map(path => download(clerk, path))
+      == ["ledger", "deed", "cv", "ledger", "deed", "cv"]
+    expect_full(manager)
+  })
+}
+
+fn expect_full(client: TestClient) {
+  refused = upload(client, "new/a", "minutes")
+  expect refused.status() == 507 and refused.text_at("error") == "too_many_files"
+  expect client.get("/files/new/a").status() == 404
+}
+
+test "of the uploads that race for the last place in the store, one gets it" {
+  with_room_for(2, () => {
+    amina = log_in("amina")
+    upload_all(amina, "old/a=ledger")
+    statuses =
+      simulate(only: [], () => tasks.map_index(3, i => upload(amina, "old/{i}", "{i}").status()))
+    expect statuses.sorted() == [201, 507, 507] and live_paths(amina).size == 2
   })
 }
 

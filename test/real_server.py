@@ -1,7 +1,8 @@
 #!/usr/bin/env python3
 """Fills the built server, and then reports, retires, kills it and restores.
 
-Usage: real_server.py [SHAPE [FILES]], in an empty folder, with PROGRAM and PORT set.
+Usage: real_server.py [SHAPE [FILES [full]]], in an empty folder, with PROGRAM and PORT set.
+With "full", it tops the store up to its limit first.
 """
 import hashlib
 import http.client
@@ -15,6 +16,7 @@ from concurrent.futures import ThreadPoolExecutor
 LOGIN = {"name": "amina", "password": "a long password"}
 UPLOADERS = 16
 MIB = 1 << 20
+MAX_FILES = 200_000
 
 
 def forms(count):
@@ -106,7 +108,14 @@ def check_large_file(server, mebibytes):
     assert all(reply.read(MIB) == chunk for _ in range(mebibytes)) and not reply.read()
 
 
-def check(server, shape, count):
+def check_upload_refused(server):
+    connection = server.connect()
+    connection.request("PUT", "/files/keep/extra", "one too many", server.headers)
+    reply = connection.getresponse()
+    assert (reply.status, json.load(reply)["error"]) == (507, "too_many_files")
+
+
+def check(server, shape, count, is_full):
     server.headers["authorization"] = "Bearer " + server.call("POST", "/login", LOGIN)["token"]
     check_large_file(server, int(os.environ.get("LARGE_FILE_MIB", 64)))
 
@@ -114,6 +123,11 @@ def check(server, shape, count):
     files = list(make_files(count))
     with ThreadPoolExecutor(UPLOADERS) as pool:
         list(pool.map(server.upload, [files[i::UPLOADERS] for i in range(UPLOADERS)]))
+
+    if is_full:
+        stored = len(files) + 1  # with the large file
+        server.upload((f"keep/{i}", f"filler {i}") for i in range(stored, MAX_FILES))
+        check_upload_refused(server)
 
     report = server.call("GET", "/matches")
     assert [len(report[kind]) for kind in ("identical", "contained", "near")] == pair_counts
@@ -124,6 +138,8 @@ def check(server, shape, count):
     [retirement] = server.call("POST", "/retirements", order)["retirements"]
     server.kill()
     server.start()
+    if is_full:
+        check_upload_refused(server)
 
     sent = {path: hashlib.sha256(content.encode()).hexdigest() for path, content in files}
     assert not server.hashes_under("old")
@@ -138,11 +154,11 @@ def check(server, shape, count):
     assert set(server.hashes_under("").values()) >= set(sent.values())
 
 
-def main(shape="forms", count="2000"):
+def main(shape="forms", count="2000", fill=""):
     server = Server()
     server.start()
     try:
-        check(server, shape, int(count))
+        check(server, shape, int(count), fill == "full")
     finally:
         server.kill()
 
