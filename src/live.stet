@@ -20,6 +20,12 @@ pub spec fn has_content(files: Files, sha256: Text) -> Bool {
   any path: Text { files.row(path) is some(file) and file.sha256 == sha256 }
 }
 
+pub spec fn has_folder(files: Files, folder: Str) -> Bool {
+  any path: Text {
+    files.row(path) is not none and path.starts_with("{folder}/")
+  }
+}
+
 // Whether each file of `before` is still there, under the same path.
 pub spec fn keeps_all(files: Files, before: Files) -> Bool {
   every path: Text {
@@ -27,12 +33,12 @@ pub spec fn keeps_all(files: Files, before: Files) -> Bool {
   }
 }
 
+pub spec fn is_new(path: Text, files: Files, before: Files) -> Bool {
+  before.row(path) is none and files.row(path) is not none
+}
+
 pub fn is_folder(files: Files, path: Str) -> Bool {
-  claim if result {
-    any inner: Text {
-      files.row(inner) is not none and inner.starts_with("{path}/")
-    }
-  }
+  claim result == has_folder(files, path)
 
   first = files.all().with_prefix("{path}/").limit(1).keys().first()
   prove if first is some(inner) {
@@ -44,6 +50,8 @@ pub fn is_folder(files: Files, path: Str) -> Bool {
 
 // Whether nothing has this path, and no file is where one of its folders would be.
 pub fn is_vacant(files: Files, path: Str) -> Bool {
+  claim if result { files.row(path) is none and not has_folder(files, path) }
+
   for at, byte in path.bytes {
     if byte == '/' and files.has(path[..at]) { return false }
   }
@@ -53,7 +61,15 @@ pub fn is_vacant(files: Files, path: Str) -> Bool {
 
 // The first path that starts with `prefix` and has this content.
 pub fn first_copy(files: Files, sha256: Str, prefix: Str) -> Text? {
-  claim if result is some(path) { files.row(path) is some(file) and file.sha256 == sha256 }
+  claim if result is some(path) {
+    path.starts_with(prefix) and files.row(path)?.sha256 == sha256
+  }
+
+  claim if result is none {
+    every path: Text {
+      not (path.starts_with(prefix) and files.row(path)?.sha256 == sha256)
+    }
+  }
 
   files.all_with_key(it => it.content, sha256).with_prefix(prefix).limit(1).keys().first()
 }

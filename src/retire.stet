@@ -1,5 +1,7 @@
 // Takes folders out of the live files, and rescues what would be lost with them. A preview runs the
 // same code on a copy of the files.
+part proofs/retire
+
 import codec
 import json { Json }
 import sha256
@@ -41,6 +43,29 @@ pub fn apply(edit files: live.Files, choices: [Choice]) -> List<Outcome> {
     every choice in choices { not is_retired("{choice.keep}/", choices) }
   }
 
+  // Each choice has an outcome, which lists just its folder's files and is right about each.
+  claim if succeeds {
+    result.size == choices.size and every at, outcome in result {
+      outcome.choice == choices[at]
+        and outcome.lists_folder(old files)
+        and outcome.is_true_of(files)
+    }
+  }
+
+  // The retired folders are gone, and the only new files are the rescued ones.
+  claim every path: Text {
+    if succeeds and is_retired(path, choices) { files.row(path) is none }
+  }
+
+  claim if succeeds {
+    every path: Text {
+      live.is_new(path, files, old files) == any outcome in result { outcome.rescues_to(path) }
+    }
+  }
+
+  // Fair choices are accepted, if there's a path for each rescued file.
+  claim if are_fair(choices, old files) { succeeds or fails Refusal.rescue_path_too_long }
+
   check_choices(files, choices)
   before = copy files
 
@@ -60,17 +85,27 @@ pub fn apply(edit files: live.Files, choices: [Choice]) -> List<Outcome> {
       }
     }
 
+    invariant outcomes.size == at and every done, outcome in outcomes {
+      outcome.choice == choices[done] and outcome.lists_folder(before) and outcome.is_true_of(files)
+    }
+
+    invariant every path: Text { files.row(path) is none or not is_retired(path, choices) }
+    invariant every path: Text {
+      live.is_new(path, files, before) == any outcome in outcomes { outcome.rescues_to(path) }
+    }
+
     outcomes.push(rescue_folder(edit files, before, choice))
   }
 
   outcomes
 }
 
-spec fn is_retired(path: Text, choices: [Choice]) -> Bool {
-  any choice in choices { path.starts_with("{choice.retire}/") }
-}
-
 fn check_choices(files: live.Files, choices: [Choice]) {
+  claim if are_fair(choices, files) { succeeds }
+  claim if succeeds {
+    every choice in choices { live.has_folder(files, choice.retire) }
+  }
+
   for at, choice in choices {
     if not live.is_folder(files, choice.retire) or not live.is_folder(files, choice.keep) {
       fail Refusal.no_such_folder
@@ -83,19 +118,53 @@ fn check_choices(files: live.Files, choices: [Choice]) {
 }
 
 fn rescue_folder(edit files: live.Files, before: live.Files, choice: Choice) -> Outcome {
+  claim succeeds or fails Refusal.rescue_path_too_long
   claim live.keeps_all(files, old files)
+  claim adds_only_new_contents(files, old files)
   claim if succeeds {
     every path: Text {
-      if path.starts_with("{choice.retire}/") and before.row(path) is some(file) {
-        live.has_content(files, file.sha256)
-      }
+      live.is_new(path, files, old files) == result.rescues_to(path)
     }
+  }
+
+  claim if succeeds {
+    every gone in result.departures {
+      if gone.fate is :rescued { is_in_new_folder(gone.live_copy, before, choice.keep) }
+    }
+  }
+
+  claim if succeeds {
+    result.choice == choice and result.lists_folder(before) and result.is_true_of(files)
   }
 
   shelter = new_shelter(files, before, choice)
   var departures = List<Departure>()
-  for (path, file) in before.all().with_prefix("{choice.retire}/").to_list() {
+  rows = before.all().with_prefix("{choice.retire}/").to_list()
+  for at, (path, file) in rows {
+    invariant live.keeps_all(files, old files) and adds_only_new_contents(files, old files)
+    invariant departures.size == at
+    invariant every new: Text {
+      live.is_new(new, files, old files)
+        == any gone in departures { gone.fate is :rescued and gone.live_copy == new }
+    }
+
+    invariant every gone in departures {
+      if gone.fate is :rescued { gone.live_copy.starts_with("{shelter}/") }
+    }
+
+    invariant every done, gone in departures {
+      gone.path == rows[done].0 and identical(gone.file, rows[done].1)
+    }
+
+    invariant every gone in departures { gone.is_true_of(files, choice.keep) }
+
     departures.push(rescue_if_last(edit files, choice, shelter, path, file))
+  }
+
+  prove every gone in departures {
+    if gone.fate is :rescued { is_in_new_folder(gone.live_copy, before, choice.keep) }
+  } by {
+    is_new_below(gone.live_copy, shelter, before, choice.keep)
   }
 
   Outcome { choice, departures }
@@ -104,6 +173,8 @@ fn rescue_folder(edit files: live.Files, before: live.Files, choice: Choice) -> 
 // Names the folder for rescued files. It's always a new one, so they can't clash with anything, or
 // bring back a folder that's being retired.
 fn new_shelter(files: live.Files, before: live.Files, choice: Choice) -> Text {
+  claim is_subfolder(result, choice.keep) and not live.has_folder(before, result)
+
   plain = "{choice.keep}/rescued from {tree_path.last_name(choice.retire)}"
   var shelter = copy plain, number = 1
   while not (live.is_vacant(files, shelter) and live.is_vacant(before, shelter)) {
@@ -121,8 +192,21 @@ fn rescue_if_last(
   path: Str,
   file: File,
 ) -> Departure {
+  proved require shelter.starts_with("{choice.keep}/") and path.starts_with("{choice.retire}/")
+
+  claim succeeds or fails Refusal.rescue_path_too_long
+  claim if succeeds and result.fate is :rescued { result.live_copy.starts_with("{shelter}/") }
+  claim if succeeds {
+    every new: Text {
+      live.is_new(new, files, old files) == (result.fate is :rescued and result.live_copy == new)
+    }
+  }
+
   claim live.keeps_all(files, old files)
-  claim if succeeds { live.has_content(files, file.sha256) }
+  claim adds_only_new_contents(files, old files)
+  claim if succeeds {
+    result.path == path and identical(result.file, file) and result.is_true_of(files, choice.keep)
+  }
 
   if live.first_copy(files, file.sha256, "{choice.keep}/") is some(live_copy) {
     return Departure { path, file, fate: :in_kept_folder, live_copy }
@@ -149,4 +233,56 @@ pub fn fingerprint(outcomes: [Outcome]) -> Text {
   }
 
   codec.hex(hash.digest())
+}
+
+// The terms of `apply`'s claims.
+
+pub spec fn is_retired(path: Text, choices: [Choice]) -> Bool {
+  any choice in choices { path.starts_with("{choice.retire}/") }
+}
+
+// Whether the folders to retire exist and don't overlap, and each kept one has a file that stays.
+spec fn are_fair(choices: [Choice], files: live.Files) -> Bool {
+  every at, choice in choices {
+    live.has_folder(files, choice.retire)
+      and (every earlier in choices[..at] { not tree_path.overlap(earlier.retire, choice.retire) })
+      and any path: Text {
+        files.row(path) is not none
+          and path.starts_with("{choice.keep}/")
+          and not is_retired(path, choices)
+      }
+  }
+}
+
+// Whether the departures are the files that were in the retired folder, with none left out.
+pub spec fn Outcome.lists_folder(self, before: live.Files) -> Bool {
+  (every gone in @departures {
+    gone.path.starts_with("{@choice.retire}/") and identical(before.row(gone.path), some(gone.file))
+  })
+    and every path: Text {
+      if path.starts_with("{@choice.retire}/") and before.row(path) is not none {
+        any gone in @departures { gone.path == path }
+      }
+    }
+}
+
+pub spec fn Outcome.rescues_to(self, path: Text) -> Bool {
+  any gone in @departures { gone.fate is :rescued and gone.live_copy == path }
+}
+
+pub spec fn Outcome.is_true_of(self, after: live.Files) -> Bool {
+  every gone in @departures { gone.is_true_of(after, @choice.keep) }
+}
+
+// What each fate means, in terms of the files that are live afterwards.
+pub spec fn Departure.is_true_of(self, after: live.Files, keep: Text) -> Bool {
+  after.row(@live_copy)?.sha256 == @file.sha256 and match @fate {
+    :in_kept_folder => @live_copy.starts_with("{keep}/")
+    :elsewhere => every path: Text {
+      after.row(path)?.sha256 != @file.sha256 or not path.starts_with("{keep}/")
+    }
+    :rescued => @live_copy.starts_with("{keep}/") and every path: Text {
+      after.row(path)?.sha256 != @file.sha256 or path == @live_copy
+    }
+  }
 }

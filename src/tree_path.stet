@@ -22,6 +22,8 @@ pub fn overlap(a: Str, b: Str) -> Bool { a == b or is_inside(a, b) or is_inside(
 
 // Where `path` would be if its folder `from` were called `to`, or none if that's too long or deep.
 pub fn moved(path: Str, from: Str, to: Str) -> TreePath? {
+  claim if result is some(new) { new.bytes == to.bytes + path.bytes[from.size..] }
+
   rest = path.strip_prefix(from) else panic("the path is inside the folder")
   TreePath.of("{to}{rest}")
 }
@@ -29,7 +31,11 @@ pub fn moved(path: Str, from: Str, to: Str) -> TreePath? {
 // What the paths inside `folder` start with. None stands for the whole store.
 pub fn prefix(folder: TreePath?) -> Text { folder.map(path => "{path}/") else "" }
 
-pub fn last_name(path: Str) -> Str { path.cut_last('/').1 else path }
+pub fn last_name(path: Str) -> Str {
+  claim every byte in result.bytes { byte != '/' }
+
+  path.cut_last('/').1 else path
+}
 
 expect last_name("a/b/c") == "c" and last_name("a") == "a"
 expect ["a", "copy of backup/Mikopo – 2019/.hidden", "a\\b/..."].all(text => is_valid(text))
