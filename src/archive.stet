@@ -41,7 +41,35 @@ pub data Archive {
 
 pub Archive is store.Tables
 
+// Whether this file is kept under this retirement, by the path that it had.
+pub spec fn Archive.holds(self, id: Text, path: Text, file: File) -> Bool {
+  @files.row((id, path)) is some(row) and identical(row.file, file)
+}
+
+// Whether each retirement of `before`, and each of its files, is still there.
+pub spec fn Archive.keeps_all(self, before: Archive) -> Bool {
+  (every id: Text {
+    before.retirements.row(id) is none
+      or identical(@retirements.row(id), before.retirements.row(id))
+  })
+    and every key: (Text, Text) {
+      before.files.row(key) is none or identical(@files.row(key), before.files.row(key))
+    }
+}
+
 pub fn Archive.add(edit self, id: Str, outcome: Outcome, stamp: Stamp) -> Retirement {
+  claim @keeps_all(old self)
+  claim every gone in outcome.departures { @holds(id, gone.path, gone.file) }
+  claim every key: (Text, Text) {
+    if (old @files).row(key) is none and @files.row(key) is not none {
+      key.0 == id and any gone in outcome.departures { gone.path == key.1 }
+    }
+  }
+
+  claim @retirements.row(id) == result
+    and result.folder == outcome.choice.retire
+    and result.restored is none
+
   for gone in outcome.departures {
     rescued_to = if gone.fate is :rescued { some(gone.live_copy) } else { none }
     @files.insert((id, gone.path), RetiredFile { file: gone.file, rescued_to })
@@ -72,11 +100,66 @@ pub fn Archive.restore(
 ) -> Retirement {
   claim live.keeps_all(live_files, old live_files)
 
+  // It's only restored once, and the record says where to.
+  claim if succeeds {
+    (old @retirements).row(id) is some(was)
+      and was.restored is none
+      and result.folder == was.folder
+      and result.restored?.to == (to else was.folder)
+      and @retirements.row(id) == result
+  }
+
+  // Every one of its files is live again in that place, and no other file is new.
+  claim if succeeds {
+    every path: Text {
+      if (old @files).row((id, path)) is some(row) {
+        any new: Text {
+          result.puts_back(path, new) and live_files.row(new)?.sha256 == row.file.sha256
+        }
+      }
+    }
+  }
+
+  claim if succeeds {
+    every new: Text {
+      if live.is_new(new, live_files, old live_files) {
+        any path: Text {
+          (old @files).row((id, path)) is not none and result.puts_back(path, new)
+        }
+      }
+    }
+  }
+
+  // Those files leave the archive, and no others do.
+  claim every key: (Text, Text) {
+    if key.0 != id {
+      identical(@files.row(key), (old @files).row(key))
+    } else {
+      fails or @files.row(key) is none
+    }
+  }
+
+  claim @retirements.differs_only_at(old @retirements, id)
+
   var retirement = @retirements.get(id) else fail Refusal.no_such_retirement
   if retirement.restored is not none { fail Refusal.already_restored }
 
   folder: Text = to else retirement.folder
-  for (key, row) in @files.all().under(id).to_list() {
+  rows = @files.all().under(id).to_list()
+  for at, (key, row) in rows {
+    invariant every (done, its_row) in rows[..at] {
+      any new: Text {
+        tree_path.is_moved(done.1, retirement.folder, folder, new)
+          and live_files.row(new)?.sha256 == its_row.file.sha256
+      }
+    }
+
+    invariant every new: Text {
+      if live.is_new(new, live_files, old live_files) {
+        any (done, _) in rows { tree_path.is_moved(done.1, retirement.folder, folder, new) }
+      }
+    }
+
     path = tree_path.moved(key.1, retirement.folder, folder) else fail Refusal.path_too_long
     _ = live.add(edit live_files, path, row.file) catch live.PathTaken(_) {
       fail Refusal.path_taken
@@ -88,4 +171,9 @@ pub fn Archive.restore(
   retirement.restored = Restoration { to: folder, by: stamp.by, at: stamp.at }
   @retirements.put(id, retirement)
   retirement
+}
+
+// Whether restoring this retirement moved the file that was at `path` to `new`.
+spec fn Retirement.puts_back(self, path: Text, new: Text) -> Bool {
+  @restored is some(restored) and tree_path.is_moved(path, @folder, restored.to, new)
 }

@@ -76,7 +76,7 @@ pub fn first_copy(files: Files, sha256: Str, prefix: Str) -> Text? {
 
 // Returns false, and changes nothing, if the path already has this content.
 pub fn add(edit files: Files, path: TreePath, file: File) -> Bool {
-  claim keeps_all(files, old files)
+  claim keeps_all(files, old files) and files.differs_only_at(old files, path)
   claim if succeeds {
     files.row(path) is some(saved) and saved.sha256 == file.sha256
   }

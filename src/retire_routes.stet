@@ -2,12 +2,13 @@
 import error
 import json { Json }
 import server/http { Request, Response }
+import server/saved_state { Tx }
 import server/verbs { Verbs }
 import ./archive_routes { RetirementView }
 import ./live
 import ./retire { Choice, Fate, Outcome }
 import ./roles { Manager }
-import ./state { database, stamp_of }
+import ./state { State, database, stamp_of }
 
 pub fn add_routes(edit router: http.Router<Text>) {
   // However large the folders are, they go in one change, so that none is ever half retired.
@@ -83,17 +84,40 @@ data Applied is Json { retirements: List<RetirementView> }
 
 fn apply(caller: Manager, request: Request, order: Order) -> Response {
   database.write(request, caller, (state, tx) => {
-    outcomes = apply_or_refuse(edit state.files, order.retirements)
-    if order.fingerprint is some(seen) and seen != retire.fingerprint(outcomes) {
-      fail error.conflict("the folders have changed since that preview", "stale_preview")
-    }
-
-    var retirements = List<RetirementView>()
-    for outcome in outcomes {
-      id = tx.new_id()
-      retirements.push(RetirementView(id, state.archive.add(id, outcome, stamp_of(tx))))
-    }
-
+    retirements = carry_out(edit state, edit tx, order)
     http.json_of(201, Applied { retirements })
   })
+}
+
+fn carry_out(edit state: State, edit tx: Tx, order: Order) -> List<RetirementView> {
+  // Each file is still live, or else it's kept under a retirement that the reply names.
+  claim if succeeds {
+    every path: Text {
+      if (old state.files).row(path) is some(file) {
+        identical(state.files.row(path), some(file))
+          or any done in result { state.archive.holds(done.id, path, file) }
+      }
+    }
+  }
+
+  claim state.archive.keeps_all(old state.archive)
+
+  outcomes = apply_or_refuse(edit state.files, order.retirements)
+  if order.fingerprint is some(seen) and seen != retire.fingerprint(outcomes) {
+    fail error.conflict("the folders have changed since that preview", "stale_preview")
+  }
+
+  var retirements = List<RetirementView>()
+  for at, outcome in outcomes {
+    invariant retirements.size == at and every done in 0..at {
+      every gone in outcomes[done].departures {
+        state.archive.holds(retirements[done].id, gone.path, gone.file)
+      }
+    }
+
+    id = tx.new_id()
+    retirements.push(RetirementView(id, state.archive.add(id, outcome, stamp_of(tx))))
+  }
+
+  retirements
 }

@@ -22,10 +22,14 @@ pub fn overlap(a: Str, b: Str) -> Bool { a == b or is_inside(a, b) or is_inside(
 
 // Where `path` would be if its folder `from` were called `to`, or none if that's too long or deep.
 pub fn moved(path: Str, from: Str, to: Str) -> TreePath? {
-  claim if result is some(new) { new.bytes == to.bytes + path.bytes[from.size..] }
+  claim if result is some(new) { is_moved(path, from, to, new) }
 
   rest = path.strip_prefix(from) else panic("the path is inside the folder")
   TreePath.of("{to}{rest}")
+}
+
+pub spec fn is_moved(path: Str, from: Str, to: Str, new: Str) -> Bool {
+  path.starts_with(from) and new.bytes == to.bytes + path.bytes[from.size..]
 }
 
 // What the paths inside `folder` start with. None stands for the whole store.
