@@ -274,15 +274,18 @@ pub spec fn Outcome.is_true_of(self, after: live.Files) -> Bool {
   every gone in @departures { gone.is_true_of(after, @choice.keep) }
 }
 
-// What each fate means, in terms of the files that are live afterwards.
 pub spec fn Departure.is_true_of(self, after: live.Files, keep: Text) -> Bool {
-  after.row(@live_copy)?.sha256 == @file.sha256 and match @fate {
-    :in_kept_folder => @live_copy.starts_with("{keep}/")
+  @fate.is_true(@file.sha256, @live_copy, keep, after)
+}
+
+// What each fate says of a content, in terms of the files that are live afterwards.
+pub spec fn Fate.is_true(self, hash: Text, live_copy: Text, keep: Text, after: live.Files) -> Bool {
+  after.row(live_copy)?.sha256 == hash and match self {
+    :in_kept_folder => live_copy.starts_with("{keep}/")
     :elsewhere => every path: Text {
-      after.row(path)?.sha256 != @file.sha256 or not path.starts_with("{keep}/")
+      after.row(path)?.sha256 != hash or not path.starts_with("{keep}/")
     }
-    :rescued => @live_copy.starts_with("{keep}/") and every path: Text {
-      after.row(path)?.sha256 != @file.sha256 or path == @live_copy
-    }
+    :rescued => live_copy.starts_with("{keep}/")
+      and every path: Text { after.row(path)?.sha256 != hash or path == live_copy }
   }
 }

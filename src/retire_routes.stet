@@ -1,4 +1,6 @@
 // The routes by which a manager previews and applies retirements.
+part proofs/retire_routes
+
 import error
 import json { Json }
 import server/http { Request, Response }
@@ -47,6 +49,8 @@ data OutcomeView is Json {
 }
 
 fn OutcomeView.new(outcome: Outcome) -> OutcomeView {
+  claim result.shows(outcome)
+
   OutcomeView {
     retire: outcome.choice.retire,
     keep: outcome.choice.keep,
@@ -57,6 +61,8 @@ fn OutcomeView.new(outcome: Outcome) -> OutcomeView {
 }
 
 fn with_fate(outcome: Outcome, fate: Fate) -> List<DepartureView> {
+  claim lists(result, outcome, fate)
+
   outcome.departures.filter(gone => gone.fate == fate).map(gone => {
     DepartureView { path: gone.path, bytes: gone.file.blob.size, live_copy: gone.live_copy }
   })
@@ -66,16 +72,18 @@ data Proposal is Json { retirements: Choices }
 data Preview is Json { fingerprint: Text, retirements: List<OutcomeView> }
 
 fn preview(_: Manager, request: Request, proposal: Proposal) -> Preview {
-  database.read(request, state => {
-    var files = copy state.files
+  database.read(request, state => Preview(state.files, proposal.retirements))
+}
 
-    // allow(lost-edit): a preview is a dry run
-    outcomes = apply_or_refuse(edit files, proposal.retirements)
-    Preview {
-      fingerprint: retire.fingerprint(outcomes),
-      retirements: outcomes.map(outcome => OutcomeView(outcome)),
-    }
-  })
+fn Preview.new(files: live.Files, choices: [Choice]) -> Preview {
+  var scratch = copy files
+
+  // allow(lost-edit): a preview is a dry run
+  outcomes = apply_or_refuse(edit scratch, choices)
+  Preview {
+    fingerprint: retire.fingerprint(outcomes),
+    retirements: outcomes.map(outcome => OutcomeView(outcome)),
+  }
 }
 
 // With a preview's fingerprint, it's only applied if it would do just what the manager saw.
@@ -102,11 +110,7 @@ fn carry_out(edit state: State, edit tx: Tx, order: Order) -> List<RetirementVie
 
   claim state.archive.keeps_all(old state.archive)
 
-  outcomes = apply_or_refuse(edit state.files, order.retirements)
-  if order.fingerprint is some(seen) and seen != retire.fingerprint(outcomes) {
-    fail error.conflict("the folders have changed since that preview", "stale_preview")
-  }
-
+  outcomes = apply_as_previewed(edit state.files, order)
   var retirements = List<RetirementView>()
   for at, outcome in outcomes {
     invariant retirements.size == at and every done in 0..at {
@@ -120,4 +124,68 @@ fn carry_out(edit state: State, edit tx: Tx, order: Order) -> List<RetirementVie
   }
 
   retirements
+}
+
+fn apply_as_previewed(edit files: live.Files, order: Order) -> List<Outcome> {
+  // It does what a preview of the same files shows, and accepts no fingerprint but that preview's.
+  claim if succeeds and Preview(old files, order.retirements) returns shown {
+    shown.is_true(order.retirements, old files, files)
+      and (order.fingerprint is none or order.fingerprint == shown.fingerprint)
+  }
+
+  outcomes = apply_or_refuse(edit files, order.retirements)
+  prove every shown: Preview {
+    if shown.shows(outcomes) { shown.is_true(order.retirements, old files, files) }
+  } by {
+    preview_is_true(shown, outcomes, order.retirements, old files, files)
+  }
+
+  if order.fingerprint is some(seen) and seen != retire.fingerprint(outcomes) {
+    fail error.conflict("the folders have changed since that preview", "stale_preview")
+  }
+
+  outcomes
+}
+
+// Whether it has a true view of each choice, and the only new files are those listed as rescued.
+spec fn Preview.is_true(self, choices: [Choice], before: live.Files, after: live.Files) -> Bool {
+  @retirements.size == choices.size
+    and (every at, view in @retirements {
+      view.retire == choices[at].retire
+        and view.keep == choices[at].keep
+        and view.is_true(before, after)
+    })
+    and every path: Text {
+      live.is_new(path, after, before) == any view in @retirements {
+        any gone in view.rescued { gone.live_copy == path }
+      }
+    }
+}
+
+// Whether each listed file is what its list says, and the kept folder has a copy of all the others.
+spec fn OutcomeView.is_true(self, before: live.Files, after: live.Files) -> Bool {
+  (every gone in @rescued { @is_right_about(gone, :rescued, before, after) })
+    and (every gone in @elsewhere { @is_right_about(gone, :elsewhere, before, after) })
+    and every path: Text {
+      if path.starts_with("{@retire}/") and before.row(path) is some(file) {
+        (any gone in @rescued { gone.path == path })
+          or (any gone in @elsewhere { gone.path == path })
+          or any kept: Text {
+            kept.starts_with("{@keep}/") and after.row(kept)?.sha256 == file.sha256
+          }
+      }
+    }
+}
+
+spec fn OutcomeView.is_right_about(
+  self,
+  gone: DepartureView,
+  fate: Fate,
+  before: live.Files,
+  after: live.Files,
+) -> Bool {
+  gone.path.starts_with("{@retire}/")
+    and before.row(gone.path) is some(file)
+    and gone.bytes == file.blob.size
+    and fate.is_true(file.sha256, gone.live_copy, @keep, after)
 }
