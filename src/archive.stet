@@ -174,6 +174,6 @@ pub fn Archive.restore(
 }
 
 // Whether restoring this retirement moved the file that was at `path` to `new`.
-spec fn Retirement.puts_back(self, path: Text, new: Text) -> Bool {
+pub spec fn Retirement.puts_back(self, path: Str, new: Text) -> Bool {
   @restored is some(restored) and tree_path.is_moved(path, @folder, restored.to, new)
 }

@@ -33,6 +33,20 @@ pub spec fn keeps_all(files: Files, before: Files) -> Bool {
   }
 }
 
+// Whether each content of `before` still has a copy, under any path.
+pub spec fn keeps_contents(files: Files, before: Files) -> Bool {
+  every path: Text {
+    if before.row(path) is some(file) { has_content(files, file.sha256) }
+  }
+}
+
+// `State.rules` asks the index whether a content is live.
+pub proof fn index_has_every_content(files: Files) {
+  claim every sha256: Text {
+    if has_content(files, sha256) { files.count_by(it => it.content, sha256) > 0 }
+  }
+}
+
 pub spec fn is_new(path: Text, files: Files, before: Files) -> Bool {
   before.row(path) is none and files.row(path) is not none
 }

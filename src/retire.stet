@@ -25,11 +25,7 @@ pub type Refusal = no_such_folder | retired_twice | kept_folder_retired | rescue
 // Applies the choices together. If it fails, `files` may be half changed and has to be discarded.
 pub fn apply(edit files: live.Files, choices: [Choice]) -> List<Outcome> {
   // No content loses its last live copy.
-  claim if succeeds {
-    every path: Text {
-      if (old files).row(path) is some(file) { live.has_content(files, file.sha256) }
-    }
-  }
+  claim if succeeds { live.keeps_contents(files, old files) }
 
   // A file outside the retired folders is left as it is.
   claim every path: Text {

@@ -93,6 +93,7 @@ data Applied is Json { retirements: List<RetirementView> }
 fn apply(caller: Manager, request: Request, order: Order) -> Response {
   database.write(request, caller, (state, tx) => {
     retirements = carry_out(edit state, edit tx, order)
+    proof live.index_has_every_content(state.files)
     http.json_of(201, Applied { retirements })
   })
 }
@@ -103,11 +104,13 @@ fn carry_out(edit state: State, edit tx: Tx, order: Order) -> List<RetirementVie
     every path: Text {
       if (old state.files).row(path) is some(file) {
         identical(state.files.row(path), some(file))
-          or any done in result { state.archive.holds(done.id, path, file) }
+          or (state.files.row(path) is none
+            and any done in result { state.archive.holds(done.id, path, file) })
       }
     }
   }
 
+  claim if succeeds { live.keeps_contents(state.files, old state.files) }
   claim state.archive.keeps_all(old state.archive)
 
   outcomes = apply_as_previewed(edit state.files, order)

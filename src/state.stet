@@ -26,11 +26,13 @@ pub State is saved_state.Stored {
 
     none_overwritten = files.all_changes(before.files, (_, was, now) => was is none or now is none)
       and retired.all_changes(before.archive.files, (_, was, now) => was is none or now is none)
-    tx.guard_rule("no file is overwritten", none_overwritten)
+    kept_none_overwritten = tx.keeps_rule("no file is overwritten", none_overwritten)
+    proved require kept_none_overwritten
 
     still_live =
       files.all_old_rows(before.files, file => files.count_by(it => it.content, file.sha256) > 0)
-    tx.guard_rule("every content keeps a live copy", still_live)
+    kept_still_live = tx.keeps_rule("every content keeps a live copy", still_live)
+    proved require kept_still_live
 
     recoverable = files.all_changes(before.files, (path, was, _) => {
       file = was else return true
@@ -38,26 +40,37 @@ pub State is saved_state.Stored {
         > before.archive.files.count_by(it => it.original, (path, file.sha256))
     })
 
+    // This is only guarded, since a proof can't tell that a count has room to grow. The route that
+    // retires files has a claim of its own.
     tx.guard_rule("a live file only leaves for the recoverable area", recoverable)
 
-    kept_until_restored = retired.all_changes(before.archive.files, ((id, path), was, _) => {
+    stays_until_restored = retired.all_changes(before.archive.files, ((id, path), was, _) => {
       row = was else return true
       after.restored_file(id, path)?.sha256 == row.file.sha256
     })
 
-    tx.guard_rule("a retired file is kept until it's restored", kept_until_restored)
+    kept_until_restored =
+      tx.keeps_rule("a retired file is kept until it's restored", stays_until_restored)
+    proved require kept_until_restored
 
     archive_untouched = retirements.all_changes(before.archive.retirements, (_, _, _) => false)
       and retired.all_changes(before.archive.files, (_, _, _) => false)
-    tx.guard_rule(
+    kept_for_managers = tx.keeps_rule(
       "only a manager changes the recoverable area",
       archive_untouched or tx.role >= Role.manager.rank,
     )
+    proved require kept_for_managers
   }
 }
 
 // The live file at the place to which this retired one was restored.
 fn State.restored_file(self, id: Str, path: Str) -> File? {
+  claim every new: Text {
+    if @archive.retirements.row(id) is some(retirement) and retirement.puts_back(path, new) {
+      identical(result, @files.row(new))
+    }
+  }
+
   retirement = try @archive.retirements.get(id)
   restoration = try retirement.restored
   @files.get("{restoration.to}{try path.strip_prefix(retirement.folder)}")

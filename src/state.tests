@@ -1,7 +1,7 @@
 // These tests break each rule in `State.rules` on purpose. The routes never do, so nothing else
 // would notice if a rule were weakened or removed.
 import server/attachments { fake_file }
-import ./archive { RetiredFile }
+import ./archive { Restoration, RetiredFile, Retirement }
 import ./sample
 
 // Returns the name of the rule that this edit breaks, if any.
@@ -48,5 +48,32 @@ test "no file is deleted" {
 
 test "a clerk can't retire a file" {
   expect broken_rule(:clerk, state => move_to_archive(edit state, "old/a"))
+    == "only a manager changes the recoverable area"
+}
+
+// Records that "gone" was restored as "back", and puts this content at this path.
+fn restore_as(edit state: State, path: Str, content: Str) {
+  state.archive.retirements.put("id", Retirement {
+    folder: "gone",
+    kept: "new",
+    files: 1,
+    rescued: 0,
+    retired: Stamp { by: "wanjiku", at: Moment.epoch() },
+    restored: Restoration { to: "back", by: "wanjiku", at: Moment.epoch() },
+  })
+
+  state.archive.files.remove(("id", "gone/a"))
+  state.files.put(path, fake_file(content))
+}
+
+test "a restore has to bring the same content back, to the place that it records" {
+  expect broken_rule(:manager, state => restore_as(edit state, "back/a", "x")) is none
+  (path, content) = each(("back/a", "y"), ("back/b", "x"), ("gone/a", "x"))
+  expect broken_rule(:manager, state => restore_as(edit state, path, content))
+    == "a retired file is kept until it's restored"
+}
+
+test "a clerk can't restore a file" {
+  expect broken_rule(:clerk, state => restore_as(edit state, "back/a", "x"))
     == "only a manager changes the recoverable area"
 }

@@ -29,7 +29,7 @@ pub fn moved(path: Str, from: Str, to: Str) -> TreePath? {
 }
 
 pub spec fn is_moved(path: Str, from: Str, to: Str, new: Str) -> Bool {
-  path.starts_with(from) and new.bytes == to.bytes + path.bytes[from.size..]
+  path.strip_prefix(from) is some(rest) and new.bytes == to.bytes + rest
 }
 
 // What the paths inside `folder` start with. None stands for the whole store.
