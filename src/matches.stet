@@ -15,9 +15,9 @@ pub type Percent = Int where 1 <= it <= 100
 
 // Returns at most `limit` pairs of each kind.
 pub fn find(survey: Survey, min_similarity: Percent, limit: Limit) -> Matches {
-  claim none_with_own_descendant(survey, result.identical)
-  claim none_with_own_descendant(survey, result.contained)
-  claim none_with_own_descendant(survey, result.near)
+  claim every pair in result.identical { pair.is_apart(survey) }
+  claim every pair in result.contained { pair.is_not_with_descendant(survey) }
+  claim every pair in result.near { pair.is_apart(survey) }
 
   largest_first = survey.largest_first()
   Identical { pairs, counted } = identical_pairs(survey, largest_first)
@@ -28,12 +28,17 @@ pub fn find(survey: Survey, min_similarity: Percent, limit: Limit) -> Matches {
   }
 }
 
-spec fn none_with_own_descendant(survey: Survey, pairs: [Pair]) -> Bool {
-  every pair in pairs {
-    survey.folders.get(pair.folder) is some(folder)
-      and survey.folders.get(pair.other) is some(other)
-      and not folder.encloses(other)
-  }
+spec fn Pair.is_not_with_descendant(self, survey: Survey) -> Bool {
+  survey.folders.get(@folder) is some(folder)
+    and survey.folders.get(@other) is some(other)
+    and not other.is_within(folder)
+}
+
+spec fn Pair.is_apart(self, survey: Survey) -> Bool {
+  survey.folders.get(@folder) is some(folder)
+    and survey.folders.get(@other) is some(other)
+    and not other.is_within(folder)
+    and not folder.is_within(other)
 }
 
 fn all_of(folder: Folder) -> Shared {

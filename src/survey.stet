@@ -1,4 +1,6 @@
 // What each folder contains, arranged so that folders can be compared without their names.
+part proofs/survey
+
 import ./live
 import ./tree_path
 
@@ -10,6 +12,7 @@ pub type ContentId = Int
 
 // Files are numbered in the order of their paths, so a folder's are `first_file..end_file`.
 pub data Folder {
+  path: ProofOnly<Text>,
   parent: FolderId?,
   children: List<FolderId> = [],
   depth: Int,
@@ -30,61 +33,176 @@ pub data Content {
 }
 
 pub type Survey {
-  pub readonly folders: List<Folder> = [],
-  pub readonly contents: List<Content> = [],
+  pub readonly folders: List<Folder>,
+  pub readonly contents: List<Content>,
+  file_paths: List<Text>,
+}
+  claim are_nested(@folders)
+  claim every folder in @folders { folder.has_just_its_files(@file_paths) }
+  claim every outer in @folders {
+    every inner in @folders { outer.encloses(inner) == inner.is_within(outer) }
+  }
+
+// The folders of the files that have been read so far.
+type Tree {
+  folders: List<Folder> = [],
   file_paths: List<Text> = [],
   file_folders: List<FolderId?> = [],
+  open: List<FolderId> = [],  // The folders around the latest file, outermost first.
 }
 
 // Surveys the files whose paths start with `prefix`.
 pub fn Survey.new(files: live.Files, prefix: Str) -> Survey {
-  var survey = Survey {}, by_hash = Map<Text, Content>(), open = List<FolderId>()
+  var tree = Tree {}, by_hash = Map<Text, Content>()
   for row in files.all().with_prefix(prefix) {
+    invariant tree.is_sound() and tree.is_open_to_end()
+    invariant every path: Text {
+      if _rest.rows_left().has(path) {
+        every done in tree.file_paths { done < path }
+      }
+    }
+
     file = row.value()
     edit content = by_hash.get_or_insert(file.sha256, Content { bytes: file.blob.size })
-    content.copies.push(survey.file_paths.size)
-    survey.add_file(row.key(), edit open)
+    content.copies.push(tree.file_paths.size)
+    tree.add_file(row.key())
   }
 
   var contents = by_hash.values()
   contents.sort_by_int(content => content.copies.size)
-  for content in take contents { survey.add_content(content) }
-  survey
-}
+  for id in 0..contents.size {
+    invariant are_nested(tree.folders)
+    invariant every folder in tree.folders { folder.has_just_its_files(tree.file_paths) }
 
-// `open` has the folders around the latest file, outermost first.
-fn Survey.add_file(edit self, path: Str, edit open: List<FolderId>) {
-  while open.last() is some(id) and not tree_path.is_inside(path, @path(id)) { _ = open.pop() }
-
-  file = @file_paths.size
-  start = open.last().map(id => @folders[id].path_size + 1) else 0
-  for at in start..path.size {
-    if path[at] != '/' { continue }
-    (id, parent) = (@folders.size, open.last())
-    if parent is some(above) { @folders[above].children.push(id) }
-    @folders.push(Folder {
-      parent,
-      depth: open.size,
-      path_size: at,
-      first_file: file,
-      end_file: file,
-    })
-
-    open.push(id)
+    contents[id].holders = add_content(edit tree.folders, tree.file_folders, id, contents[id])
   }
 
-  for id in open { @folders[id].end_file = file + 1 }
-  @file_paths.push(path)
-  @file_folders.push(open.last())
+  proof encloses_follows_paths(tree.folders, tree.file_paths)
+  Survey { folders: take tree.folders, contents, file_paths: take tree.file_paths }
 }
 
-fn Survey.add_content(edit self, take content: Content) {
-  content_id = @contents.size
+fn Tree.add_file(edit self, path: Str) {
+  proved require @is_sound() and @is_open_to_end()
+  proved require every done in @file_paths { done < path }
+  claim @is_sound() and @is_open_to_end()
+  claim @file_paths == old @file_paths + [path]
+
+  @close_folders(path)
+  proof new_folders_are_new(old self, @open, path)
+  @add_to_open_folders(path)
+
+  start = @open.last().map(id => @folders[id].path_size + 1) else 0
+  for at in start..path.size {
+    invariant @file_paths == old @file_paths + [path]
+    invariant @is_sound() and @is_open_to(at)
+
+    if path[at] == '/' { @open_folder(at) }
+  }
+}
+
+fn Tree.add_to_open_folders(edit self, path: Str) {
+  proved require @is_sound_but_for_open() and @are_open_around(path)
+  proved require every done in @file_paths { done < path }
+  claim @is_sound() and @file_paths == old @file_paths + [path] and @open == old @open
+  claim every id in @open { @folders[id].path_size == (old @folders)[id].path_size }
+
+  file = @file_paths.size
+  for at, id in @open {
+    invariant @folders.size == (old @folders).size
+    invariant every other, folder in @folders {
+      identical(folder, Folder { ..(old @folders)[other], end_file: folder.end_file })
+        and folder.end_file
+          == if @open[..at].has(other) { file + 1 } else { (old @folders)[other].end_file }
+    }
+
+    @folders[id].end_file = file + 1
+  }
+
+  @file_paths.push(path)
+  @file_folders.push(@open.last())
+  prove are_nested(@folders)
+  prove every folder in @folders { folder.has_just_its_files(@file_paths) }
+}
+
+// Leaves open just the folders that `path` is in.
+fn Tree.close_folders(edit self, path: Str) {
+  proved require @is_sound()
+  proved require every done in @file_paths { done < path }
+  claim identical(self, Tree { ..old self, open: @open })
+  claim @open.is_prefix_of(old @open) and @is_sound_but_for_open() and @are_open_around(path)
+
+  while @open.last() is some(id)
+      and not tree_path.is_inside(path, @folders[id].path_in(@file_paths)) {
+    invariant @open.is_prefix_of(old @open)
+    invariant every at in @open.size..(old @open).size {
+      not path.starts_with("{@folders[(old @open)[at]].path}/")
+    }
+
+    _ = @open.pop()
+  }
+
+  prove every at, id in old @open {
+    (at < @open.size) == path.starts_with("{@folders[id].path}/")
+  }
+
+  prove every folder in @folders {
+    if folder.end_file < @file_paths.size { not path.starts_with("{folder.path}/") }
+  } by {
+    shares_prefix(
+      @file_paths[folder.first_file],
+      @file_paths[folder.end_file],
+      path,
+      "{folder.path}/",
+    )
+  }
+}
+
+// Adds the folder whose path is this much of the latest file's.
+fn Tree.open_folder(edit self, path_size: Int) {
+  proved require @is_sound() and @is_open_to(path_size)
+  proved require @file_paths.last() is some(path) and path.bytes.get(path_size) == '/'
+  proved require every at in 0..@file_paths.size - 1 {
+    not @file_paths[at].bytes.starts_with(@file_paths[@file_paths.size - 1].bytes[..path_size + 1])
+  }
+
+  claim @is_sound() and @is_open_to(path_size + 1) and @file_paths == old @file_paths
+
+  (id, parent, file) = (@folders.size, @open.last(), @file_paths.size - 1)
+  if parent is some(above) { @folders[above].children.push(id) }
+  @folders.push(Folder {
+    path: proof_only(@file_paths[file][..path_size]),
+    parent,
+    depth: @open.size,
+    path_size,
+    first_file: file,
+    end_file: file + 1,
+  })
+
+  @open.push(id)
+  @file_folders[file] = id
+}
+
+// Adds a content to each folder above its copies, and returns those.
+fn add_content(
+  edit folders: List<Folder>,
+  file_folders: [FolderId?],
+  content_id: ContentId,
+  content: Content,
+) -> List<Holder> {
+  claim folders.size == (old folders).size
+  claim every id, folder in folders {
+    identical(folder, Folder {
+      ..(old folders)[id],
+      contents: folder.contents,
+      bytes: folder.bytes,
+    })
+  }
+
   var holders = List<Holder>()
   for file in content.copies {
-    var next = @file_folders[file]
-    while next is some(id) and @folders[id].contents.last() != content_id {
-      edit folder = @folders[id]
+    var next = file_folders[file]
+    while next is some(id) and folders[id].contents.last() != content_id {
+      edit folder = folders[id]
       holders.push(Holder { folder: id, rarer_contents: folder.contents.size })
       folder.contents.push(content_id)
       folder.bytes += content.bytes
@@ -93,12 +211,20 @@ fn Survey.add_content(edit self, take content: Content) {
   }
 
   holders.sort_by_int(holder => holder.rarer_contents)
-  @contents.push(Content { ..content, holders })
+  holders
+}
+
+fn Folder.path_in(self, file_paths: [Text]) -> Str {
+  from file_paths
+  claim if @has_just_its_files(file_paths) { result == @path }
+
+  file_paths[@first_file][..@path_size]
 }
 
 pub fn Survey.path(self, id: FolderId) -> Str {
-  folder = @folders[id]
-  @file_paths[folder.first_file][..folder.path_size]
+  claim result == @folders[id].path
+
+  @folders[id].path_in(@file_paths)
 }
 
 // Sorts the largest folder first, and a folder before all that are inside it.
@@ -124,4 +250,40 @@ pub fn Survey.are_apart(self, a: FolderId, b: FolderId) -> Bool {
 pub fn Content.copies_in(self, folder: Folder) -> Int {
   @copies.partition_point(file => file < folder.end_file)
     - @copies.partition_point(file => file < folder.first_file)
+}
+
+// The terms of the claims about a survey.
+
+// What `encloses` stands for, in terms of paths.
+pub spec fn Folder.is_within(self, outer: Folder) -> Bool {
+  "{@path}/".starts_with("{outer.path}/")
+}
+
+pub spec fn Folder.has_file(self, file: Int) -> Bool { @first_file <= file < @end_file }
+
+// Whether it has a file, and its range of files is just those whose paths are inside it.
+spec fn Folder.has_just_its_files(self, file_paths: [Text]) -> Bool {
+  0 <= @first_file < @end_file <= file_paths.size
+    and @path_size == @path.size
+    and every file, inner in file_paths { @has_file(file) == inner.starts_with("{@path}/") }
+}
+
+// Whether each folder is either inside an earlier one, or after all of its files.
+spec fn are_nested(folders: [Folder]) -> Bool {
+  (every id, folder in folders {
+    if folder.parent is some(parent) {
+      0 <= parent < id and folder.end_file <= folders[parent].end_file
+    }
+  })
+    and every inner_id, inner in folders {
+      every id in 0..inner_id {
+        folders[id].end_file <= inner.first_file
+          or (folders[id].first_file <= inner.first_file
+            and inner.end_file <= folders[id].end_file
+            and folders[id].depth < inner.depth
+            and folders[id].path_size < inner.path_size
+            and inner.parent is some(parent)
+            and id <= parent)
+      }
+    }
 }
