@@ -27,7 +27,8 @@ pub data Folder {
 pub data Holder { folder: FolderId, rarer_contents: Int }
 
 pub data Content {
-  bytes: Int,
+  sha256: ProofOnly<Text>,
+  bytes: Size,
   copies: List<Int> = [],      // The numbers of the files that have it, in order.
   holders: List<Holder> = [],  // Every folder above those files, by `rarer_contents`.
 }
@@ -35,8 +36,12 @@ pub data Content {
 pub type Survey {
   pub readonly folders: List<Folder>,
   pub readonly contents: List<Content>,
-  file_paths: List<Text>,
+  pub readonly file_paths: List<Text>,
+  pub readonly file_hashes: ProofOnly<List<Text>>,
 }
+  claim @file_hashes.size == @file_paths.size and are_contents_of(@contents, @file_hashes)
+  claim every folder in @folders { folder.has_just_its_contents(@contents, @contents.size) }
+  claim are_no_larger_inside(@folders)
   claim are_nested(@folders)
   claim every folder in @folders { folder.has_just_its_files(@file_paths) }
   claim every outer in @folders {
@@ -53,32 +58,63 @@ type Tree {
 
 // Surveys the files whose paths start with `prefix`.
 pub fn Survey.new(files: live.Files, prefix: Str) -> Survey {
+  claim result.is_of(files, prefix)
+
   var tree = Tree {}, by_hash = Map<Text, Content>()
+  spec var hashes = List<Text>()
   for row in files.all().with_prefix(prefix) {
     invariant tree.is_sound() and tree.is_open_to_end()
+    invariant are_empty(tree.folders)
     invariant every path: Text {
       if _rest.rows_left().has(path) {
         every done in tree.file_paths { done < path }
       }
     }
 
+    invariant every path: Text {
+      if files.row(path) is not none and path.starts_with(prefix) {
+        tree.file_paths.has(path) or _rest.rows_left().has(path)
+      }
+    }
+
+    invariant hashes.size == tree.file_paths.size and every at, path in tree.file_paths {
+      path.starts_with(prefix) and files.row(path)?.sha256 == hashes[at]
+    }
+
+    invariant every hash in hashes { by_hash.has(hash) }
+    invariant every hash, content in by_hash {
+      content.sha256 == hash
+        and content.has_just_its_copies(hashes)
+        and content.has_size_in(files, tree.file_paths)
+    }
+
     file = row.value()
-    edit content = by_hash.get_or_insert(file.sha256, Content { bytes: file.blob.size })
+    edit content = by_hash.get_or_insert(file.sha256, Content {
+      sha256: proof_only(file.sha256),
+      bytes: file.blob.size,
+    })
+
     content.copies.push(tree.file_paths.size)
     tree.add_file(row.key())
+    spec hashes = hashes + [file.sha256]
   }
 
   var contents = by_hash.values()
+  prove are_contents_of(contents, hashes)
   contents.sort_by_int(content => content.copies.size)
-  for id in 0..contents.size {
-    invariant are_nested(tree.folders)
-    invariant every folder in tree.folders { folder.has_just_its_files(tree.file_paths) }
-
-    contents[id].holders = add_content(edit tree.folders, tree.file_folders, id, contents[id])
-  }
+  prove are_contents_of(contents, hashes)
+  prove every content in contents { content.has_size_in(files, tree.file_paths) }
+  add_contents(edit tree.folders, edit contents, tree.file_folders)
+  prove every folder in tree.folders { folder.has_just_its_files(tree.file_paths) }
+  prove are_contents_of(contents, hashes)
 
   proof encloses_follows_paths(tree.folders, tree.file_paths)
-  Survey { folders: take tree.folders, contents, file_paths: take tree.file_paths }
+  Survey {
+    folders: take tree.folders,
+    contents,
+    file_paths: take tree.file_paths,
+    file_hashes: proof_only(hashes),
+  }
 }
 
 fn Tree.add_file(edit self, path: Str) {
@@ -86,6 +122,7 @@ fn Tree.add_file(edit self, path: Str) {
   proved require every done in @file_paths { done < path }
   claim @is_sound() and @is_open_to_end()
   claim @file_paths == old @file_paths + [path]
+  claim if are_empty(old @folders) { are_empty(@folders) }
 
   @close_folders(path)
   proof new_folders_are_new(old self, @open, path)
@@ -95,6 +132,7 @@ fn Tree.add_file(edit self, path: Str) {
   for at in start..path.size {
     invariant @file_paths == old @file_paths + [path]
     invariant @is_sound() and @is_open_to(at)
+    invariant if are_empty(old @folders) { are_empty(@folders) }
 
     if path[at] == '/' { @open_folder(at) }
   }
@@ -104,6 +142,7 @@ fn Tree.add_to_open_folders(edit self, path: Str) {
   proved require @is_sound_but_for_open() and @are_open_around(path)
   proved require every done in @file_paths { done < path }
   claim @is_sound() and @file_paths == old @file_paths + [path] and @open == old @open
+  claim if are_empty(old @folders) { are_empty(@folders) }
   claim every id in @open { @folders[id].path_size == (old @folders)[id].path_size }
 
   file = @file_paths.size
@@ -165,6 +204,7 @@ fn Tree.open_folder(edit self, path_size: Int) {
     not @file_paths[at].bytes.starts_with(@file_paths[@file_paths.size - 1].bytes[..path_size + 1])
   }
 
+  claim if are_empty(old @folders) { are_empty(@folders) }
   claim @is_sound() and @is_open_to(path_size + 1) and @file_paths == old @file_paths
 
   (id, parent, file) = (@folders.size, @open.last(), @file_paths.size - 1)
@@ -182,6 +222,25 @@ fn Tree.open_folder(edit self, path_size: Int) {
   @file_folders[file] = id
 }
 
+fn add_contents(
+  edit folders: List<Folder>,
+  edit contents: List<Content>,
+  file_folders: [FolderId?],
+) {
+  proved require are_nested(folders) and are_empty(folders) and are_innermost(file_folders, folders)
+  claim have_same_files(folders, old folders) and have_same_copies(contents, old contents)
+  claim every folder in folders { folder.has_just_its_contents(contents, contents.size) }
+  claim are_no_larger_inside(folders)
+
+  for id in 0..contents.size {
+    invariant have_same_files(folders, old folders) and have_same_copies(contents, old contents)
+    invariant every folder in folders { folder.has_just_its_contents(old contents, id) }
+    invariant are_no_larger_inside(folders)
+
+    contents[id].holders = add_content(edit folders, file_folders, id, contents[id])
+  }
+}
+
 // Adds a content to each folder above its copies, and returns those.
 fn add_content(
   edit folders: List<Folder>,
@@ -189,19 +248,41 @@ fn add_content(
   content_id: ContentId,
   content: Content,
 ) -> List<Holder> {
-  claim folders.size == (old folders).size
+  proved require are_nested(folders) and are_innermost(file_folders, folders)
+  proved require every folder in folders { not folder.contents.has(content_id) }
+  claim have_same_files(folders, old folders)
   claim every id, folder in folders {
-    identical(folder, Folder {
-      ..(old folders)[id],
-      contents: folder.contents,
-      bytes: folder.bytes,
-    })
+    folder.has_gained((old folders)[id], content_id, content.bytes, folder.has_any(content.copies))
   }
 
   var holders = List<Holder>()
-  for file in content.copies {
+  for at, file in content.copies {
+    invariant have_same_files(folders, old folders)
+    invariant every id, folder in folders {
+      folder.has_gained(
+        (old folders)[id],
+        content_id,
+        content.bytes,
+        folder.has_any(content.copies[..at]),
+      )
+    }
+
     var next = file_folders[file]
     while next is some(id) and folders[id].contents.last() != content_id {
+      invariant have_same_files(folders, old folders)
+      invariant if next is some(outer) {
+        0 <= outer < folders.size and folders[outer].has_file(file)
+      }
+
+      invariant every inner, each in folders {
+        each.has_gained(
+          (old folders)[inner],
+          content_id,
+          content.bytes,
+          each.has_any(content.copies[..at]) or (each.has_file(file) and inner > (next else -1)),
+        )
+      }
+
       edit folder = folders[id]
       holders.push(Holder { folder: id, rarer_contents: folder.contents.size })
       folder.contents.push(content_id)
@@ -272,7 +353,11 @@ spec fn Folder.has_just_its_files(self, file_paths: [Text]) -> Bool {
 spec fn are_nested(folders: [Folder]) -> Bool {
   (every id, folder in folders {
     if folder.parent is some(parent) {
-      0 <= parent < id and folder.end_file <= folders[parent].end_file
+      0 <= parent < id
+        and folders[parent].first_file
+          <= folder.first_file
+          < folder.end_file
+          <= folders[parent].end_file
     }
   })
     and every inner_id, inner in folders {
@@ -286,4 +371,69 @@ spec fn are_nested(folders: [Folder]) -> Bool {
             and id <= parent)
       }
     }
+}
+
+// Whether its files are just the live ones whose paths start with `prefix`.
+pub spec fn Survey.is_of(self, files: live.Files, prefix: Str) -> Bool {
+  (every at, path in @file_paths {
+    path.starts_with(prefix) and files.row(path)?.sha256 == @file_hashes[at]
+  })
+    and (every path: Text {
+      if files.row(path) is not none and path.starts_with(prefix) { @file_paths.has(path) }
+    })
+    and every content in @contents { content.has_size_in(files, @file_paths) }
+}
+
+spec fn Content.has_size_in(self, files: live.Files, file_paths: [Text]) -> Bool {
+  @copies.first() is some(file)
+    and file_paths.get(file) is some(path)
+    and files.row(path)?.blob.size == @bytes
+}
+
+// Whether each hash is that of just one of the contents.
+spec fn are_contents_of(contents: [Content], hashes: [Text]) -> Bool {
+  (every content in contents { content.has_just_its_copies(hashes) })
+    and (every hash in hashes {
+      any content in contents { content.sha256 == hash }
+    })
+    and every id, content in contents {
+      every other in 0..id { contents[other].sha256 != content.sha256 }
+    }
+}
+
+spec fn Content.has_just_its_copies(self, hashes: [Text]) -> Bool {
+  are_rising_below(@copies, hashes.size)
+    and every file, hash in hashes { @copies.has(file) == (hash == @sha256) }
+}
+
+// Whether it lists and adds up those of the first `count` contents that have a copy in it.
+spec fn Folder.has_just_its_contents(self, contents: [Content], count: Int) -> Bool {
+  count <= contents.size
+    and are_rising_below(@contents, count)
+    and (every id in 0..count { @contents.has(id) == @has_any(contents[id].copies) })
+    and @bytes == bytes_of(@contents, contents)
+}
+
+pub spec fn bytes_of(ids: [ContentId], contents: [Content]) -> Int {
+  ids.sum(id => contents.get(id)?.bytes else 0)
+}
+
+pub spec fn Folder.has_any(self, files: [Int]) -> Bool {
+  any file in files { @has_file(file) }
+}
+
+spec fn are_rising_below(numbers: [Int], end: Int) -> Bool {
+  every at, number in numbers {
+    0 <= number < end and every earlier in 0..at { numbers[earlier] < number }
+  }
+}
+
+spec fn are_no_larger_inside(folders: [Folder]) -> Bool {
+  every outer in folders {
+    every inner in folders {
+      if outer.encloses(inner) {
+        inner.bytes <= outer.bytes and inner.contents.size <= outer.contents.size
+      }
+    }
+  }
 }

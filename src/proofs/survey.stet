@@ -102,3 +102,27 @@ proof fn encloses_follows_paths(folders: [Folder], file_paths: [Text]) {
       == file_paths[inner.first_file].starts_with("{outer.path}/")
   }
 }
+
+spec fn are_empty(folders: [Folder]) -> Bool {
+  every folder in folders { folder.contents.is_empty() and folder.bytes == 0 }
+}
+
+spec fn have_same_files(folders: [Folder], before: [Folder]) -> Bool {
+  folders.size == before.size and every id, folder in folders {
+    identical(folder, Folder { ..before[id], contents: folder.contents, bytes: folder.bytes })
+  }
+}
+
+spec fn have_same_copies(contents: [Content], before: [Content]) -> Bool {
+  contents.size == before.size and every id, content in contents {
+    identical(content, Content { ..before[id], holders: content.holders })
+  }
+}
+
+spec fn Folder.has_gained(self, before: Folder, id: ContentId, bytes: Int, has_copy: Bool) -> Bool {
+  if has_copy {
+    @contents == before.contents + [id] and @bytes == before.bytes + bytes
+  } else {
+    @contents == before.contents and @bytes == before.bytes
+  }
+}
