@@ -1,5 +1,5 @@
 // Finds the largest pairs of folders whose contents match.
-import ./survey { ContentId, Folder, FolderId, Survey }
+import ./survey { ContentId, Folder, FolderId, Survey, total_bytes }
 
 // What two folders have in common, counting each content once.
 pub data Shared { contents: Int, bytes: Int }
@@ -15,9 +15,9 @@ pub type Percent = Int where 1 <= it <= 100
 
 // Returns at most `limit` pairs of each kind.
 pub fn find(survey: Survey, min_similarity: Percent, limit: Limit) -> Matches {
-  claim every pair in result.identical { pair.is_apart(survey) }
-  claim every pair in result.contained { pair.is_not_with_descendant(survey) }
-  claim every pair in result.near { pair.is_apart(survey) }
+  claim every pair in result.identical { pair.is_identical(survey) }
+  claim every pair in result.contained { pair.is_contained(survey) }
+  claim every pair in result.near { pair.is_near(survey, min_similarity) }
 
   largest_first = survey.largest_first()
   Identical { pairs, counted } = identical_pairs(survey, largest_first)
@@ -26,19 +26,6 @@ pub fn find(survey: Survey, min_similarity: Percent, limit: Limit) -> Matches {
     contained: contained_pairs(survey, largest_first, counted, limit),
     near: near_pairs(survey, largest_first, counted, min_similarity, limit),
   }
-}
-
-spec fn Pair.is_not_with_descendant(self, survey: Survey) -> Bool {
-  survey.folders.get(@folder) is some(folder)
-    and survey.folders.get(@other) is some(other)
-    and not other.is_within(folder)
-}
-
-spec fn Pair.is_apart(self, survey: Survey) -> Bool {
-  survey.folders.get(@folder) is some(folder)
-    and survey.folders.get(@other) is some(other)
-    and not other.is_within(folder)
-    and not folder.is_within(other)
 }
 
 fn all_of(folder: Folder) -> Shared {
@@ -50,9 +37,16 @@ fn all_of(folder: Folder) -> Shared {
 data Identical { pairs: List<Pair>, counted: List<Bool> }
 
 fn identical_pairs(survey: Survey, largest_first: [FolderId]) -> Identical {
+  claim every pair in result.pairs { pair.is_identical(survey) }
+
   var pairs = List<Pair>(), counted = List.filled(survey.folders.size, false)
   var originals = Map<List<ContentId>, List<FolderId>>()
   for id in largest_first {
+    invariant every pair in pairs { pair.is_identical(survey) }
+    invariant every contents, alike in originals {
+      every other in alike { survey.folders.get(other)?.contents == contents }
+    }
+
     folder = survey.folders[id]
     if folder.parent is some(parent) and counted[parent] {
       counted[id] = true
@@ -61,6 +55,7 @@ fn identical_pairs(survey: Survey, largest_first: [FolderId]) -> Identical {
 
     edit alike = originals.get_or_insert(folder.contents, [])
     if alike.first_where(other => survey.are_apart(id, other)) is some(original) {
+      proof survey.same_contents_are_spare(id, original)
       pairs.push(Pair { folder: id, other: original, shared: all_of(folder) })
       counted[id] = true
     } else {
@@ -78,6 +73,8 @@ fn contained_pairs(
   counted: [Bool],
   limit: Limit,
 ) -> List<Pair> {
+  claim every pair in result { pair.is_contained(survey) }
+
   var pairs = List<Pair>(), covered = List.filled(survey.folders.size, false)
   for id in largest_first {
     if pairs.size == limit { break }
@@ -85,7 +82,7 @@ fn contained_pairs(
     folder = survey.folders[id]
     if folder.parent is some(parent) and covered[parent] {
       covered[id] = true
-    } else if smallest_container(survey, folder, counted) is some(other) {
+    } else if smallest_container(survey, id, counted) is some(other) {
       pairs.push(Pair { folder: id, other, shared: all_of(folder) })
       covered[id] = true
     }
@@ -94,11 +91,12 @@ fn contained_pairs(
   pairs
 }
 
-fn smallest_container(survey: Survey, folder: Folder, counted: [Bool]) -> FolderId? {
-  rarest = survey.contents[folder.contents[0]]
-  containers = rarest.holders
-    .map(holder => holder.folder)
-    .filter(id => contains(survey, survey.folders[id], folder))
+fn smallest_container(survey: Survey, folder: FolderId, counted: [Bool]) -> FolderId? {
+  claim if result is some(other) { is_container(survey, other, folder) }
+
+  rarest = survey.contents[survey.folders[folder].contents[0]]
+  containers =
+    rarest.holders.map(holder => holder.folder).filter(id => contains(survey, id, folder))
 
   // Whatever is around a container only repeats its match, even one that's already been counted.
   around = Set.of(containers.filter_map(id => survey.folders[id].parent))
@@ -108,7 +106,10 @@ fn smallest_container(survey: Survey, folder: Folder, counted: [Bool]) -> Folder
 }
 
 // Whether `other` has a copy of everything in `folder`, not counting the folder's own files.
-fn contains(survey: Survey, other: Folder, folder: Folder) -> Bool {
+fn contains(survey: Survey, other_id: FolderId, folder_id: FolderId) -> Bool {
+  claim if result { is_container(survey, other_id, folder_id) }
+
+  (other, folder) = (survey.folders[other_id], survey.folders[folder_id])
   if folder.encloses(other) or other.contents.size < folder.contents.size { return false }
   is_ancestor = other.encloses(folder)
   folder.contents.all(id => {
@@ -127,6 +128,8 @@ fn near_pairs(
   min_similarity: Percent,
   limit: Limit,
 ) -> List<Pair> {
+  claim every pair in result { pair.is_near(survey, min_similarity) }
+
   var best = List<Pair>(), is_done = copy counted
   for id in largest_first {
     if is_done[id] { continue }
@@ -176,6 +179,10 @@ fn candidates(
 // Two folders nearly match if neither is inside the other, each has something that the other
 // lacks, and they share at least `min_similarity` of the contents that they have between them.
 fn near_match(survey: Survey, a: FolderId, b: FolderId, min_similarity: Percent) -> Shared? {
+  claim if result is some(shared) {
+    Pair { folder: a, other: b, shared }.is_near(survey, min_similarity)
+  }
+
   if not survey.are_apart(a, b) { return none }
   (first, second) = (survey.folders[a].contents.size, survey.folders[b].contents.size)
   (fewer, more) = (min(first, second), max(first, second))
@@ -191,8 +198,20 @@ fn near_match(survey: Survey, a: FolderId, b: FolderId, min_similarity: Percent)
 }
 
 fn shared_by(survey: Survey, a: Folder, b: Folder) -> Shared {
+  proved require a.contents.is_sorted() and b.contents.is_sorted()
+  claim result.is_of(a, b, survey)
+
   var shared = Shared { contents: 0, bytes: 0 }, at = 0
-  for id in a.contents {
+  for done, id in a.contents {
+    invariant 0 <= at <= b.contents.size
+    invariant every passed in b.contents[..at] {
+      every coming in a.contents[done..] { passed < coming }
+    }
+
+    invariant shared.contents == a.contents[..done].filter(each => b.contents.has(each)).size
+    invariant shared.bytes
+      == total_bytes(a.contents[..done].filter(each => b.contents.has(each)), survey.contents)
+
     while at < b.contents.size and b.contents[at] < id { at += 1 }
     if b.contents.get(at) == id {
       shared.contents += 1
@@ -210,4 +229,40 @@ fn is_a_subfolders_match(survey: Survey, pair: Pair, min_similarity: Percent) ->
       child => near_match(survey, child, opposite, min_similarity) == pair.shared
     )
   })
+}
+
+// The terms of `find`'s claims.
+
+// Whether `other` has all that `folder` has, without counting the folder's own files.
+pub spec fn is_container(survey: Survey, other_id: FolderId, folder_id: FolderId) -> Bool {
+  survey.folders.get(folder_id) is some(folder)
+    and survey.folders.get(other_id) is some(other)
+    and not other.is_within(folder)
+    and survey.has_spare_copies(other, folder)
+}
+
+pub spec fn Pair.is_contained(self, survey: Survey) -> Bool {
+  is_container(survey, @other, @folder)
+    and @shared.contents == survey.folders[@folder].contents.size
+    and @shared.bytes == survey.folders[@folder].bytes
+}
+
+pub spec fn Pair.is_identical(self, survey: Survey) -> Bool {
+  @is_contained(survey) and is_container(survey, @folder, @other)
+}
+
+pub spec fn Pair.is_near(self, survey: Survey, min_similarity: Int) -> Bool {
+  survey.folders.get(@folder) is some(folder)
+    and survey.folders.get(@other) is some(other)
+    and not other.is_within(folder)
+    and not folder.is_within(other)
+    and @shared.is_of(folder, other, survey)
+    and @shared.contents < min(folder.contents.size, other.contents.size)
+    and @shared.contents * 100
+      >= (folder.contents.size + other.contents.size - @shared.contents) * min_similarity
+}
+
+spec fn Shared.is_of(self, a: Folder, b: Folder, survey: Survey) -> Bool {
+  both = a.contents.filter(id => b.contents.has(id))
+  @contents == both.size and @bytes == total_bytes(both, survey.contents)
 }

@@ -340,6 +340,14 @@ pub spec fn Folder.is_within(self, outer: Folder) -> Bool {
   "{@path}/".starts_with("{outer.path}/")
 }
 
+// Whether each of the folder's contents has a copy that's in `other`, and not in the folder.
+pub spec fn Survey.has_spare_copies(self, other: Folder, folder: Folder) -> Bool {
+  every id in folder.contents {
+    @contents.get(id) is some(content)
+      and any file in content.copies { other.has_file(file) and not folder.has_file(file) }
+  }
+}
+
 pub spec fn Folder.has_file(self, file: Int) -> Bool { @first_file <= file < @end_file }
 
 // Whether it has a file, and its range of files is just those whose paths are inside it.
@@ -411,10 +419,10 @@ spec fn Folder.has_just_its_contents(self, contents: [Content], count: Int) -> B
   count <= contents.size
     and are_rising_below(@contents, count)
     and (every id in 0..count { @contents.has(id) == @has_any(contents[id].copies) })
-    and @bytes == bytes_of(@contents, contents)
+    and @bytes == total_bytes(@contents, contents)
 }
 
-pub spec fn bytes_of(ids: [ContentId], contents: [Content]) -> Int {
+pub spec fn total_bytes(ids: [ContentId], contents: [Content]) -> Int {
   ids.sum(id => contents.get(id)?.bytes else 0)
 }
 

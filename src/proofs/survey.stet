@@ -126,3 +126,9 @@ spec fn Folder.has_gained(self, before: Folder, id: ContentId, bytes: Int, has_c
     @contents == before.contents and @bytes == before.bytes
   }
 }
+
+pub proof fn Survey.same_contents_are_spare(self, a: FolderId, b: FolderId) {
+  require 0 <= a < @folders.size and 0 <= b < @folders.size
+  require @are_apart(a, b) and @folders[a].contents == @folders[b].contents
+  claim @has_spare_copies(@folders[a], @folders[b]) and @has_spare_copies(@folders[b], @folders[a])
+}
