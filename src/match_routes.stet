@@ -63,6 +63,12 @@ fn Report.new(files: live.Files, wanted: Wanted) -> Report {
     not pair.folder.is_within(pair.other) and not pair.other.is_within(pair.folder)
   }
 
+  // No match inside an identical copy is counted again.
+  claim every at, twin in result.identical {
+    (every other_at, pair in result.identical { other_at == at or pair.is_outside(twin.folder) })
+      and every pair in result.contained + result.near { pair.is_outside(twin.folder) }
+  }
+
   prefix = tree_path.prefix(wanted.under)
   survey = Survey(files, prefix)
   found = matches.find(survey, wanted.similarity, wanted.limit)
@@ -100,6 +106,10 @@ spec fn is_spare(folder: Text, other: Text, files: live.Files) -> Bool {
 
 spec fn FolderView.is_within(self, outer: FolderView) -> Bool {
   "{@path}/".starts_with("{outer.path}/")
+}
+
+spec fn PairView.is_outside(self, folder: FolderView) -> Bool {
+  not @folder.is_within(folder) and not @other.is_within(folder)
 }
 
 spec fn PairView.shows(self, pair: Pair, survey: Survey) -> Bool {

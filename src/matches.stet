@@ -1,4 +1,6 @@
 // Finds the largest pairs of folders whose contents match.
+part proofs/matches
+
 import ./survey { ContentId, Folder, FolderId, Survey, total_bytes }
 
 // What two folders have in common, counting each content once.
@@ -19,6 +21,13 @@ pub fn find(survey: Survey, min_similarity: Percent, limit: Limit) -> Matches {
   claim every pair in result.contained { pair.is_contained(survey) }
   claim every pair in result.near { pair.is_near(survey, min_similarity) }
 
+  // A folder that's reported as an identical copy, and all inside it, are in no other pair.
+  claim every at, twin in result.identical {
+    (every other_at, pair in result.identical {
+      other_at == at or pair.is_outside(twin.folder, survey)
+    }) and every pair in result.contained + result.near { pair.is_outside(twin.folder, survey) }
+  }
+
   largest_first = survey.largest_first()
   Identical { pairs, counted } = identical_pairs(survey, largest_first)
   Matches {
@@ -37,12 +46,38 @@ fn all_of(folder: Folder) -> Shared {
 data Identical { pairs: List<Pair>, counted: List<Bool> }
 
 fn identical_pairs(survey: Survey, largest_first: [FolderId]) -> Identical {
+  proved require survey.is_outermost_first(largest_first)
   claim every pair in result.pairs { pair.is_identical(survey) }
+  claim are_counted_once(result.pairs, survey)
+  claim every pair in result.pairs {
+    every id in 0..survey.folders.size {
+      if lies_within(id, pair.folder, survey) { result.counted.get(id) == true }
+    }
+  }
 
   var pairs = List<Pair>(), counted = List.filled(survey.folders.size, false)
   var originals = Map<List<ContentId>, List<FolderId>>()
-  for id in largest_first {
-    invariant every pair in pairs { pair.is_identical(survey) }
+  for at, id in largest_first {
+    invariant counted.size == survey.folders.size
+    invariant every pair in pairs {
+      pair.is_identical(survey)
+        and largest_first[..at].has(pair.folder)
+        and largest_first[..at].has(pair.other)
+        and not counted[pair.other]
+    }
+
+    invariant every coming in largest_first[at..] { not counted[coming] }
+    invariant every _, alike in originals {
+      every other in alike { largest_first[..at].has(other) and not counted[other] }
+    }
+
+    invariant every pair in pairs {
+      every done in largest_first[..at] {
+        if lies_within(done, pair.folder, survey) { counted[done] }
+      }
+    }
+
+    invariant are_counted_once(pairs, survey)
     invariant every contents, alike in originals {
       every other in alike { survey.folders.get(other)?.contents == contents }
     }
@@ -53,6 +88,11 @@ fn identical_pairs(survey: Survey, largest_first: [FolderId]) -> Identical {
       continue
     }
 
+    prove every pair in pairs { not lies_within(id, pair.folder, survey) } by {
+      parent_is_done(survey, largest_first, at, pair.folder)
+    }
+
+    prove every done in largest_first[..at] { not lies_within(done, id, survey) }
     edit alike = originals.get_or_insert(folder.contents, [])
     if alike.first_where(other => survey.are_apart(id, other)) is some(original) {
       proof survey.same_contents_are_spare(id, original)
@@ -73,7 +113,7 @@ fn contained_pairs(
   counted: [Bool],
   limit: Limit,
 ) -> List<Pair> {
-  claim every pair in result { pair.is_contained(survey) }
+  claim every pair in result { pair.is_contained(survey) and pair.is_uncounted(counted) }
 
   var pairs = List<Pair>(), covered = List.filled(survey.folders.size, false)
   for id in largest_first {
@@ -92,7 +132,9 @@ fn contained_pairs(
 }
 
 fn smallest_container(survey: Survey, folder: FolderId, counted: [Bool]) -> FolderId? {
-  claim if result is some(other) { is_container(survey, other, folder) }
+  claim if result is some(other) {
+    is_container(survey, other, folder) and counted.get(other) == false
+  }
 
   rarest = survey.contents[survey.folders[folder].contents[0]]
   containers =
@@ -128,14 +170,27 @@ fn near_pairs(
   min_similarity: Percent,
   limit: Limit,
 ) -> List<Pair> {
-  claim every pair in result { pair.is_near(survey, min_similarity) }
+  claim every pair in result {
+    pair.is_near(survey, min_similarity) and pair.is_uncounted(counted)
+  }
 
   var best = List<Pair>(), is_done = copy counted
   for id in largest_first {
+    invariant every each in best {
+      each.is_near(survey, min_similarity) and each.is_uncounted(counted)
+    }
+
+    invariant is_done.size == counted.size
+      and every at, is_counted in counted { is_done[at] or not is_counted }
+
     if is_done[id] { continue }
     is_done[id] = true
     bytes_to_beat = best.get(limit - 1)?.shared.bytes
     for smaller in candidates(survey, survey.folders[id], min_similarity, bytes_to_beat) {
+      invariant every each in best {
+        each.is_near(survey, min_similarity) and each.is_uncounted(counted)
+      }
+
       if is_done[smaller] { continue }
       shared = near_match(survey, smaller, id, min_similarity) else continue
       pair = Pair { folder: smaller, other: id, shared }
@@ -265,4 +320,14 @@ pub spec fn Pair.is_near(self, survey: Survey, min_similarity: Int) -> Bool {
 spec fn Shared.is_of(self, a: Folder, b: Folder, survey: Survey) -> Bool {
   both = a.contents.filter(id => b.contents.has(id))
   @contents == both.size and @bytes == total_bytes(both, survey.contents)
+}
+
+spec fn Pair.is_outside(self, folder: FolderId, survey: Survey) -> Bool {
+  not lies_within(@folder, folder, survey) and not lies_within(@other, folder, survey)
+}
+
+spec fn lies_within(id: FolderId, outer_id: FolderId, survey: Survey) -> Bool {
+  survey.folders.get(id) is some(folder)
+    and survey.folders.get(outer_id) is some(outer)
+    and folder.is_within(outer)
 }

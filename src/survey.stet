@@ -315,7 +315,20 @@ pub fn Survey.rank(self, id: FolderId) -> (Int, Int, Int, FolderId) {
 }
 
 pub fn Survey.largest_first(self) -> List<FolderId> {
-  List.filled_by(@folders.size, id => @rank(id)).sorted().map(rank => rank.3)
+  claim @is_outermost_first(result)
+
+  ranks = List.filled_by(@folders.size, id => @rank(id)).sorted()
+  prove every rank in ranks { 0 <= rank.3 < @folders.size and rank == @rank(rank.3) }
+  prove every id in 0..@folders.size { ranks.has(@rank(id)) }
+  prove every later, rank in ranks {
+    every earlier in 0..later { ranks[earlier] != rank }
+  }
+
+  prove every later, rank in ranks {
+    every earlier in 0..later { ranks[earlier] < rank }
+  }
+
+  ranks.map(rank => rank.3)
 }
 
 // Whether `inner` is this folder or one of its descendants.
@@ -346,6 +359,15 @@ pub spec fn Survey.has_spare_copies(self, other: Folder, folder: Folder) -> Bool
     @contents.get(id) is some(content)
       and any file in content.copies { other.has_file(file) and not folder.has_file(file) }
   }
+}
+
+// Whether it has every folder once, and each before all that are inside it.
+pub spec fn Survey.is_outermost_first(self, order: [FolderId]) -> Bool {
+  (every id in order { 0 <= id < @folders.size })
+    and (every id in 0..@folders.size { order.has(id) })
+    and every at, id in order {
+      every earlier in 0..at { not @folders[order[earlier]].is_within(@folders[id]) }
+    }
 }
 
 pub spec fn Folder.has_file(self, file: Int) -> Bool { @first_file <= file < @end_file }
