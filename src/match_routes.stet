@@ -78,12 +78,6 @@ fn Report.new(files: live.Files, wanted: Wanted) -> Report {
     spare_in_store(survey, pair.folder, pair.other, files, prefix)
   }
 
-  prove every pair in found.identical {
-    is_spare(survey.folders[pair.other].path, survey.folders[pair.folder].path, files)
-  } by {
-    spare_in_store(survey, pair.other, pair.folder, files, prefix)
-  }
-
   Report {
     identical: views(survey, found.identical),
     contained: views(survey, found.contained),

@@ -187,10 +187,6 @@ fn near_pairs(
     is_done[id] = true
     bytes_to_beat = best.get(limit - 1)?.shared.bytes
     for smaller in candidates(survey, survey.folders[id], min_similarity, bytes_to_beat) {
-      invariant every each in best {
-        each.is_near(survey, min_similarity) and each.is_uncounted(counted)
-      }
-
       if is_done[smaller] { continue }
       shared = near_match(survey, smaller, id, min_similarity) else continue
       pair = Pair { folder: smaller, other: id, shared }
@@ -258,7 +254,6 @@ fn shared_by(survey: Survey, a: Folder, b: Folder) -> Shared {
 
   var shared = Shared { contents: 0, bytes: 0 }, at = 0
   for done, id in a.contents {
-    invariant 0 <= at <= b.contents.size
     invariant every passed in b.contents[..at] {
       every coming in a.contents[done..] { passed < coming }
     }

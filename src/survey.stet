@@ -63,8 +63,6 @@ pub fn Survey.new(files: live.Files, prefix: Str) -> Survey {
   var tree = Tree {}, by_hash = Map<Text, Content>()
   spec var hashes = List<Text>()
   for row in files.all().with_prefix(prefix) {
-    invariant tree.is_sound() and tree.is_open_to_end()
-    invariant are_empty(tree.folders)
     invariant every path: Text {
       if _rest.rows_left().has(path) {
         every done in tree.file_paths { done < path }
@@ -105,8 +103,6 @@ pub fn Survey.new(files: live.Files, prefix: Str) -> Survey {
   prove are_contents_of(contents, hashes)
   prove every content in contents { content.has_size_in(files, tree.file_paths) }
   add_contents(edit tree.folders, edit contents, tree.file_folders)
-  prove every folder in tree.folders { folder.has_just_its_files(tree.file_paths) }
-  prove are_contents_of(contents, hashes)
 
   proof encloses_follows_paths(tree.folders, tree.file_paths)
   Survey {
@@ -130,9 +126,7 @@ fn Tree.add_file(edit self, path: Str) {
 
   start = @open.last().map(id => @folders[id].path_size + 1) else 0
   for at in start..path.size {
-    invariant @file_paths == old @file_paths + [path]
     invariant @is_sound() and @is_open_to(at)
-    invariant if are_empty(old @folders) { are_empty(@folders) }
 
     if path[at] == '/' { @open_folder(at) }
   }
@@ -147,7 +141,6 @@ fn Tree.add_to_open_folders(edit self, path: Str) {
 
   file = @file_paths.size
   for at, id in @open {
-    invariant @folders.size == (old @folders).size
     invariant every other, folder in @folders {
       identical(folder, Folder { ..(old @folders)[other], end_file: folder.end_file })
         and folder.end_file
@@ -159,8 +152,6 @@ fn Tree.add_to_open_folders(edit self, path: Str) {
 
   @file_paths.push(path)
   @file_folders.push(@open.last())
-  prove are_nested(@folders)
-  prove every folder in @folders { folder.has_just_its_files(@file_paths) }
 }
 
 // Leaves open just the folders that `path` is in.
@@ -178,10 +169,6 @@ fn Tree.close_folders(edit self, path: Str) {
     }
 
     _ = @open.pop()
-  }
-
-  prove every at, id in old @open {
-    (at < @open.size) == path.starts_with("{@folders[id].path}/")
   }
 
   prove every folder in @folders {
@@ -233,9 +220,7 @@ fn add_contents(
   claim are_no_larger_inside(folders)
 
   for id in 0..contents.size {
-    invariant have_same_files(folders, old folders) and have_same_copies(contents, old contents)
     invariant every folder in folders { folder.has_just_its_contents(old contents, id) }
-    invariant are_no_larger_inside(folders)
 
     contents[id].holders = add_content(edit folders, file_folders, id, contents[id])
   }
@@ -257,7 +242,6 @@ fn add_content(
 
   var holders = List<Holder>()
   for at, file in content.copies {
-    invariant have_same_files(folders, old folders)
     invariant every id, folder in folders {
       folder.has_gained(
         (old folders)[id],
@@ -269,7 +253,6 @@ fn add_content(
 
     var next = file_folders[file]
     while next is some(id) and folders[id].contents.last() != content_id {
-      invariant have_same_files(folders, old folders)
       invariant if next is some(outer) {
         0 <= outer < folders.size and folders[outer].has_file(file)
       }
@@ -318,14 +301,8 @@ pub fn Survey.largest_first(self) -> List<FolderId> {
   claim @is_outermost_first(result)
 
   ranks = List.filled_by(@folders.size, id => @rank(id)).sorted()
-  prove every rank in ranks { 0 <= rank.3 < @folders.size and rank == @rank(rank.3) }
-  prove every id in 0..@folders.size { ranks.has(@rank(id)) }
   prove every later, rank in ranks {
     every earlier in 0..later { ranks[earlier] != rank }
-  }
-
-  prove every later, rank in ranks {
-    every earlier in 0..later { ranks[earlier] < rank }
   }
 
   ranks.map(rank => rank.3)

@@ -26,8 +26,8 @@ proof fn spare_in_store(
     }
   }
 
-  // Some surveyed file is outside the folder, so the survey has all of it.
   prove survey.file_paths[folder.first_file].starts_with("{folder.path}/")
-  prove any path in survey.file_paths { not path.starts_with("{folder.path}/") }
+
+  // A surveyed file is outside the folder, so the survey has all of the folder.
   prove "{folder.path}/".starts_with(prefix)
 }

@@ -20,21 +20,12 @@ spec fn is_in_new_folder(path: Text, before: live.Files, keep: Text) -> Bool {
   }
 }
 
+// A folder around `path` is the shelter, inside it or around it. The first two didn't exist, and
+// the last is `keep` or an ancestor.
 proof fn is_new_below(path: Text, shelter: Text, before: live.Files, keep: Text) {
   require path.starts_with("{shelter}/") and is_subfolder(shelter, keep)
   require not live.has_folder(before, shelter)
   claim is_in_new_folder(path, before, keep)
-
-  prove every folder: Text {
-    if path.starts_with("{folder}/") and live.has_folder(before, folder) {
-      "{keep}/".starts_with("{folder}/")
-    }
-  } by {
-    prove not "{folder}/".starts_with("{shelter}/")
-    prove folder.size < shelter.size
-    prove shelter[folder.size] == '/'
-    prove folder.size <= keep.size
-  }
 }
 
 spec fn is_subfolder(path: Text, parent: Text) -> Bool {

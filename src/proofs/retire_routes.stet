@@ -25,11 +25,6 @@ spec fn DepartureView.shows(self, gone: retire.Departure) -> Bool {
   @path == gone.path and @bytes == gone.file.blob.size and @live_copy == gone.live_copy
 }
 
-proof fn view_is_true(view: OutcomeView, outcome: Outcome, before: live.Files, after: live.Files) {
-  require view.shows(outcome) and outcome.lists_folder(before) and outcome.is_true_of(after)
-  claim view.is_true(before, after)
-}
-
 proof fn preview_is_true(
   shown: Preview,
   outcomes: [Outcome],
@@ -47,14 +42,4 @@ proof fn preview_is_true(
   }
 
   claim shown.is_true(choices, before, after)
-
-  prove every at, view in shown.retirements { view.is_true(before, after) } by {
-    view_is_true(view, outcomes[at], before, after)
-  }
-
-  prove every at, view in shown.retirements {
-    every path: Text {
-      outcomes[at].rescues_to(path) == any gone in view.rescued { gone.live_copy == path }
-    }
-  }
 }

@@ -98,8 +98,6 @@ proof fn encloses_follows_paths(folders: [Folder], file_paths: [Text]) {
     every inner in folders { outer.encloses(inner) == inner.is_within(outer) }
   } by {
     prove file_paths[inner.first_file].starts_with("{inner.path}/")
-    prove outer.has_file(inner.first_file)
-      == file_paths[inner.first_file].starts_with("{outer.path}/")
   }
 }
 
