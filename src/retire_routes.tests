@@ -139,3 +139,11 @@ test "a fingerprint only matches the choices that were previewed" (
 
   expect (fingerprints[0] == fingerprints[1]) == (batches[0] == batches[1])
 }
+
+test "a fingerprint tells kept folders apart, even if the files would go the same way" {
+  files = sample.files("old/1=x new/sub/1=x")
+  fingerprints =
+    ["new", "new/sub"].map(keep => { Preview(files, [Choice { retire: "old", keep }]).fingerprint })
+
+  expect fingerprints[0] != fingerprints[1]
+}
