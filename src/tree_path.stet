@@ -18,7 +18,11 @@ pub fn is_inside(path: Str, folder: Str) -> Bool {
   path.size > folder.size and path.starts_with(folder) and path[folder.size] == '/'
 }
 
-pub fn overlap(a: Str, b: Str) -> Bool { a == b or is_inside(a, b) or is_inside(b, a) }
+pub fn overlap(a: Str, b: Str) -> Bool {
+  claim result == ("{a}/".starts_with("{b}/") or "{b}/".starts_with("{a}/"))
+
+  a == b or is_inside(a, b) or is_inside(b, a)
+}
 
 // Where `path` would be if its folder `from` were called `to`, or none if that's too long or deep.
 pub fn moved(path: Str, from: Str, to: Str) -> TreePath? {
