@@ -301,6 +301,8 @@ pub fn Survey.largest_first(self) -> List<FolderId> {
   claim @is_outermost_first(result)
 
   ranks = List.filled_by(@folders.size, id => @rank(id)).sorted()
+
+  // A rank ends with its folder's id, so no two tie.
   prove every later, rank in ranks {
     every earlier in 0..later { ranks[earlier] != rank }
   }
