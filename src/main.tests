@@ -370,6 +370,19 @@ test "a restore that would overwrite a file is refused, and can go elsewhere" {
   })
 }
 
+test "a restore is refused if its files couldn't be downloaded from that folder" {
+  with_server(() => {
+    manager = log_in("amina")
+    upload_all(manager, "loans/a=ledger old/a=ledger")
+    id = retired(manager, "old", "loans")
+    for to in ["back\r", "..\\back"] {
+      expect manager.post("/retirements/{id}/restore?to={to.percent_encode()}", "").status() == 400
+    }
+
+    expect manager.get("/retirements/{id}/files/old/a").body == "ledger"
+  })
+}
+
 fn with_room_for(max_files: Int, scene: fn()) {
   scenarios.run(() => {
     serve(max_files)
