@@ -383,6 +383,46 @@ test "a restore is refused if its files couldn't be downloaded from that folder"
   })
 }
 
+// The pieces of a name, with more weight on those that mean something in a URL.
+type NamePiece = dot | dots | slash | backslash | semicolon | ascii(u8) | other(Char)
+type DrawnName = List<NamePiece> where 1 <= it.size <= 4
+
+fn spell(name: DrawnName) -> Text {
+  name
+    .map(piece => match piece {
+      :dot => "."
+      :dots => ".."
+      :slash => "/"
+      :backslash => "\\"
+      :semicolon => ";"
+      :ascii(byte) => "{Char(byte % 128)}"
+      :other(char) => "{char}"
+    })
+    .join("")
+}
+
+test "a restore takes just the folders that an upload does, and its files can be downloaded" (
+  names: [DrawnName; 8],
+) {
+  with_server(() => {
+    manager = log_in("amina")
+    upload_all(manager, "loans/a=ledger")
+    for at, name in names {
+      upload_all(manager, "old/a=ledger")
+      id = retired(manager, "old", "loans")
+      to = "{at}/{spell(name)}".percent_encode()
+      in_path = to.replace("%2F", "/")
+      restored = manager.post("/retirements/{id}/restore?to={to}", "")
+      if upload(manager, "{in_path}/b", "minutes").status() == 201 {
+        expect restored.status() == 200 and download(manager, "{in_path}/a") == "ledger"
+      } else {
+        expect restored.status() == 400
+        expect manager.get("/retirements/{id}/files/old/a").body == "ledger"
+      }
+    }
+  })
+}
+
 fn with_room_for(max_files: Int, scene: fn()) {
   scenarios.run(() => {
     serve(max_files)
