@@ -18,6 +18,7 @@
 ## Other rules
 - A folder exists only while it has a live file, so empty folders aren't stored.
 - Paths are compared byte for byte, so `Old` and `old` are two folders.
+- An upload's path, and the folder that a restore names, get 400 if they aren't UTF-8, or have an ASCII control character, or a `.` or `..` that's set off by `/`, `\` or `;`. Such a file couldn't be downloaded.
 - An empty file is a content like any other.
 - Of identical folders, the shallowest is the `other`, and then the one whose files are listed first, so `old (2)` comes before `old`. That's no advice on which to keep.
 - The smallest container is the one with the fewest bytes, and then the one whose files are listed first.

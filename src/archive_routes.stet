@@ -8,7 +8,7 @@ import ./file_routes
 import ./paging
 import ./roles { Manager }
 import ./state { database, stamp_of }
-import ./tree_path { TreePath }
+import ./tree_path { ReachablePath }
 
 pub fn add_routes(edit router: http.Router<Text>) {
   router.read("GET /retirements", list)
@@ -74,7 +74,7 @@ fn download(_: SignedIn<Text>, edit out: http.Stream, id: Str, rest: http.Rest, 
   file_routes.send(request, rest.text, row.file, edit out)
 }
 
-data Destination is http.Query { to: TreePath? }
+data Destination is http.Query { to: ReachablePath? }
 
 fn restore(caller: Manager, request: Request, id: Str, destination: Destination) -> Response {
   database.write(request, caller, (state, tx) => {

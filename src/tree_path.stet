@@ -13,6 +13,18 @@ fn is_valid(text: Str) -> Bool {
     and text.split('/').all(name => name != "" and name != "." and name != "..")
 }
 
+// A path that can be downloaded, since server/http lets it through as part of a URL. An upload's
+// path has already passed that test, but a new name that comes by a query or a body hasn't.
+pub type ReachablePath = TreePath
+  where is_reachable(it), "can't have a control character, or a . or .. that's set off by \\ or ;"
+
+const url_separators = ascii_set("/\\;")
+
+fn is_reachable(path: Str) -> Bool {
+  path.bytes.all(byte => byte >= ' ' and byte != 0x7f)
+    and path.split_in(url_separators).all(part => part != "." and part != "..")
+}
+
 // Whether `path` is somewhere below `folder`.
 pub fn is_inside(path: Str, folder: Str) -> Bool {
   path.size > folder.size and path.starts_with(folder) and path[folder.size] == '/'
