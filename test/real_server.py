@@ -87,10 +87,17 @@ class Server:
         print(f"{time.monotonic() - began:6.2f} s  {method} {path}", flush=True)
         return json.loads(text)
 
+    def log_in(self):
+        self.headers["authorization"] = "Bearer " + self.call("POST", "/login", LOGIN)["token"]
+
     def upload(self, files):
         connection = self.connect()
         for path, content in files:
             self.send("PUT", f"/files/{path}", content, connection).read()
+
+    def upload_in_parallel(self, files):
+        with ThreadPoolExecutor(UPLOADERS) as pool:
+            list(pool.map(self.upload, [files[i::UPLOADERS] for i in range(UPLOADERS)]))
 
     def hashes_under(self, folder):
         hashes, cursor = {}, ""
@@ -116,13 +123,12 @@ def check_upload_refused(server):
 
 
 def check(server, shape, count, is_full):
-    server.headers["authorization"] = "Bearer " + server.call("POST", "/login", LOGIN)["token"]
+    server.log_in()
     check_large_file(server, int(os.environ.get("LARGE_FILE_MIB", 64)))
 
     make_files, pair_counts = SHAPES[shape]
     files = list(make_files(count))
-    with ThreadPoolExecutor(UPLOADERS) as pool:
-        list(pool.map(server.upload, [files[i::UPLOADERS] for i in range(UPLOADERS)]))
+    server.upload_in_parallel(files)
 
     if is_full:
         stored = len(files) + 1  # with the large file
@@ -163,4 +169,5 @@ def main(shape="forms", count="2000", fill=""):
         server.kill()
 
 
-main(*sys.argv[1:])
+if __name__ == "__main__":
+    main(*sys.argv[1:])
