@@ -7,6 +7,7 @@ matter. Run it in an empty folder, with PROGRAM and PORT set.
 import json
 import sys
 import time
+from itertools import combinations
 
 sys.dont_write_bytecode = True
 from real_server import Server
@@ -30,16 +31,31 @@ def check_slowdowns(easy_time, times):
     assert max(times.values()) <= MAX_SLOWDOWN * easy_time, "a case is too slow"
 
 
-def time_preview(server, top, has_same_name):
-    folders = [f"{top}/{i}/old{'' if has_same_name else i}" for i in range(MAX_RETIREMENTS)]
-    server.upload_in_parallel([(f"{path}/file", path) for path in folders + [f"{top}/keep"]])
-    order = {"retirements": [{"retire": path, "keep": f"{top}/keep"} for path in folders]}
-    return best_time(server, "POST", "/retirements/preview", order)
+def time_preview(server, in_common):
+    """Times a full batch of folders that have these things in common, after another like it."""
+    top = "-".join(["batch", *in_common])
+
+    def part(what, i):
+        return what if what in in_common else f"{what}{i}"
+
+    def upload_batch(first):
+        files, choices = {}, []
+        for i in range(first, first + MAX_RETIREMENTS):
+            retire, keep = f"{top}/{i}/{part('name', i)}", f"{top}/{part('keep', i)}"
+            files[f"{retire}/file"] = f"{top} {part('content', i)}"
+            files[f"{keep}/file"] = keep
+            choices.append({"retire": retire, "keep": keep})
+        server.upload_in_parallel(list(files.items()))
+        return {"retirements": choices}
+
+    server.send("POST", "/retirements", json.dumps(upload_batch(0))).read()
+    return best_time(server, "POST", "/retirements/preview", upload_batch(MAX_RETIREMENTS))
 
 
 def check_retirements(server):
-    easy_time = time_preview(server, "easy", has_same_name=False)
-    check_slowdowns(easy_time, {"the same name": time_preview(server, "hard", has_same_name=True)})
+    cases = [case for size in range(4) for case in combinations(["name", "keep", "content"], size)]
+    times = {case: time_preview(server, case) for case in cases}
+    check_slowdowns(times.pop(()), times)
 
 
 def main():
