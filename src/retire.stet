@@ -73,7 +73,7 @@ pub fn apply(edit files: live.Files, choices: [Choice]) -> List<Outcome> {
     fail Refusal.kept_folder_retired
   }
 
-  var outcomes = List<Outcome>()
+  var outcomes = List<Outcome>(), numbers: ShelterNumbers = Map()
   for at, choice in choices {
     invariant every path: Text {
       if before.row(path) is some(file) {
@@ -90,7 +90,7 @@ pub fn apply(edit files: live.Files, choices: [Choice]) -> List<Outcome> {
       live.is_new(path, files, before) == any outcome in outcomes { outcome.rescues_to(path) }
     }
 
-    outcomes.push(rescue_folder(edit files, before, choice))
+    outcomes.push(rescue_folder(edit files, edit numbers, before, choice))
   }
 
   outcomes
@@ -113,7 +113,12 @@ fn check_choices(files: live.Files, choices: [Choice]) {
   }
 }
 
-fn rescue_folder(edit files: live.Files, before: live.Files, choice: Choice) -> Outcome {
+fn rescue_folder(
+  edit files: live.Files,
+  edit numbers: ShelterNumbers,
+  before: live.Files,
+  choice: Choice,
+) -> Outcome {
   claim succeeds or fails Refusal.rescue_path_too_long
   claim live.keeps_all(files, old files)
   claim adds_only_new_contents(files, old files)
@@ -133,7 +138,7 @@ fn rescue_folder(edit files: live.Files, before: live.Files, choice: Choice) -> 
     result.choice == choice and result.lists_folder(before) and result.is_true_of(files)
   }
 
-  shelter = new_shelter(files, before, choice)
+  shelter = new_shelter(edit numbers, files, before, choice)
   var departures = List<Departure>()
   rows = before.all().with_prefix("{choice.retire}/").to_list()
   for at, (path, file) in rows {
@@ -166,19 +171,27 @@ fn rescue_folder(edit files: live.Files, before: live.Files, choice: Choice) -> 
   Outcome { choice, departures }
 }
 
+// The number that each shelter's plain name has reached. The lower ones are taken, so folders of
+// the same name needn't each try them all.
+type ShelterNumbers = Map<Text, Int>
+
 // Names the folder for rescued files. It's always a new one, so they can't clash with anything, or
 // bring back a folder that's being retired.
-fn new_shelter(files: live.Files, before: live.Files, choice: Choice) -> Text {
+fn new_shelter(
+  edit numbers: ShelterNumbers,
+  files: live.Files,
+  before: live.Files,
+  choice: Choice,
+) -> Text {
   claim is_subfolder(result, choice.keep) and not live.has_folder(before, result)
 
   plain = "{choice.keep}/rescued from {tree_path.last_name(choice.retire)}"
-  var shelter = copy plain, number = 1
-  while not (live.is_vacant(files, shelter) and live.is_vacant(before, shelter)) {
+  edit number = numbers.get_or_insert(plain, 1)
+  loop {
+    shelter = if number == 1 { copy plain } else { "{plain} ({number})" }
+    if live.is_vacant(files, shelter) and live.is_vacant(before, shelter) { return shelter }
     number += 1
-    shelter = "{plain} ({number})"
   }
-
-  shelter
 }
 
 fn rescue_if_last(

@@ -38,6 +38,12 @@ test "rescued files never take a name that is or was in use" {
   expect files.all().keys() == ["k/1", "k/rescued from old (2)/1", "k/rescued from old (3)/1"]
 }
 
+test "a folder with nothing to rescue doesn't use up a number" {
+  listing = "a/old/1=x b/old/1=x c/old/1=y d/old/1=z k/1=k p/1=p"
+  expect after(listing, [("a/old", "k"), ("b/old", "k"), ("c/old", "k"), ("d/old", "p")])
+    == ["k/1", "k/rescued from old (2)/1", "k/rescued from old/1", "p/1", "p/rescued from old/1"]
+}
+
 test "a kept folder can't go with those that are retired" {
   listing = "a/sub/1=x b/1=x c/1=x"
   expect after(listing, [("a", "a")]) fails :kept_folder_retired
