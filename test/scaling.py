@@ -5,6 +5,7 @@ Each time is compared with that of an easy case of the same size, so the machine
 matter. Run it in an empty folder, with PROGRAM and PORT set.
 """
 import json
+import random
 import sys
 import time
 from itertools import combinations
@@ -14,6 +15,7 @@ from real_server import Server
 
 MAX_SLOWDOWN = 10
 MAX_RETIREMENTS = 1000
+REPORT_FILES = 4000
 
 
 def best_time(server, method, path, body=None):
@@ -58,12 +60,27 @@ def check_retirements(server):
     check_slowdowns(times.pop(()), times)
 
 
+def check_report(server, depth, per_folder, stock):
+    """Times folders that each have a selection of the same stock of files, this far down."""
+    case, rng = f"{per_folder}-of-{stock}-at-depth-{depth}", random.Random(1)
+    files = [
+        (f"{folder}/{'sub/' * depth}{form}", f"form {form}")
+        for folder in range(REPORT_FILES // per_folder)
+        for form in rng.sample(range(stock), per_folder)
+    ]
+    server.upload_in_parallel([(f"easy-{case}/{path}", path) for path, _ in files])
+    server.upload_in_parallel([(f"{case}/{path}", content) for path, content in files])
+    easy_time = best_time(server, "GET", f"/matches?under=easy-{case}")
+    check_slowdowns(easy_time, {case: best_time(server, "GET", f"/matches?under={case}")})
+
+
 def main():
     server = Server()
     server.start()
     try:
         server.log_in()
         check_retirements(server)
+        check_report(server, depth=2, per_folder=8, stock=24)
     finally:
         server.kill()
 
