@@ -8,7 +8,7 @@ import json
 import random
 import sys
 import time
-from itertools import combinations
+from itertools import combinations, product
 
 sys.dont_write_bytecode = True
 from real_server import Server
@@ -80,7 +80,8 @@ def main():
     try:
         server.log_in()
         check_retirements(server)
-        check_report(server, depth=2, per_folder=8, stock=24)
+        for depth, (per_folder, stock) in product([2, 28], [(4, 24), (8, 24), (100, 120)]):
+            check_report(server, depth, per_folder, stock)
     finally:
         server.kill()
 
