@@ -106,7 +106,8 @@ fn identical_pairs(survey: Survey, largest_first: [FolderId]) -> Identical {
   Identical { pairs, counted }
 }
 
-// A contained folder's descendants are contained too, so only the outermost is reported.
+// A contained folder's descendants are contained too, so only the outermost is reported. A wrapper
+// has the same files as its subfolder, so one search settles both.
 fn contained_pairs(
   survey: Survey,
   largest_first: [FolderId],
@@ -120,8 +121,9 @@ fn contained_pairs(
     if pairs.size == limit { break }
     if counted[id] { continue }
     folder = survey.folders[id]
-    if folder.parent is some(parent) and covered[parent] {
-      covered[id] = true
+    if folder.parent is some(parent)
+        and (covered[parent] or survey.folders[parent].is_wrapper(survey.folders)) {
+      covered[id] = covered[parent]
     } else if smallest_container(survey, id, counted) is some(other) {
       pairs.push(Pair { folder: id, other, shared: all_of(folder) })
       covered[id] = true
@@ -138,10 +140,16 @@ fn smallest_container(survey: Survey, folder: FolderId, counted: [Bool]) -> Fold
 
   rarest = survey.contents[survey.folders[folder].contents[0]]
   containers =
-    rarest.holders.map(holder => holder.folder).filter(id => contains(survey, id, folder))
+    rarest.holders.map(holder => holder.folder).filter(id => contains(survey, id, folder)).sorted()
 
   // Whatever is around a container only repeats its match, even one that's already been counted.
-  around = Set.of(containers.filter_map(id => survey.folders[id].parent))
+  // A folder's descendants directly follow it, so it's around one only if it's around the next.
+  var around = Set<FolderId>()
+  for at, id in containers {
+    next = containers.get(at + 1) else break
+    if survey.folders[id].encloses(survey.folders[next]) { around.add(id) }
+  }
+
   containers
     .filter(id => not around.has(id) and not counted[id])
     .min_by(id => (survey.folders[id].bytes, id))
@@ -152,6 +160,7 @@ fn contains(survey: Survey, other_id: FolderId, folder_id: FolderId) -> Bool {
   claim if result { is_container(survey, other_id, folder_id) }
 
   (other, folder) = (survey.folders[other_id], survey.folders[folder_id])
+  if folder.fewest_missing_from(other) > 0 { return false }
   if folder.encloses(other) or other.contents.size < folder.contents.size { return false }
   is_ancestor = other.encloses(folder)
   folder.contents.all(id => {
@@ -183,7 +192,7 @@ fn near_pairs(
     invariant is_done.size == counted.size
       and every at, is_counted in counted { is_done[at] or not is_counted }
 
-    if is_done[id] { continue }
+    if is_done[id] or survey.folders[id].is_wrapper(survey.folders) { continue }
     is_done[id] = true
     bytes_to_beat = best.get(limit - 1)?.shared.bytes
     for smaller in candidates(survey, survey.folders[id], min_similarity, bytes_to_beat) {
@@ -217,7 +226,9 @@ fn candidates(
     for holder in content.holders {
       fewest_between_them = folder.contents.size + holder.rarer_contents
       if rest.contents * 100 < fewest_between_them * min_similarity { break }
-      holders.add(holder.folder)
+      if may_be_similar(folder, survey.folders[holder.folder], min_similarity) {
+        holders.add(holder.folder)
+      }
     }
 
     rest.contents -= 1
@@ -225,6 +236,12 @@ fn candidates(
   }
 
   holders
+}
+
+fn may_be_similar(a: Folder, b: Folder, min_similarity: Percent) -> Bool {
+  most_shared = a.contents.size - a.fewest_missing_from(b)
+  fewest_between_them = a.contents.size + b.fewest_missing_from(a)
+  most_shared * 100 >= fewest_between_them * min_similarity
 }
 
 // Two folders nearly match if neither is inside the other, each has something that the other

@@ -21,6 +21,7 @@ pub data Folder {
   end_file: Int,
   contents: List<ContentId> = [],  // The different contents anywhere below it, rarest first.
   bytes: Int = 0,                  // The size of those contents, counting each once.
+  sketch: u64 = 0,                 // Each of those contents sets a bit, which others may share.
 }
 
 // A folder that has some content, and how many of its contents come before that one.
@@ -30,7 +31,7 @@ pub data Content {
   sha256: ProofOnly<Text>,
   bytes: Size,
   copies: List<Int> = [],      // The numbers of the files that have it, in order.
-  holders: List<Holder> = [],  // Every folder above those files, by `rarer_contents`.
+  holders: List<Holder> = [],  // The folders above those, but no wrapper, by `rarer_contents`.
 }
 
 pub type Survey {
@@ -266,10 +267,14 @@ fn add_content(
         )
       }
 
+      if not folders[id].is_wrapper(folders) {
+        holders.push(Holder { folder: id, rarer_contents: folders[id].contents.size })
+      }
+
       edit folder = folders[id]
-      holders.push(Holder { folder: id, rarer_contents: folder.contents.size })
       folder.contents.push(content_id)
       folder.bytes += content.bytes
+      folder.sketch |= u64(1) << content_id.floor_mod(64)
       next = folder.parent
     }
   }
@@ -313,6 +318,17 @@ pub fn Survey.largest_first(self) -> List<FolderId> {
 // Whether `inner` is this folder or one of its descendants.
 pub fn Folder.encloses(self, inner: Folder) -> Bool {
   @depth <= inner.depth and @first_file <= inner.first_file and inner.end_file <= @end_file
+}
+
+// Whether all of its files are in one subfolder, so that it could only repeat that one's matches.
+pub fn Folder.is_wrapper(self, folders: [Folder]) -> Bool {
+  [only] = @children else return false
+  folders[only].first_file == @first_file and folders[only].end_file == @end_file
+}
+
+// At least this many of its contents aren't in `other`. That's much quicker than counting them.
+pub fn Folder.fewest_missing_from(self, other: Folder) -> Int {
+  (@sketch & ~other.sketch).count_ones()
 }
 
 pub fn Survey.are_apart(self, a: FolderId, b: FolderId) -> Bool {
