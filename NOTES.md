@@ -5,6 +5,10 @@
 - **Is a file "unique" if the kept folder lacks it, but a third folder has it?** The spec says "found nowhere else", so it isn't carried over. The preview lists it apart, with the place of its other copy.
 - **Does the layout of a folder matter?** The spec ignores filenames, and we take that to cover subfolders' names and repeated copies too. A folder is the set of different contents anywhere below it.
 - **What if someone forgets their password?** The service sends no mail, so there's no reset. They need a new account, under another name.
+- **Who shuts out an admin who leaves?** Nobody can, since an account is only shut out from a higher role. They have to hand over their password, so that it can be changed. Letting admins shut each other out would solve that, but would let a stolen account lock out the rest.
+- **Should a part of an identical copy still be compared with other folders?** It isn't, so that nothing is counted again. But if `m` is a copy of `a` that's sorted into subfolders, a near match of `m/2019` with a third folder goes unreported, though it would be listed if `a` were called `z`. Comparing those parts too would find it, and make the report longer.
+- **Should an upload be renamed if its name can't be used?** It's refused, so a clerk has to rename a file whose name is in an old Windows encoding, or a Mac's `Icon` file, which ends in a carriage return.
+- **Should a rescued file get a shorter path if its own won't fit?** The request is refused, without naming the file. It works once someone uploads a copy of that file to another folder.
 
 ## Rules that must always hold
 1. Retiring never removes the last live copy of any content, even when several retirements are applied together or at the same moment.
