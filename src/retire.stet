@@ -75,6 +75,7 @@ pub fn apply(edit files: live.Files, choices: [Choice]) -> List<Outcome> {
 
   var outcomes = List<Outcome>(), numbers: ShelterNumbers = Map()
   for at, choice in choices {
+    // The only contents that aren't live are those of folders that are still to be rescued.
     invariant every path: Text {
       if before.row(path) is some(file) {
         is_retired(path, choices[at..]) or live.has_content(files, file.sha256)
@@ -85,6 +86,7 @@ pub fn apply(edit files: live.Files, choices: [Choice]) -> List<Outcome> {
       outcome.choice == choices[done] and outcome.lists_folder(before) and outcome.is_true_of(files)
     }
 
+    // A rescue brings back no retired folder, and adds just the files that its outcome names.
     invariant every path: Text { files.row(path) is none or not is_retired(path, choices) }
     invariant every path: Text {
       live.is_new(path, files, before) == any outcome in outcomes { outcome.rescues_to(path) }
