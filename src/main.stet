@@ -16,6 +16,7 @@ import ./file_routes
 import ./match_routes
 import ./retire_routes
 import ./roles { Role }
+import ./shut_out
 import ./state { database }
 
 fn store_options(max_files: Int) -> saved_state.Options {
@@ -47,6 +48,7 @@ fn serve(max_files: Int) {
   system.private_file_modes()  // so that this machine's other users can't read what it saves
   host = settings.host("HOST") else "127.0.0.1"
   port = settings.port("PORT") else 8080
+  leaver = settings.text("SHUT_OUT") else ""
   http_config = http.Config {
     max_body: 65_536,
     logged_params: ["id"],
@@ -57,6 +59,7 @@ fn serve(max_files: Int) {
   http_config.validate(host)
   with saved_state.Store = database.open(store_options(max_files)) {
     members.add_admin_from_env("ADMIN_NAME", "ADMIN_PASSWORD", database, Role.admin.rank)
+    shut_out.apply(leaver)  // This comes second, so that one start can replace the only admin.
     cores.each(config.core_count(port), _ => {
       http.serve(
         host,
