@@ -7,3 +7,7 @@ limits src/main.stet
   // `including` lets an operator link a subfolder to another disk, which they name in MORE_DATA.
   may edit ($DATA or data) including $MORE_DATA
   nobody may use saved_state.Tx.skip_proof
+  // A request only acts on an account from a higher role, so none can shut out an admin.
+  only src/shut_out may use members.allowed_by_app
+  only src/main may use src/shut_out.stet
+  nobody may use members.as_self, members.delete_account

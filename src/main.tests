@@ -205,6 +205,30 @@ test "SHUT_OUT takes just the spellings of a name that a login does" {
   })
 }
 
+test "whatever fails as the only admin is replaced, she's never served again" {
+  with_server(() => {
+    amina = log_in("amina")
+    simulate(() => {
+      start(["ADMIN_NAME=chebet", "ADMIN_PASSWORD=chebet password", "SHUT_OUT=amina"])
+      expect amina.get("/files").end is not :status(200)
+    })
+
+    expect amina.get("/files").status() == 401 and disabled_staff(log_in("chebet")) == ["amina"]
+  })
+}
+
+test "admins can't shut out each other or themselves, even at the same moment" {
+  with_server(() => {
+    admins = [log_in("amina"), hired("baraka", "admin")]
+    staff = admins[0].get("/staff")
+    statuses = simulate(only: [], () => tasks.map_index(4, i => {
+      admins[i / 2].delete("/staff/{staff.text_at("staff.{i % 2}.id")}").status()
+    }))
+
+    expect statuses == [403, 403, 403, 403] and disabled_staff(admins[0]).is_empty()
+  })
+}
+
 test "a clerk replaces the password that they were given" {
   with_server(() => {
     change = `{"old_password":"otieno password","new_password":"known only to me"}`
