@@ -394,6 +394,58 @@ test "if one of several retirements is refused, none is applied" {
   })
 }
 
+// Checks that a preview and a real request get the same refusal, and that nothing changes. Returns
+// its status, code, field and file.
+fn refusal_of(manager: TestClient, pairs: [(Str, Str)]) -> (Int, Text, Text, Text?) {
+  before = ["/files", "/retirements"].map(list => manager.get(list).body)
+  preview = manager.post("/retirements/preview", choices(pairs))
+  real = manager.post("/retirements", choices(pairs))
+  expect real.status() == preview.status() and real.body == preview.body
+  expect ["/files", "/retirements"].map(list => manager.get(list).body) == before
+
+  file = json.parse(real.body).at("file").opt_text()
+  (real.status(), real.text_at("error"), real.text_at("field"), file)
+}
+
+test "a refused batch says which retirement to correct" {
+  with_server(() => {
+    manager = hired("wanjiku", "manager")
+    deep = "old{"/d".repeat(30)}"
+    upload_all(manager, "a/1=x a/sub/4=w b/1=x b/2=y c/1=x c/2=y c/3=z")
+    upload_all(manager, "{deep}/again=x {deep}/deed=deed {deep}/map=map")
+
+    expect refusal_of(manager, [("a", "c"), ("b", "nope")])
+      == (404, "no_such_folder", "retirements[1].keep", none)
+    expect refusal_of(manager, [("a", "c"), ("gone", "nope")])
+      == (404, "no_such_folder", "retirements[1].retire", none)
+    expect refusal_of(manager, [("a", "c"), ("b", "c"), ("a/sub", "c")])
+      == (400, "retired_twice", "retirements[2].retire", none)
+    expect refusal_of(manager, [("b", "c"), ("a", "b")])
+      == (409, "kept_folder_retired", "retirements[1].keep", none)
+    expect refusal_of(manager, [("a", "c"), ("old", "c")])
+      == (409, "path_too_long", "retirements[1].retire", some("{deep}/deed"))
+    expect refusal_of(manager, [("old", "c"), ("a", "a")])
+      == (409, "kept_folder_retired", "retirements[1].keep", none)
+
+    // An overlap is found before a later retirement's missing folder, but not before its own.
+    expect refusal_of(manager, [("a", "c"), ("a", "c"), ("gone", "c")])
+      == (400, "retired_twice", "retirements[1].retire", none)
+    expect refusal_of(manager, [("a", "c"), ("a", "nope")])
+      == (404, "no_such_folder", "retirements[1].keep", none)
+  })
+}
+
+test "a refused batch gives the whole of the longest path, whatever is in it" {
+  with_server(() => {
+    manager = log_in("amina")
+    path = "old/\"50%\" \{a}\\{"é".repeat(505)}"
+    expect path.size == 1024
+    upload_all(manager, "new/a=ledger {path.percent_encode().replace("%2F", "/")}=deed")
+    expect refusal_of(manager, [("old", "new")])
+      == (409, "path_too_long", "retirements[0].retire", some(path))
+  })
+}
+
 test "two managers who each retire the other's choice don't both succeed" {
   with_server(() => {
     managers = [hired("wanjiku", "manager"), hired("kamau", "manager")]

@@ -20,7 +20,15 @@ pub data Departure { path: Text, file: File, fate: Fate, live_copy: Text }
 
 pub data Outcome { choice: Choice, departures: List<Departure> }
 
-pub type Refusal = no_such_folder | retired_twice | kept_folder_retired | rescue_path_too_long
+// One of a choice's two folders.
+pub type Side = retire | keep
+
+// `at` is the position of the choice to correct.
+pub type Refusal =
+  | no_such_folder(at: Int, side: Side)
+  | retired_twice(at: Int)
+  | kept_folder_retired(at: Int)
+  | rescue_path_too_long(at: Int, path: Text)
 
 // Applies the choices together. If it fails, `files` may be half changed and has to be discarded.
 pub fn apply(edit files: live.Files, choices: [Choice]) -> List<Outcome> {
@@ -60,7 +68,7 @@ pub fn apply(edit files: live.Files, choices: [Choice]) -> List<Outcome> {
   }
 
   // Fair choices are accepted, if there's a path for each rescued file.
-  claim if are_fair(choices, old files) { succeeds or fails Refusal.rescue_path_too_long }
+  claim if are_fair(choices, old files) { succeeds or fails :rescue_path_too_long(_, _) }
 
   check_choices(files, choices)
   before = copy files
@@ -69,8 +77,8 @@ pub fn apply(edit files: live.Files, choices: [Choice]) -> List<Outcome> {
   // that's leaving too, whether in a subfolder or in another of the choices.
   for choice in choices { _ = files.remove_range(:prefix("{choice.retire}/")) }
   prove every path: Text { files.row(path) is none or not is_retired(path, choices) }
-  if not choices.all(choice => live.is_folder(files, choice.keep)) {
-    fail Refusal.kept_folder_retired
+  for at, choice in choices {
+    if not live.is_folder(files, choice.keep) { fail Refusal.kept_folder_retired(at) }
   }
 
   var outcomes = List<Outcome>(), numbers: ShelterNumbers = Map()
@@ -92,7 +100,11 @@ pub fn apply(edit files: live.Files, choices: [Choice]) -> List<Outcome> {
       live.is_new(path, files, before) == any outcome in outcomes { outcome.rescues_to(path) }
     }
 
-    outcomes.push(rescue_folder(edit files, edit numbers, before, choice))
+    outcome = rescue_folder(edit files, edit numbers, before, choice) catch WontFit(file) {
+      fail Refusal.rescue_path_too_long(at, file.path)
+    }
+
+    outcomes.push(outcome)
   }
 
   outcomes
@@ -105,15 +117,16 @@ fn check_choices(files: live.Files, choices: [Choice]) {
   }
 
   for at, choice in choices {
-    if not live.is_folder(files, choice.retire) or not live.is_folder(files, choice.keep) {
-      fail Refusal.no_such_folder
-    }
-
+    if not live.is_folder(files, choice.retire) { fail Refusal.no_such_folder(at, :retire) }
+    if not live.is_folder(files, choice.keep) { fail Refusal.no_such_folder(at, :keep) }
     if choices[..at].any(earlier => tree_path.overlap(earlier.retire, choice.retire)) {
-      fail Refusal.retired_twice
+      fail Refusal.retired_twice(at)
     }
   }
 }
+
+// A file, by its present path, whose new one would be too long or deep.
+data WontFit { path: Text }
 
 fn rescue_folder(
   edit files: live.Files,
@@ -121,7 +134,7 @@ fn rescue_folder(
   before: live.Files,
   choice: Choice,
 ) -> Outcome {
-  claim succeeds or fails Refusal.rescue_path_too_long
+  claim succeeds or fails WontFit(_)
   claim live.keeps_all(files, old files)
   claim adds_only_new_contents(files, old files)
   claim if succeeds {
@@ -205,7 +218,7 @@ fn rescue_if_last(
 ) -> Departure {
   proved require shelter.starts_with("{choice.keep}/") and path.starts_with("{choice.retire}/")
 
-  claim succeeds or fails Refusal.rescue_path_too_long
+  claim succeeds or fails WontFit(_)
   claim if succeeds and result.fate is :rescued { result.live_copy.starts_with("{shelter}/") }
   claim if succeeds {
     every new: Text {
@@ -227,7 +240,7 @@ fn rescue_if_last(
     return Departure { path, file, fate: :elsewhere, live_copy }
   }
 
-  new_path = tree_path.moved(path, choice.retire, shelter) else fail Refusal.rescue_path_too_long
+  new_path = tree_path.moved(path, choice.retire, shelter) else fail WontFit { path }
   files.insert(new_path, file)
   Departure { path, file, fate: :rescued, live_copy: new_path }
 }

@@ -46,23 +46,23 @@ test "a folder with nothing to rescue doesn't use up a number" {
 
 test "a kept folder can't go with those that are retired" {
   listing = "a/sub/1=x b/1=x c/1=x"
-  expect after(listing, [("a", "a")]) fails :kept_folder_retired
-  expect after(listing, [("a", "a/sub")]) fails :kept_folder_retired
-  expect after(listing, [("a/sub", "a")]) fails :kept_folder_retired
-  expect after(listing, [("a", "b"), ("b", "a")]) fails :kept_folder_retired
-  expect after(listing, [("a", "b"), ("b", "c")]) fails :kept_folder_retired
+  expect after(listing, [("a", "a")]) fails :kept_folder_retired(0)
+  expect after(listing, [("a", "a/sub")]) fails :kept_folder_retired(0)
+  expect after(listing, [("a/sub", "a")]) fails :kept_folder_retired(0)
+  expect after(listing, [("a", "b"), ("b", "a")]) fails :kept_folder_retired(0)
+  expect after(listing, [("a", "b"), ("b", "c")]) fails :kept_folder_retired(0)
 }
 
 test "each choice names two folders, and none is retired twice" {
   listing = "a/sub/1=x b/1=x"
-  expect after(listing, [("z", "b")]) fails :no_such_folder
-  expect after(listing, [("a", "b/1")]) fails :no_such_folder
-  expect after(listing, [("a", "b"), (each("a", "a/sub"), "b")]) fails :retired_twice
-  expect after(listing, [("a/sub", "b"), ("a", "b")]) fails :retired_twice
+  expect after(listing, [("z", "b")]) fails :no_such_folder(0, :retire)
+  expect after(listing, [("a", "b/1")]) fails :no_such_folder(0, :keep)
+  expect after(listing, [("a", "b"), (each("a", "a/sub"), "b")]) fails :retired_twice(1)
+  expect after(listing, [("a/sub", "b"), ("a", "b")]) fails :retired_twice(1)
 }
 
 test "a retirement is refused if a rescued file's path would be too long" {
-  expect after("a/{"n".repeat(1022)}=x b/1=y", [("a", "b")]) fails :rescue_path_too_long
+  expect after("a/{"n".repeat(1022)}=x b/1=y", [("a", "b")]) fails :rescue_path_too_long(0, _)
 }
 
 fn contents(files: live.Files) -> Set<Text> {

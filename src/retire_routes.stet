@@ -8,7 +8,7 @@ import server/saved_state { Tx }
 import server/verbs { Verbs }
 import ./archive_routes { RetirementView }
 import ./live
-import ./retire { Choice, Fate, Outcome }
+import ./retire { Choice, Fate, Outcome, Side }
 import ./roles { Manager }
 import ./state { State, database, stamp_of }
 
@@ -16,10 +16,10 @@ pub fn add_routes(edit router: http.Router<Text>) {
   // However large the folders are, they go in one change, so that none is ever half retired.
   router.with(
     http.Options { time_limit: 2m, memory: 4 << 30, cpu: 60s, max_body: 4 << 20 },
-    group => {
+    large => large.with_errors(send_refusal, group => {
       group.read("POST /retirements/preview", preview)
       group.write("POST /retirements", apply)
-    },
+    }),
   )
 }
 
@@ -28,14 +28,48 @@ type Choices = List<Choice> where 1 <= it.size <= 1000
 fn apply_or_refuse(edit files: live.Files, choices: [Choice]) -> List<Outcome> {
   retire.apply(edit files, choices) catch refusal {
     fail match refusal {
-      :no_such_folder => error.new(404, "there's no such live folder", "no_such_folder")
-      :retired_twice => error.bad_request("two of the folders to retire overlap", "retired_twice")
-      :kept_folder_retired =>
-        error.conflict("nothing would be left of a folder to keep", "kept_folder_retired")
-      :rescue_path_too_long =>
-        error.conflict("a rescued file's path would be too long or deep", "path_too_long")
+      :no_such_folder(at, side) =>
+        refused(404, "no_such_folder", "there's no such live folder", at, side)
+      :retired_twice(at) =>
+        refused(400, "retired_twice", "two of the folders to retire overlap", at, :retire)
+      :kept_folder_retired(at) =>
+        refused(409, "kept_folder_retired", "nothing would be left of a folder to keep", at, :keep)
+      :rescue_path_too_long(at, path) => refused(
+        409,
+        "path_too_long",
+        "a rescued file's path would be too long or deep",
+        at,
+        :retire,
+        path,
+      )
     }
   }
+}
+
+data RefusalView is Json { error: Text, message: Text, field: Text, file: Text? }
+
+// The server's usual errors have no `file`, so this one carries its own body, which isn't logged.
+fn refused(
+  status: u16,
+  code: error.Sentence,
+  message: error.Sentence,
+  at: Int,
+  side: Side,
+  file: Text? = none,
+) -> error.Error {
+  view = RefusalView {
+    error: "{code}",
+    message: "{message}",
+    field: "retirements[{at}].{side.name}",
+    file,
+  }
+
+  error.with_attachment(error.new(status, message, code), "refusal", json.encode(view).into_bytes())
+}
+
+fn send_refusal(_: Request, failure: error.Error) -> Response {
+  [("refusal", body)] = failure.attachments() else fail failure
+  http.bytes(failure.status, "application/json", body)
 }
 
 data DepartureView is Json { path: Text, bytes: Int, live_copy: Text }
