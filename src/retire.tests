@@ -1,4 +1,5 @@
-import ./sample { DrawnFile, DrawnFolder }
+import server/attachments { fake_file }
+import ./sample { DrawnChoice, DrawnFile, DrawnFolder }
 
 // Each pair is the folder to retire and the one to keep. Returns the paths that are then live.
 fn after(listing: Str, pairs: [(Str, Str)]) -> List<Text> {
@@ -65,6 +66,20 @@ test "a retirement is refused if a rescued file's path would be too long" {
   expect after("a/{"n".repeat(1022)}=x b/1=y", [("a", "b")]) fails :rescue_path_too_long(0, _)
 }
 
+test "a file that an earlier retirement has rescued isn't blamed for its path" {
+  long = "n".repeat(1021)
+  files = sample.files("a/1=x b/1{long}=x b/2{long}=y b/3{long}=z k/1=k")
+  expect refusal_of(files, ["a", "b"].map(retire => Choice { retire, keep: "k" }))
+    == :rescue_path_too_long(1, "b/2{long}")
+}
+
+test "a file is blamed if just the number of its new folder makes its path too long" {
+  name = "n".repeat(1024 - "k/rescued from old/".size)
+  files = sample.files("a/old/{name}=x b/old/{name}=y k/1=k")
+  expect refusal_of(files, ["a/old", "b/old"].map(retire => Choice { retire, keep: "k" }))
+    == :rescue_path_too_long(1, "b/old/{name}")
+}
+
 fn contents(files: live.Files) -> Set<Text> {
   Set.of(files.all().values().map(file => copy file.sha256))
 }
@@ -106,4 +121,93 @@ test "any retirements keep every content, and add only last copies" (
   expect departures.all(
     gone => not files.has(gone.path) and files.get(gone.live_copy)?.sha256 == gone.file.sha256
   )
+}
+
+// A plain model of which refusal a batch gets, for files that have no folder of rescued ones yet.
+fn model_refusal(files: live.Files, choices: [Choice]) -> Refusal? {
+  paths = files.all().keys()
+  for at, choice in choices {
+    for (side, folder) in [(Side.retire, choice.retire), (Side.keep, choice.keep)] {
+      if not paths.any(path => path.starts_with("{folder}/")) { return :no_such_folder(at, side) }
+    }
+
+    for earlier in choices[..at] {
+      in_both = paths.any(path => [earlier, choice].all(one => path.starts_with("{one.retire}/")))
+      if in_both { return :retired_twice(at) }
+    }
+  }
+
+  staying = files.all()
+    .to_list()
+    .filter(((path, _)) => not choices.any(choice => path.starts_with("{choice.retire}/")))
+  for at, choice in choices {
+    if not staying.any(((path, _)) => path.starts_with("{choice.keep}/")) {
+      return :kept_folder_retired(at)
+    }
+  }
+
+  var safe = Set.of(staying.map(((_, file)) => copy file.sha256)), shelters = List<Text>()
+  for at, choice in choices {
+    plain = "{choice.keep}/rescued from {choice.retire.split('/').last() else ""}"
+    used = shelters.count(name => name == plain)
+    shelter = if used == 0 { copy plain } else { "{plain} ({used + 1})" }
+    safe_before = safe.size
+    for (path, file) in files.all().with_prefix("{choice.retire}/").to_list() {
+      if safe.has(file.sha256) { continue }
+      new = "{shelter}{path[choice.retire.size..]}"
+      if new.size > 1024 or new.count("/") >= 32 { return :rescue_path_too_long(at, path) }
+      safe.add(file.sha256)
+    }
+
+    if safe.size > safe_before { shelters.push(plain) }
+  }
+
+  none
+}
+
+// Brings a path close to the limit on its bytes or its names.
+type Stretch = longer(u8) | deeper(u8)
+
+fn Stretch.applied_to(self, path: Str) -> Text {
+  match self {
+    :longer(spare) => path.pad_end(1024 - Int(spare) % 32, 'n')
+    :deeper(spare) => path + "d{"/d".repeat(30 - Int(spare) % 3 - path.count("/"))}/file"
+  }
+}
+
+test "a refusal points where a plain model does, each time that a manager corrects the batch" (
+  drawn: [(DrawnFile, Stretch?); 16],
+  batch: [DrawnChoice; 6],
+  by_name: (u8, DrawnFolder, DrawnFolder),
+) {
+  // Half of the files are unique, or few would need rescuing.
+  var files = sample.files("")
+  for at, (file, stretch) in drawn {
+    path = stretch.map(by => by.applied_to(file.path())) else file.path()
+    files.put(path, if at % 2 == 0 { fake_file("unique {at}") } else { file.file() })
+  }
+
+  var choices = sample.drawn_choices(files, batch)
+  (place, retire, keep) = by_name
+  choices.insert(Int(place) % (choices.size + 1), Choice {
+    retire: retire.path(),
+    keep: keep.path(),
+  })
+
+  loop {
+    refusal = refusal_of(copy files, choices)
+    expect refusal == model_refusal(files, choices)
+    found = refusal else return
+    match found {
+      :no_such_folder(at, _)
+        | :retired_twice(at)
+        | :kept_folder_retired(at)
+        | :rescue_path_too_long(at, _) => _ = choices.remove(at)
+    }
+  }
+}
+
+fn refusal_of(take files: live.Files, choices: [Choice]) -> Refusal? {
+  _ = apply(edit files, choices) catch refusal { return refusal }
+  none
 }
