@@ -70,6 +70,9 @@ pub fn apply(edit files: live.Files, choices: [Choice]) -> List<Outcome> {
   // Fair choices are accepted, if there's a path for each rescued file.
   claim if are_fair(choices, old files) { succeeds or fails :rescue_path_too_long(_, _) }
 
+  // What a refusal points at has the problem that it names.
+  claim if fails Refusal(refusal) { refusal.is_true(choices, old files) }
+
   check_choices(files, choices)
   before = copy files
 
@@ -112,8 +115,9 @@ pub fn apply(edit files: live.Files, choices: [Choice]) -> List<Outcome> {
 
 fn check_choices(files: live.Files, choices: [Choice]) {
   claim if are_fair(choices, files) { succeeds }
+  claim if fails Refusal(refusal) { refusal.is_true(choices, files) }
   claim if succeeds {
-    every choice in choices { live.has_folder(files, choice.retire) }
+    every choice in choices { choice.folders_exist(files) }
   }
 
   for at, choice in choices {
@@ -134,7 +138,12 @@ fn rescue_folder(
   before: live.Files,
   choice: Choice,
 ) -> Outcome {
-  claim succeeds or fails WontFit(_)
+  claim if fails WontFit(long) {
+    long.path.starts_with("{choice.retire}/")
+      and before.row(long.path) is some(file)
+      and not live.has_content(old files, file.sha256)
+  }
+
   claim live.keeps_all(files, old files)
   claim adds_only_new_contents(files, old files)
   claim if succeeds {
@@ -218,7 +227,10 @@ fn rescue_if_last(
 ) -> Departure {
   proved require shelter.starts_with("{choice.keep}/") and path.starts_with("{choice.retire}/")
 
-  claim succeeds or fails WontFit(_)
+  claim if fails WontFit(long) {
+    long.path == path and not live.has_content(old files, file.sha256)
+  }
+
   claim if succeeds and result.fate is :rescued { result.live_copy.starts_with("{shelter}/") }
   claim if succeeds {
     every new: Text {
@@ -269,12 +281,47 @@ pub spec fn is_retired(path: Text, choices: [Choice]) -> Bool {
 spec fn are_fair(choices: [Choice], files: live.Files) -> Bool {
   every at, choice in choices {
     live.has_folder(files, choice.retire)
-      and (every earlier in choices[..at] { not tree_path.overlap(earlier.retire, choice.retire) })
-      and any path: Text {
-        files.row(path) is not none
-          and path.starts_with("{choice.keep}/")
-          and not is_retired(path, choices)
+      and not overlaps_any(choice, choices[..at])
+      and stays(choice.keep, choices, files)
+  }
+}
+
+// Whether it points at the first folder with its problem, or else at a file that needs rescuing:
+// one with no copy that stays, or that an earlier choice would have rescued.
+spec fn Refusal.is_true(self, choices: [Choice], files: live.Files) -> Bool {
+  match self {
+    :no_such_folder(at, side) => 0 <= at < choices.size
+      and (every earlier in choices[..at] { earlier.folders_exist(files) })
+      and not choices[at].folders_exist(files)
+      and (side is :keep) == live.has_folder(files, choices[at].retire)
+    :retired_twice(at) => 0 <= at < choices.size
+      and overlaps_any(choices[at], choices[..at])
+      and every earlier in 0..at { not overlaps_any(choices[earlier], choices[..earlier]) }
+    :kept_folder_retired(at) => 0 <= at < choices.size
+      and live.has_folder(files, choices[at].keep)
+      and not stays(choices[at].keep, choices, files)
+      and every earlier in choices[..at] { stays(earlier.keep, choices, files) }
+    :rescue_path_too_long(at, path) => 0 <= at < choices.size
+      and path.starts_with("{choices[at].retire}/")
+      and files.row(path) is some(file)
+      and every other: Text {
+        if files.row(other)?.sha256 == file.sha256 { is_retired(other, choices[at..]) }
       }
+  }
+}
+
+spec fn Choice.folders_exist(self, files: live.Files) -> Bool {
+  live.has_folder(files, @retire) and live.has_folder(files, @keep)
+}
+
+spec fn overlaps_any(choice: Choice, others: [Choice]) -> Bool {
+  any other in others { tree_path.overlap(other.retire, choice.retire) }
+}
+
+// Whether some file of the folder isn't retired.
+spec fn stays(folder: Text, choices: [Choice], files: live.Files) -> Bool {
+  any path: Text {
+    files.row(path) is not none and path.starts_with("{folder}/") and not is_retired(path, choices)
   }
 }
 
