@@ -1,5 +1,5 @@
 #!/usr/bin/env python3
-"""Fills the built server, and then reports, retires, kills it and restores.
+"""Fills the built server, and then reports, retires, kills it, restores and replaces its admin.
 
 Usage: real_server.py [SHAPE [FILES [full]]], in an empty folder, with PROGRAM and PORT set.
 With "full", it tops the store up to its limit first.
@@ -17,6 +17,7 @@ LOGIN = {"name": "amina", "password": "a long password"}
 UPLOADERS = 16
 MIB = 1 << 20
 MAX_FILES = 200_000
+LONGEST_PATH = "long/".ljust(1024, "n")
 
 
 def forms(count):
@@ -61,8 +62,8 @@ class Server:
     def __init__(self):
         self.headers = {"content-type": "application/json"}
 
-    def start(self):
-        env = dict(os.environ, ADMIN_NAME=LOGIN["name"], ADMIN_PASSWORD=LOGIN["password"])
+    def start(self, **settings):
+        env = dict(os.environ, ADMIN_NAME=LOGIN["name"], ADMIN_PASSWORD=LOGIN["password"]) | settings
         with open("server.log", "a") as log:
             self.process = subprocess.Popen([env["PROGRAM"]], env=env, stdout=subprocess.PIPE, stderr=log)
         assert self.process.stdout.readline(), "the server didn't start"
@@ -87,8 +88,16 @@ class Server:
         print(f"{time.monotonic() - began:6.2f} s  {method} {path}", flush=True)
         return json.loads(text)
 
-    def log_in(self):
-        self.headers["authorization"] = "Bearer " + self.call("POST", "/login", LOGIN)["token"]
+    def refusal(self, method, path, body=None):
+        began, connection = time.monotonic(), self.connect()
+        connection.request(method, path, body, self.headers)
+        reply = connection.getresponse()
+        print(f"{time.monotonic() - began:6.2f} s  {method} {path}: {reply.status}", flush=True)
+        refusal = json.load(reply)
+        return reply.status, *(refusal[key] for key in ("error", "field", "file") if key in refusal)
+
+    def log_in(self, name=LOGIN["name"]):
+        self.headers["authorization"] = "Bearer " + self.call("POST", "/login", dict(LOGIN, name=name))["token"]
 
     def upload(self, files):
         connection = self.connect()
@@ -116,10 +125,34 @@ def check_large_file(server, mebibytes):
 
 
 def check_upload_refused(server):
-    connection = server.connect()
-    connection.request("PUT", "/files/keep/extra", "one too many", server.headers)
-    reply = connection.getresponse()
-    assert (reply.status, json.load(reply)["error"]) == (507, "too_many_files")
+    assert server.refusal("PUT", "/files/keep/extra", "one too many") == (507, "too_many_files")
+
+
+def check_last_retirement_refused(server, folders):
+    fair, last = [{"retire": folder, "keep": "keep"} for folder in folders], f"retirements[{len(folders)}]"
+    for retire, keep, refusal in [
+        ("long", "nope", (404, "no_such_folder", f"{last}.keep")),
+        (folders[0], "keep", (400, "retired_twice", f"{last}.retire")),
+        ("long", "long", (409, "kept_folder_retired", f"{last}.keep")),
+        ("long", "keep", (409, "path_too_long", f"{last}.retire", LONGEST_PATH)),
+    ]:
+        body = json.dumps({"retirements": fair + [{"retire": retire, "keep": keep}]})
+        for route in ("/retirements/preview", "/retirements"):
+            assert server.refusal("POST", route, body) == refusal
+
+
+def check_admin_replaced(server):
+    server.kill()
+    env = dict(os.environ, SHUT_OUT="amina")
+    alone = subprocess.run([env["PROGRAM"]], env=env, capture_output=True, text=True, timeout=300)
+    assert alone.returncode == 2 and "SHUT_OUT: that's the last admin" in alone.stderr, alone
+
+    server.start(ADMIN_NAME="chebet", SHUT_OUT="amina")
+    assert server.refusal("GET", "/files")[0] == 401
+    server.kill()
+    server.start()
+    assert server.refusal("POST", "/login", json.dumps(LOGIN)) == (403, "shut_out")
+    server.log_in("chebet")
 
 
 def check(server, shape, count, is_full):
@@ -128,10 +161,10 @@ def check(server, shape, count, is_full):
 
     make_files, pair_counts = SHAPES[shape]
     files = list(make_files(count))
-    server.upload_in_parallel(files)
+    server.upload_in_parallel(files + [(LONGEST_PATH, "can't be rescued")])
 
     if is_full:
-        stored = len(files) + 1  # with the large file
+        stored = len(files) + 2  # with the large file and the longest path
         server.upload((f"keep/{i}", f"filler {i}") for i in range(stored, MAX_FILES))
         check_upload_refused(server)
 
@@ -139,6 +172,7 @@ def check(server, shape, count, is_full):
     assert [len(report[kind]) for kind in ("identical", "contained", "near")] == pair_counts
     server.call("GET", "/matches?similarity=1&limit=1000")
 
+    check_last_retirement_refused(server, ["old"])
     order = {"retirements": [{"retire": "old", "keep": "keep"}]}
     order["fingerprint"] = server.call("POST", "/retirements/preview", order)["fingerprint"]
     [retirement] = server.call("POST", "/retirements", order)["retirements"]
@@ -156,6 +190,7 @@ def check(server, shape, count, is_full):
 
     # As many retirements as one request may have.
     folders = sorted({"/".join(path.split("/")[:2]) for path in sent})[:1000]
+    check_last_retirement_refused(server, folders[:999])
     server.call("POST", "/retirements", {"retirements": [{"retire": f, "keep": "keep"} for f in folders]})
     assert set(server.hashes_under("").values()) >= set(sent.values())
 
@@ -165,6 +200,7 @@ def main(shape="forms", count="2000", fill=""):
     server.start()
     try:
         check(server, shape, int(count), fill == "full")
+        check_admin_replaced(server)
     finally:
         server.kill()
 
