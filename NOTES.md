@@ -1,7 +1,7 @@
 # Notes
 
 ## Open questions
-- **Should a content be rescued from a later path if its first won't fit?** A batch may have the same content under a path that's too long and, further on, under a short one. It's refused, and `file` is the long one, since the ticket keeps every refusal. Using the short one would let such a batch through.
+- **Should a content be rescued from a later path if its first won't fit?** A batch may have the same content under a path that's too long and, further on, under a short one. It's refused, and `file` is the long one. Using the short one would let such a batch through.
 
 ### Decided by the owner
 - Nothing is deleted for good. A file that was uploaded by mistake stays, and retiring a folder frees no disk space.
