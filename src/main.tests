@@ -206,6 +206,7 @@ test "SHUT_OUT takes just the spellings of a name that a login does" {
 }
 
 test "whatever fails as the only admin is replaced, she's never served again" {
+  set_time_limit(120s)
   with_server(() => {
     amina = log_in("amina")
     simulate(() => {
