@@ -13,6 +13,7 @@ import server/saved_state
 import ./accounts
 import ./archive_routes
 import ./file_routes
+import ./master_routes
 import ./match_routes
 import ./retire_routes
 import ./roles { Role }
@@ -32,6 +33,7 @@ fn store_options(max_files: Int) -> saved_state.Options {
 fn add_routes(edit router: http.Router<Text>) {
   accounts.add_routes(edit router)
   file_routes.add_routes(edit router)
+  master_routes.add_routes(edit router)
   match_routes.add_routes(edit router)
   retire_routes.add_routes(edit router)
   archive_routes.add_routes(edit router)

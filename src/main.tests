@@ -640,6 +640,104 @@ test "of the uploads that race for the last place in the store, one gets it" {
   })
 }
 
+// Takes words such as "old:ab", each a folder and its files. A file is named by one letter, and
+// holds just that letter.
+fn upload_letters(client: TestClient, listing: Str) {
+  for word in listing.words() {
+    (folder, letters) = word.cut(':')
+    for letter in (letters else "").chars { upload_all(client, "{folder}/{letter}={letter}") }
+  }
+}
+
+fn mark(client: TestClient, path: Str) -> Reply { client.put("/masters/{path}", "") }
+
+// Sets up a store with two masters and several copies, and returns a manager.
+fn set_up_masters() -> TestClient {
+  manager = hired("wanjiku", "manager")
+  upload_letters(manager, "loans/2019:abcd loans/2020:ef loans/old:emx office/members:mn")
+  upload_letters(manager, "backup/loans:abcdef backup/members:mn old:abcdy tmp:mxyz")
+  for path in ["office/members", "loans"] { expect mark(manager, path).status() == 201 }
+  manager
+}
+
+fn master_paths(client: TestClient) -> List<Text> {
+  listed = client.get("/masters")
+  List.filled_by(listed.int_at("masters.size"), i => listed.text_at("masters.{i}.path"))
+}
+
+test "a manager marks live folders that don't overlap, and the marks last" {
+  with_server(() => {
+    (manager, clerk) = (set_up_masters(), hired("otieno", "clerk"))
+    listed = clerk.get("/masters")
+    expect listed.text_at("masters.0.marked.by") == "wanjiku"
+    expect listed.text_at("masters.0.marked.at").starts_with("2027-03-01T09:")
+
+    scenarios.wait(1m)
+    again = mark(log_in("amina"), "loans")
+    expect again.status() == 200 and again.body == listed.json_at("masters.0")
+    for path in ["loans/2019", "office"] {
+      refused = mark(manager, path)
+      expect refused.status() == 409 and refused.text_at("error") == "masters_overlap"
+    }
+
+    for path in ["nope", "old/a", "loans/nope", "old/", "n".repeat(1025)] {
+      refused = mark(manager, path)
+      expect refused.status() == 404 and refused.text_at("error") == "no_such_folder"
+    }
+
+    for path in ["old", "loans/2019", "office", "n".repeat(1025)] {
+      expect manager.delete("/masters/{path}").status() == 404
+    }
+
+    expect mark(clerk, "old").status() == 403 and clerk.delete("/masters/loans").status() == 403
+
+    power_loss()
+    start([])
+    expect master_paths(clerk) == ["loans", "office/members"]
+    expect clerk.get("/masters").body == listed.body
+    expect manager.delete("/masters/loans").status() == 204
+    expect master_paths(clerk) == ["office/members"]
+  })
+}
+
+test "masters are listed in the order of their files" {
+  with_server(() => {
+    manager = log_in("amina")
+    for folder in ["old", "old%20(2)", "older"] {
+      upload_letters(manager, "{folder}:a")
+      expect mark(manager, folder).status() == 201
+    }
+
+    expect master_paths(manager) == ["old (2)", "old", "older"]
+  })
+}
+
+test "there can be 100 masters, and no more" {
+  with_server(() => {
+    manager = log_in("amina")
+    for i in 0..=100 { upload_letters(manager, "{i}/sub:a") }
+    for i in 0..100 { expect mark(manager, "{i}").status() == 201 }
+
+    refused = mark(manager, "100")
+    expect refused.status() == 409 and refused.text_at("error") == "too_many_masters"
+    expect mark(manager, "0").status() == 200 and mark(manager, "nope").status() == 404
+    expect mark(manager, "0/sub").text_at("error") == "masters_overlap"
+    expect manager.delete("/masters/0").status() == 204 and mark(manager, "100").status() == 201
+  })
+}
+
+test "of two overlapping folders that are marked at the same moment, one becomes a master" {
+  with_server(() => {
+    manager = log_in("amina")
+    upload_letters(manager, "loans/2019:a")
+    statuses = simulate(
+      only: [],
+      () => tasks.map(["loans", "loans/2019"], path => mark(manager, path).status()),
+    )
+    expect statuses.sorted() == [201, 409] and master_paths(manager).size == 1
+  })
+}
+
 // The next two tests find each route by themselves. If one of them can't make a request work, send
 // that route one here.
 fn set_up_office(name: Str) -> Customer {
@@ -654,9 +752,17 @@ fn set_up_office(name: Str) -> Customer {
   _ = manager.post("/retirements/{retired(manager, "{name}/old", "{name}/loans")}/restore", "")
   id = retired(manager, "{name}/old", "{name}/loans")
   _ = clerk.get("/retirements/{id}/files/{name}/old/a")
+  _ = mark(manager, "{name}/backup")
+  _ = manager.delete("/masters/{name}/backup")
+  _ = mark(manager, "{name}/loans")
   Customer {
     people: [manager, clerk],
-    refused: [(clerk, "/staff/*"), (clerk, "POST /retirements/*")],
+    refused: [
+      (clerk, "/staff/*"),
+      (clerk, "POST /retirements/*"),
+      (clerk, "PUT /masters/*"),
+      (clerk, "DELETE /masters/*"),
+    ],
   }
 }
 

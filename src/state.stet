@@ -4,9 +4,16 @@ import server/saved_state { Tx }
 import server/store
 import ./archive { Archive, Stamp }
 import ./live
+import ./marks { Marks }
 import ./roles { Role }
+import ./tree_path
 
-pub type State { pub files: live.Files = store.Table(), pub archive: Archive = Archive {} }
+pub type State {
+  pub files: live.Files = store.Table(),
+  pub archive: Archive = Archive {},
+  pub marked: Marks = store.Table(),
+}
+
 pub State is store.Tables
 
 pub const database = saved_state.Database<State>.new()
@@ -22,7 +29,7 @@ pub State is saved_state.Stored {
 
   fn rules(before: State, after: State, edit tx: Tx) {
     // A new table won't compile until it's listed here.
-    State { files, archive: Archive { retirements, files: retired } } = after
+    State { files, archive: Archive { retirements, files: retired }, marked } = after
 
     none_overwritten = files.all_changes(before.files, (_, was, now) => was is none or now is none)
       and retired.all_changes(before.archive.files, (_, was, now) => was is none or now is none)
@@ -60,6 +67,20 @@ pub State is saved_state.Stored {
       archive_untouched or tx.role >= Role.manager.rank,
     )
     proved require kept_for_managers
+
+    kept_marks_for_managers = tx.keeps_rule(
+      "only a manager marks or unmarks a folder",
+      marked.all_changes(before.marked, (_, _, _) => false) or tx.role >= Role.manager.rank,
+    )
+    proved require kept_marks_for_managers
+
+    masters_apart = marked.all_changes(before.marked, (path, _, now) => {
+      now is none
+        or marked.all().keys().all(other => other == path or not tree_path.overlap(other, path))
+    })
+
+    kept_masters_apart = tx.keeps_rule("no master is inside another", masters_apart)
+    proved require kept_masters_apart
   }
 }
 

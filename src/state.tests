@@ -4,9 +4,12 @@ import server/attachments { fake_file }
 import ./archive { Restoration, RetiredFile, Retirement }
 import ./sample
 
+const stamp = Stamp { by: "wanjiku", at: Moment.epoch() }
+
 // Returns the name of the rule that this edit breaks, if any.
 fn broken_rule(role: Role, make_edit: fn(edit State)) -> Text? {
-  var before = State { files: sample.files("new/a=x old/a=x old/last=y gone/a=x") }
+  var before = State { files: sample.files("new/a=x old/a=x old/last=y gone/a=x office/loans/a=m") }
+  before.marked.put("office/loans", stamp)
   move_to_archive(edit before, "gone/a")
   var after = copy before, tx = saved_state.fake_tx("wanjiku", Moment.epoch(), role.rank)
   make_edit(edit after)
@@ -58,7 +61,7 @@ fn restore_as(edit state: State, path: Str, content: Str) {
     kept: "new",
     files: 1,
     rescued: 0,
-    retired: Stamp { by: "wanjiku", at: Moment.epoch() },
+    retired: stamp,
     restored: Restoration { to: "back", by: "wanjiku", at: Moment.epoch() },
   })
 
@@ -76,4 +79,17 @@ test "a restore has to bring the same content back, to the place that it records
 test "a clerk can't restore a file" {
   expect broken_rule(:clerk, state => restore_as(edit state, "back/a", "x"))
     == "only a manager changes the recoverable area"
+}
+
+test "a clerk can't mark or unmark a folder" {
+  rule = "only a manager marks or unmarks a folder"
+  expect broken_rule(:clerk, state => state.marked.put("new", stamp)) == rule
+  expect broken_rule(:clerk, state => state.marked.remove("office/loans")) == rule
+}
+
+test "no master is inside another" {
+  expect broken_rule(:manager, state => state.marked.put("new", stamp)) is none
+  path = each("office", "office/loans/2019")
+  expect broken_rule(:manager, state => state.marked.put(path, stamp))
+    == "no master is inside another"
 }
