@@ -14,7 +14,8 @@ test "restoring undoes retirements in any order, apart from the rescued copies" 
 
   var files = copy before, archive = Archive {}
   for folder in ["a/b", "a"] {
-    outcomes = retire.apply(edit files, [Choice { retire: folder, keep: "keep" }])
+    outcomes =
+      retire.apply(edit files, sample.no_masters(), [Choice { retire: folder, keep: "keep" }])
     _ = archive.add(folder, outcomes[0], stamp)
   }
 
@@ -29,7 +30,7 @@ test "restoring undoes retirements in any order, apart from the rescued copies" 
 test "a restore is refused if any one path would be too long or deep" {
   (inner, longest) = each(("n".repeat(1000), "n".repeat(23)), ("n/".repeat(29) + "n", "n/n"))
   var files = sample.files("old/a=x old/{inner}=y keep/a=x keep/b=y"), archive = Archive {}
-  outcomes = retire.apply(edit files, [Choice { retire: "old", keep: "keep" }])
+  outcomes = retire.apply(edit files, sample.no_masters(), [Choice { retire: "old", keep: "keep" }])
   _ = archive.add("id", outcomes[0], stamp)
   if each(true, false) {
     expect archive.restore(edit files, "id", longest, stamp) succeeds
@@ -79,7 +80,14 @@ fn upload(edit real: Real, edit model: Model, path: Str, file: File) {
 // Which retirements are accepted, and what they rescue, is tested beside that code.
 fn retire_one(edit real: Real, edit model: Model, drawn: DrawnChoice) {
   var files = copy real.files
-  outcomes = retire.apply(edit files, sample.drawn_choices(files, [drawn])) catch _ { return }
+  outcomes = retire.apply(
+    edit files,
+    sample.no_masters(),
+    sample.drawn_choices(files, [drawn]),
+  ) catch _ {
+    return
+  }
+
   outcome = outcomes.first() else return
   real.files = files
   _ = real.archive.add("{model.retired.size}", outcome, stamp)

@@ -738,6 +738,38 @@ test "of two overlapping folders that are marked at the same moment, one becomes
   })
 }
 
+test "a batch that would take files out of a master is refused until it's unmarked" {
+  with_server(() => {
+    manager = set_up_masters()
+    expect refusal_of(manager, [("old", "loans"), ("loans", "backup")])
+      == (409, "master_protected", "retirements[1].retire", none)
+    expect refusal_of(manager, [("office", "backup")])
+      == (409, "master_protected", "retirements[0].retire", none)
+    expect refusal_of(manager, [("loans/old", "office/members")])
+      == (409, "master_protected", "retirements[0].keep", none)
+
+    expect manager.delete("/masters/office/members").status() == 204
+    expect manager.post("/retirements", choices([("office", "backup")])).status() == 201
+  })
+}
+
+test "a folder that's marked and retired at the same moment ends up as just one of those" {
+  with_server(() => {
+    manager = log_in("amina")
+    upload_letters(manager, "loans:a backup:a")
+    statuses = simulate(only: [], () => tasks.map_index(2, i => match i {
+      0 => mark(manager, "loans").status()
+      else => manager.post("/retirements", choices([("loans", "backup")])).status()
+    }))
+
+    if statuses == [201, 409] {
+      expect master_paths(manager) == ["loans"] and live_paths(manager) == ["backup/a", "loans/a"]
+    } else {
+      expect statuses == [404, 201] and master_paths(manager).is_empty()
+    }
+  })
+}
+
 // The next two tests find each route by themselves. If one of them can't make a request work, send
 // that route one here.
 fn set_up_office(name: Str) -> Customer {

@@ -7,6 +7,7 @@ import json { Json }
 import sha256
 import server/attachments { File }
 import ./live
+import ./masters { Masters }
 import ./tree_path { TreePath }
 
 pub data Choice { retire: TreePath, keep: TreePath }
@@ -27,11 +28,12 @@ pub type Side = retire | keep
 pub type Refusal =
   | no_such_folder(at: Int, side: Side)
   | retired_twice(at: Int)
+  | master_protected(at: Int, side: Side)
   | kept_folder_retired(at: Int)
   | rescue_path_too_long(at: Int, path: Text)
 
 // Applies the choices together. If it fails, `files` may be half changed and has to be discarded.
-pub fn apply(edit files: live.Files, choices: [Choice]) -> List<Outcome> {
+pub fn apply(edit files: live.Files, masters: Masters, choices: [Choice]) -> List<Outcome> {
   // No content loses its last live copy.
   claim if succeeds { live.keeps_contents(files, old files) }
 
@@ -68,12 +70,12 @@ pub fn apply(edit files: live.Files, choices: [Choice]) -> List<Outcome> {
   }
 
   // Fair choices are accepted, if there's a path for each rescued file.
-  claim if are_fair(choices, old files) { succeeds or fails :rescue_path_too_long(_, _) }
+  claim if are_fair(choices, old files, masters) { succeeds or fails :rescue_path_too_long(_, _) }
 
   // What a refusal points at has the problem that it names.
-  claim if fails Refusal(refusal) { refusal.is_true(choices, old files) }
+  claim if fails Refusal(refusal) { refusal.is_true(choices, old files, masters) }
 
-  check_choices(files, choices)
+  check_choices(files, masters, choices)
   before = copy files
 
   // Every folder goes before anything is rescued. That way no file counts as safe because of a copy
@@ -113,9 +115,9 @@ pub fn apply(edit files: live.Files, choices: [Choice]) -> List<Outcome> {
   outcomes
 }
 
-fn check_choices(files: live.Files, choices: [Choice]) {
-  claim if are_fair(choices, files) { succeeds }
-  claim if fails Refusal(refusal) { refusal.is_true(choices, files) }
+fn check_choices(files: live.Files, masters: Masters, choices: [Choice]) {
+  claim if are_fair(choices, files, masters) { succeeds }
+  claim if fails Refusal(refusal) { refusal.is_true(choices, files, masters) }
   claim if succeeds {
     every choice in choices { choice.folders_exist(files) }
   }
@@ -125,6 +127,12 @@ fn check_choices(files: live.Files, choices: [Choice]) {
     if not live.is_folder(files, choice.keep) { fail Refusal.no_such_folder(at, :keep) }
     if choices[..at].any(earlier => tree_path.overlap(earlier.retire, choice.retire)) {
       fail Refusal.retired_twice(at)
+    }
+
+    if masters.any_within(choice.retire) { fail Refusal.master_protected(at, :retire) }
+    if masters.holding(choice.retire) is some(master)
+        and not tree_path.is_within(choice.keep, master) {
+      fail Refusal.master_protected(at, :keep)
     }
   }
 }
@@ -277,18 +285,20 @@ pub spec fn is_retired(path: Text, choices: [Choice]) -> Bool {
   any choice in choices { path.starts_with("{choice.retire}/") }
 }
 
-// Whether the folders to retire exist and don't overlap, and each kept one has a file that stays.
-spec fn are_fair(choices: [Choice], files: live.Files) -> Bool {
+// Whether the folders to retire exist, don't overlap and aren't protected, and each kept one has a
+// file that stays.
+spec fn are_fair(choices: [Choice], files: live.Files, masters: Masters) -> Bool {
   every at, choice in choices {
     live.has_folder(files, choice.retire)
       and not overlaps_any(choice, choices[..at])
+      and choice.respects(masters)
       and stays(choice.keep, choices, files)
   }
 }
 
 // Whether it points at the first folder with its problem, or else at a file that needs rescuing:
 // one with no copy that stays, or that an earlier choice would have rescued.
-spec fn Refusal.is_true(self, choices: [Choice], files: live.Files) -> Bool {
+spec fn Refusal.is_true(self, choices: [Choice], files: live.Files, masters: Masters) -> Bool {
   match self {
     :no_such_folder(at, side) => 0 <= at < choices.size
       and (every earlier in choices[..at] { earlier.folders_exist(files) })
@@ -297,6 +307,10 @@ spec fn Refusal.is_true(self, choices: [Choice], files: live.Files) -> Bool {
     :retired_twice(at) => 0 <= at < choices.size
       and overlaps_any(choices[at], choices[..at])
       and every earlier in 0..at { not overlaps_any(choices[earlier], choices[..earlier]) }
+    :master_protected(at, side) => 0 <= at < choices.size
+      and (every earlier in choices[..at] { earlier.respects(masters) })
+      and not choices[at].respects(masters)
+      and (side is :retire) == choices[at].retires_any(masters)
     :kept_folder_retired(at) => 0 <= at < choices.size
       and live.has_folder(files, choices[at].keep)
       and not stays(choices[at].keep, choices, files)
@@ -312,6 +326,17 @@ spec fn Refusal.is_true(self, choices: [Choice], files: live.Files) -> Bool {
 
 spec fn Choice.folders_exist(self, files: live.Files) -> Bool {
   live.has_folder(files, @retire) and live.has_folder(files, @keep)
+}
+
+spec fn Choice.retires_any(self, masters: Masters) -> Bool {
+  any master in masters.paths { "{master}/".starts_with("{@retire}/") }
+}
+
+// Whether it retires no master, and no part of one for a folder that's outside it.
+spec fn Choice.respects(self, masters: Masters) -> Bool {
+  not @retires_any(masters) and every master in masters.paths {
+    if "{@retire}/".starts_with("{master}/") { "{@keep}/".starts_with("{master}/") }
+  }
 }
 
 spec fn overlaps_any(choice: Choice, others: [Choice]) -> Bool {

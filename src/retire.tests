@@ -2,9 +2,13 @@ import server/attachments { fake_file }
 import ./sample { DrawnChoice, DrawnFile, DrawnFolder }
 
 // Each pair is the folder to retire and the one to keep. Returns the paths that are then live.
-fn after(listing: Str, pairs: [(Str, Str)]) -> List<Text> {
+fn after(listing: Str, pairs: [(Str, Str)], masters: Str = "") -> List<Text> {
   var files = sample.files(listing)
-  _ = apply(edit files, pairs.map(((retire, keep)) => Choice { retire, keep }))
+  _ = apply(
+    edit files,
+    sample.masters(masters),
+    pairs.map(((retire, keep)) => Choice { retire, keep }),
+  )
   files.all().keys()
 }
 
@@ -31,10 +35,11 @@ test "a copy in a retired part of the kept folder doesn't make a file safe" {
 test "rescued files never take a name that is or was in use" {
   var files = sample.files("a/old/1=x b/old/1=y k/1=z")
   files.put("k/rescued from old/1", files.get("k/1") else panic("it was just added"))
-  _ = apply(edit files, ["a/old", "b/old", "k/rescued from old"].map(retire => Choice {
-    retire,
-    keep: "k",
-  }))
+  _ = apply(
+    edit files,
+    sample.no_masters(),
+    ["a/old", "b/old", "k/rescued from old"].map(retire => Choice { retire, keep: "k" }),
+  )
 
   expect files.all().keys() == ["k/1", "k/rescued from old (2)/1", "k/rescued from old (3)/1"]
 }
@@ -60,6 +65,28 @@ test "each choice names two folders, and none is retired twice" {
   expect after(listing, [("a", "b/1")]) fails :no_such_folder(0, :keep)
   expect after(listing, [("a", "b"), (each("a", "a/sub"), "b")]) fails :retired_twice(1)
   expect after(listing, [("a/sub", "b"), ("a", "b")]) fails :retired_twice(1)
+}
+
+test "a master is only retired from in parts, for a folder in that same master" {
+  listing = "a/m/old/1=x a/m/new/1=x a/m2/1=x b/1=x c/1=x"
+  expect after(listing, [(each("a", "a/m"), "b")], "a/m b") fails :master_protected(0, :retire)
+  expect after(
+    listing,
+    [("a/m/old", each("a", "a/m2", "b", "c"))],
+    "a/m b",
+  ) fails :master_protected(0, :keep)
+  expect after(listing, [("a/m/old", each("a/m", "a/m/new")), ("a/m2", "c")], "a/m b")
+    == ["a/m/new/1", "b/1", "c/1"]
+}
+
+test "each retirement is checked for masters just after it's checked for an overlap" {
+  listing = "m/old/1=x m/2=x b/1=x"
+  expect after(listing, [("m", "nope")], "m") fails :no_such_folder(0, :keep)
+  expect after(listing, [("m/old", "m"), ("m", "b")], "m") fails :retired_twice(1)
+  expect after(listing, [("b", "b"), ("m", "m"), ("nope", "b")], "m") fails :master_protected(
+    1,
+    :retire,
+  )
 }
 
 test "a retirement is refused if a rescued file's path would be too long" {
@@ -106,7 +133,7 @@ test "any retirements keep every content, and add only last copies" (
   })
 
   var files = copy before
-  outcomes = apply(edit files, choices) catch _ {
+  outcomes = apply(edit files, sample.no_masters(), choices) catch _ {
     expect not is_allowed
     return
   }
@@ -201,6 +228,7 @@ test "a refusal points where a plain model does, each time that a manager correc
     match found {
       :no_such_folder(at, _)
         | :retired_twice(at)
+        | :master_protected(at, _)
         | :kept_folder_retired(at)
         | :rescue_path_too_long(at, _) => _ = choices.remove(at)
     }
@@ -208,6 +236,6 @@ test "a refusal points where a plain model does, each time that a manager correc
 }
 
 fn refusal_of(take files: live.Files, choices: [Choice]) -> Refusal? {
-  _ = apply(edit files, choices) catch refusal { return refusal }
+  _ = apply(edit files, sample.no_masters(), choices) catch refusal { return refusal }
   none
 }

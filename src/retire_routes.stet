@@ -8,6 +8,7 @@ import server/saved_state { Tx }
 import server/verbs { Verbs }
 import ./archive_routes { RetirementView }
 import ./live
+import ./masters { Masters }
 import ./retire { Choice, Fate, Outcome, Side }
 import ./roles { Manager }
 import ./state { State, database, stamp_of }
@@ -25,13 +26,15 @@ pub fn add_routes(edit router: http.Router<Text>) {
 
 type Choices = List<Choice> where 1 <= it.size <= 1000
 
-fn apply_or_refuse(edit files: live.Files, choices: [Choice]) -> List<Outcome> {
-  retire.apply(edit files, choices) catch refusal {
+fn apply_or_refuse(edit files: live.Files, masters: Masters, choices: [Choice]) -> List<Outcome> {
+  retire.apply(edit files, masters, choices) catch refusal {
     fail match refusal {
       :no_such_folder(at, side) =>
         refused(404, "no_such_folder", "there's no such live folder", at, side)
       :retired_twice(at) =>
         refused(400, "retired_twice", "two of the folders to retire overlap", at, :retire)
+      :master_protected(at, side) =>
+        refused(409, "master_protected", "that would take files out of a master", at, side)
       :kept_folder_retired(at) =>
         refused(409, "kept_folder_retired", "nothing would be left of a folder to keep", at, :keep)
       :rescue_path_too_long(at, path) => refused(
@@ -106,14 +109,14 @@ data Proposal is Json { retirements: Choices }
 data Preview is Json { fingerprint: Text, retirements: List<OutcomeView> }
 
 fn preview(_: Manager, request: Request, proposal: Proposal) -> Preview {
-  database.read(request, state => Preview(state.files, proposal.retirements))
+  database.read(request, state => Preview(state.files, Masters(state.marked), proposal.retirements))
 }
 
-fn Preview.new(files: live.Files, choices: [Choice]) -> Preview {
+fn Preview.new(files: live.Files, masters: Masters, choices: [Choice]) -> Preview {
   var scratch = copy files
 
   // allow(lost-edit): a preview is a dry run
-  outcomes = apply_or_refuse(edit scratch, choices)
+  outcomes = apply_or_refuse(edit scratch, masters, choices)
   Preview {
     fingerprint: retire.fingerprint(outcomes),
     retirements: outcomes.map(outcome => OutcomeView(outcome)),
@@ -147,7 +150,7 @@ fn carry_out(edit state: State, edit tx: Tx, order: Order) -> List<RetirementVie
   claim if succeeds { live.keeps_contents(state.files, old state.files) }
   claim state.archive.keeps_all(old state.archive)
 
-  outcomes = apply_as_previewed(edit state.files, order)
+  outcomes = apply_as_previewed(edit state.files, Masters(state.marked), order)
   var retirements = List<RetirementView>()
   for at, outcome in outcomes {
     invariant retirements.size == at and every done in 0..at {
@@ -163,14 +166,14 @@ fn carry_out(edit state: State, edit tx: Tx, order: Order) -> List<RetirementVie
   retirements
 }
 
-fn apply_as_previewed(edit files: live.Files, order: Order) -> List<Outcome> {
+fn apply_as_previewed(edit files: live.Files, masters: Masters, order: Order) -> List<Outcome> {
   // It does what a preview of the same files shows, and accepts no fingerprint but that preview's.
-  claim if succeeds and Preview(old files, order.retirements) returns shown {
+  claim if succeeds and Preview(old files, masters, order.retirements) returns shown {
     shown.is_true(order.retirements, old files, files)
       and (order.fingerprint is none or order.fingerprint == shown.fingerprint)
   }
 
-  outcomes = apply_or_refuse(edit files, order.retirements)
+  outcomes = apply_or_refuse(edit files, masters, order.retirements)
   prove every shown: Preview {
     if shown.shows(outcomes) { shown.is_true(order.retirements, old files, files) }
   } by {

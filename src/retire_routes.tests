@@ -16,7 +16,7 @@ data DryRun { outcomes: List<Outcome>, after: live.Files }
 
 fn dry_run(files: live.Files, choices: [Choice]) -> DryRun? {
   var after = copy files
-  outcomes = apply_or_refuse(edit after, choices) catch _ { return none }
+  outcomes = apply_or_refuse(edit after, sample.no_masters(), choices) catch _ { return none }
   DryRun { outcomes, after }
 }
 
@@ -142,8 +142,9 @@ test "a fingerprint only matches the choices that were previewed" (
 
 test "a fingerprint tells kept folders apart, even if the files would go the same way" {
   files = sample.files("old/1=x new/sub/1=x")
-  fingerprints =
-    ["new", "new/sub"].map(keep => { Preview(files, [Choice { retire: "old", keep }]).fingerprint })
+  fingerprints = ["new", "new/sub"].map(keep => {
+    Preview(files, sample.no_masters(), [Choice { retire: "old", keep }]).fingerprint
+  })
 
   expect fingerprints[0] != fingerprints[1]
 }

@@ -1,7 +1,10 @@
 // Builds small stores for tests.
 import server/attachments { File, fake_file }
 import server/store
+import ./archive { Stamp }
 import ./live
+import ./marks { Marks }
+import ./masters { Masters }
 import ./retire { Choice }
 
 // Takes words such as "old/a=text", each a file's path and its content.
@@ -14,6 +17,18 @@ pub fn files(listing: Str) -> live.Files {
 
   all
 }
+
+const stamp = Stamp { by: "wanjiku", at: Moment.epoch() }
+
+// Takes their paths as words.
+pub fn masters(listing: Str) -> Masters {
+  var marked: Marks = store.Table()
+  for path in listing.words() { marked.put(path, stamp) }
+
+  Masters(marked)
+}
+
+pub fn no_masters() -> Masters { masters("") }
 
 // There are few names and contents, so that generated folders often match. "a.b" sorts between "a"
 // and "a/b".
@@ -52,6 +67,22 @@ pub fn all_folders(files: live.Files) -> List<Text> {
   }
 
   folders.keys()
+}
+
+// Up to three of a store's own folders.
+pub type DrawnMasters = [u8?; 3]
+
+// Leaves out each one that overlaps an earlier one.
+pub fn drawn_masters(files: live.Files, drawn: DrawnMasters) -> Masters {
+  folders = all_folders(files)
+  if folders.is_empty() { return no_masters() }
+  var marked: Marks = store.Table()
+  for number in drawn {
+    path = folders[Int(number else continue) % folders.size]
+    _ = marks.add(edit marked, files, path, stamp) catch _ { continue }
+  }
+
+  Masters(marked)
 }
 
 // A retirement of one of a store's own folders for another. Far fewer of these are refused than of

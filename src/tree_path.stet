@@ -30,6 +30,13 @@ pub fn is_inside(path: Str, folder: Str) -> Bool {
   path.size > folder.size and path.starts_with(folder) and path[folder.size] == '/'
 }
 
+// Whether `folder` is `outer`, or is inside it.
+pub fn is_within(folder: Str, outer: Str) -> Bool {
+  claim result == "{folder}/".starts_with("{outer}/")
+
+  folder == outer or is_inside(folder, outer)
+}
+
 pub fn overlap(a: Str, b: Str) -> Bool {
   claim result == ("{a}/".starts_with("{b}/") or "{b}/".starts_with("{a}/"))
 
