@@ -88,6 +88,26 @@ pub fn first_copy(files: Files, sha256: Str, prefix: Str) -> Text? {
   files.all_with_key(it => it.content, sha256).with_prefix(prefix).limit(1).keys().first()
 }
 
+// The first path that starts with any of the prefixes, which are sorted, and has this content.
+pub fn first_copy_among(files: Files, sha256: Str, prefixes: [Text]) -> Text? {
+  // One lookup settles all the prefixes up to the copy that it finds.
+  var at = 0
+  while at < prefixes.size {
+    path = try next_copy(files, sha256, prefixes[at])
+    while at < prefixes.size and prefixes[at] <= path {
+      if path.starts_with(prefixes[at]) { return path }
+      at += 1
+    }
+  }
+
+  none
+}
+
+// The first path from `start` on that has this content.
+fn next_copy(files: Files, sha256: Str, start: Str) -> Text? {
+  files.all_with_key(it => it.content, sha256).from(start).limit(1).keys().first()
+}
+
 // Returns false, and changes nothing, if the path already has this content.
 pub fn add(edit files: Files, path: TreePath, file: File) -> Bool {
   claim keeps_all(files, old files) and files.differs_only_at(old files, path)

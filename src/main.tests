@@ -770,6 +770,60 @@ test "a folder that's marked and retired at the same moment ends up as just one 
   })
 }
 
+// Lists a preview's `rescued` or `elsewhere` files, each as "PATH > LIVE_COPY".
+fn previewed_files(manager: TestClient, pairs: [(Str, Str)], list: Str) -> List<Text> {
+  preview = json.parse(manager.post("/retirements/preview", choices(pairs)).body)
+  var files = List<Text>()
+  for retirement in preview.at("retirements").items() {
+    for file in retirement.at(list).items() {
+      files.push("{file.at("path").text()} > {file.at("live_copy").text()}")
+    }
+  }
+
+  files
+}
+
+test "when a master is kept, only a copy in a master spares a file from rescue" {
+  with_server(() => {
+    manager = set_up_masters()
+    expect previewed_files(manager, [("tmp", "loans/2019")], "rescued")
+      == ["tmp/y > loans/2019/rescued from tmp/y", "tmp/z > loans/2019/rescued from tmp/z"]
+    expect previewed_files(manager, [("tmp", "loans/2019")], "elsewhere")
+      == ["tmp/m > loans/old/m", "tmp/x > loans/old/x"]
+
+    order = previewed(manager, "tmp", "loans/2019")
+    expect manager.delete("/masters/loans").status() == 204
+    refused = manager.post("/retirements", order)
+    expect refused.status() == 409 and refused.text_at("error") == "stale_preview"
+  })
+}
+
+test "a copy counts by where it is, even one that the same batch rescued" {
+  with_server(() => {
+    manager = set_up_masters()
+    expect previewed_files(manager, [("loans/old", "loans")], "rescued")
+      == ["loans/old/m > loans/rescued from old/m", "loans/old/x > loans/rescued from old/x"]
+
+    (y, z) = ("old/y > loans/rescued from old/y", "tmp/z > backup/rescued from tmp/z")
+    expect previewed_files(manager, [("tmp", "backup"), ("old", "loans")], "rescued")
+      == ["tmp/y > backup/rescued from tmp/y", z, y]
+    expect previewed_files(manager, [("old", "loans"), ("tmp", "backup")], "rescued") == [y, z]
+  })
+}
+
+test "a master keeps a content whose last two copies there are retired at the same moment" {
+  with_server(() => {
+    manager = log_in("amina")
+    upload_letters(manager, "loans:a loans/old:x loans/older:x backup:x")
+    expect mark(manager, "loans").status() == 201
+    _ = simulate(
+      only: [],
+      () => tasks.map(["loans/old", "loans/older"], folder => retired(manager, folder, "loans")),
+    )
+    expect live_paths(manager).map(path => download(manager, path)) == ["x", "a", "x"]
+  })
+}
+
 // The next two tests find each route by themselves. If one of them can't make a request work, send
 // that route one here.
 fn set_up_office(name: Str) -> Customer {

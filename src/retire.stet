@@ -105,7 +105,7 @@ pub fn apply(edit files: live.Files, masters: Masters, choices: [Choice]) -> Lis
       live.is_new(path, files, before) == any outcome in outcomes { outcome.rescues_to(path) }
     }
 
-    outcome = rescue_folder(edit files, edit numbers, before, choice) catch WontFit(file) {
+    outcome = rescue_folder(edit files, edit numbers, before, masters, choice) catch WontFit(file) {
       fail Refusal.rescue_path_too_long(at, file.path)
     }
 
@@ -144,6 +144,7 @@ fn rescue_folder(
   edit files: live.Files,
   edit numbers: ShelterNumbers,
   before: live.Files,
+  masters: Masters,
   choice: Choice,
 ) -> Outcome {
   claim if fails WontFit(long) {
@@ -171,6 +172,7 @@ fn rescue_folder(
   }
 
   shelter = new_shelter(edit numbers, files, before, choice)
+  safe = safe_prefixes(masters, choice)
   var departures = List<Departure>()
   rows = before.all().with_prefix("{choice.retire}/").to_list()
   for at, (path, file) in rows {
@@ -191,7 +193,7 @@ fn rescue_folder(
 
     invariant every gone in departures { gone.is_true_of(files, choice.keep) }
 
-    departures.push(rescue_if_last(edit files, choice, shelter, path, file))
+    departures.push(rescue_unless_safe(edit files, choice, safe, shelter, path, file))
   }
 
   prove every gone in departures {
@@ -226,9 +228,17 @@ fn new_shelter(
   }
 }
 
-fn rescue_if_last(
+// A copy only spares a file from rescue if its path starts with one of these.
+fn safe_prefixes(masters: Masters, choice: Choice) -> List<Text> {
+  master = masters.holding(choice.keep) else return [""]
+  if tree_path.is_within(choice.retire, master) { return ["{master}/"] }
+  masters.paths.map(path => "{path}/")
+}
+
+fn rescue_unless_safe(
   edit files: live.Files,
   choice: Choice,
+  safe: [Text],
   shelter: Str,
   path: Str,
   file: File,
@@ -256,7 +266,7 @@ fn rescue_if_last(
     return Departure { path, file, fate: :in_kept_folder, live_copy }
   }
 
-  if live.first_copy(files, file.sha256, "") is some(live_copy) {
+  if live.first_copy_among(files, file.sha256, safe) is some(live_copy) {
     return Departure { path, file, fate: :elsewhere, live_copy }
   }
 

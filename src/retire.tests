@@ -1,5 +1,5 @@
 import server/attachments { fake_file }
-import ./sample { DrawnChoice, DrawnFile, DrawnFolder }
+import ./sample { DrawnChoice, DrawnFile, DrawnFolder, DrawnMasters }
 
 // Each pair is the folder to retire and the one to keep. Returns the paths that are then live.
 fn after(listing: Str, pairs: [(Str, Str)], masters: Str = "") -> List<Text> {
@@ -89,6 +89,20 @@ test "each retirement is checked for masters just after it's checked for an over
   )
 }
 
+test "a file that's elsewhere is shown at the first copy that counts" {
+  files = sample.files("a/1=x b/1=b c/1=x m.b/1=x m/1=x m/new/1=n m/old/1=x n/1=x")
+  masters = sample.masters("b m m.b")
+  expect verdict_of(copy files, masters, [Choice { retire: "n", keep: "m/new" }])
+    == :accepted([("n/1", :elsewhere, "m.b/1")])
+  expect verdict_of(files, masters, [Choice { retire: "m/old", keep: "m/new" }])
+    == :accepted([("m/old/1", :elsewhere, "m/1")])
+}
+
+test "a master keeps a content whose last two copies there go together" {
+  expect after("m/1=m m/a/1=x m/b/1=x other/1=x", [("m/a", "m"), ("m/b", "m")], "m other")
+    == ["m/1", "m/rescued from a/1", "other/1"]
+}
+
 test "a retirement is refused if a rescued file's path would be too long" {
   expect after("a/{"n".repeat(1022)}=x b/1=y", [("a", "b")]) fails :rescue_path_too_long(0, _)
 }
@@ -96,19 +110,25 @@ test "a retirement is refused if a rescued file's path would be too long" {
 test "a file that an earlier retirement has rescued isn't blamed for its path" {
   long = "n".repeat(1021)
   files = sample.files("a/1=x b/1{long}=x b/2{long}=y b/3{long}=z k/1=k")
-  expect refusal_of(files, ["a", "b"].map(retire => Choice { retire, keep: "k" }))
-    == :rescue_path_too_long(1, "b/2{long}")
+  expect verdict_of(
+    files,
+    sample.no_masters(),
+    ["a", "b"].map(retire => Choice { retire, keep: "k" }),
+  ) == :refused(:rescue_path_too_long(1, "b/2{long}"))
 }
 
 test "a file is blamed if just the number of its new folder makes its path too long" {
   name = "n".repeat(1024 - "k/rescued from old/".size)
   files = sample.files("a/old/{name}=x b/old/{name}=y k/1=k")
-  expect refusal_of(files, ["a/old", "b/old"].map(retire => Choice { retire, keep: "k" }))
-    == :rescue_path_too_long(1, "b/old/{name}")
+  expect verdict_of(
+    files,
+    sample.no_masters(),
+    ["a/old", "b/old"].map(retire => Choice { retire, keep: "k" }),
+  ) == :refused(:rescue_path_too_long(1, "b/old/{name}"))
 }
 
-fn contents(files: live.Files) -> Set<Text> {
-  Set.of(files.all().values().map(file => copy file.sha256))
+fn contents(files: live.Files, prefix: Str = "") -> Set<Text> {
+  Set.of(files.all().with_prefix(prefix).values().map(file => copy file.sha256))
 }
 
 test "any retirements keep every content, and add only last copies" (
@@ -150,8 +170,8 @@ test "any retirements keep every content, and add only last copies" (
   )
 }
 
-// A plain model of which refusal a batch gets, for files that have no folder of rescued ones yet.
-fn model_refusal(files: live.Files, choices: [Choice]) -> Refusal? {
+// A plain model of the refusals that come before any rescue.
+fn model_refusal(files: live.Files, masters: [Text], choices: [Choice]) -> Refusal? {
   paths = files.all().keys()
   for at, choice in choices {
     for (side, folder) in [(Side.retire, choice.retire), (Side.keep, choice.keep)] {
@@ -162,34 +182,72 @@ fn model_refusal(files: live.Files, choices: [Choice]) -> Refusal? {
       in_both = paths.any(path => [earlier, choice].all(one => path.starts_with("{one.retire}/")))
       if in_both { return :retired_twice(at) }
     }
-  }
 
-  staying = files.all()
-    .to_list()
-    .filter(((path, _)) => not choices.any(choice => path.starts_with("{choice.retire}/")))
-  for at, choice in choices {
-    if not staying.any(((path, _)) => path.starts_with("{choice.keep}/")) {
-      return :kept_folder_retired(at)
+    for master in masters {
+      if is_in(master, choice.retire) { return :master_protected(at, :retire) }
+      if is_in(choice.retire, master) and not is_in(choice.keep, master) {
+        return :master_protected(at, :keep)
+      }
     }
   }
 
-  var safe = Set.of(staying.map(((_, file)) => copy file.sha256)), shelters = List<Text>()
+  staying = paths.filter(path => not choices.any(choice => is_in(path, choice.retire)))
+  for at, choice in choices {
+    if not staying.any(path => is_in(path, choice.keep)) { return :kept_folder_retired(at) }
+  }
+
+  none
+}
+
+fn is_in(path: Str, folder: Str) -> Bool { "{path}/".starts_with("{folder}/") }
+
+// What becomes of a batch: its refusal, or each retired file's path, fate and live copy.
+type Verdict = refused(Refusal) | accepted(List<(Text, Fate, Text)>)
+
+// A plain model of a whole batch, for files that have no folder of rescued ones yet.
+fn model_verdict(files: live.Files, masters: [Text], choices: [Choice]) -> Verdict {
+  if model_refusal(files, masters, choices) is some(refusal) { return :refused(refusal) }
+
+  var staying = files.all()
+    .to_list()
+    .filter(((path, _)) => not choices.any(choice => is_in(path, choice.retire)))
+  var fates = List<(Text, Fate, Text)>(), shelters = List<Text>()
   for at, choice in choices {
     plain = "{choice.keep}/rescued from {choice.retire.split('/').last() else ""}"
     used = shelters.count(name => name == plain)
     shelter = if used == 0 { copy plain } else { "{plain} ({used + 1})" }
-    safe_before = safe.size
+    count_before = staying.size
     for (path, file) in files.all().with_prefix("{choice.retire}/").to_list() {
-      if safe.has(file.sha256) { continue }
-      new = "{shelter}{path[choice.retire.size..]}"
-      if new.size > 1024 or new.count("/") >= 32 { return :rescue_path_too_long(at, path) }
-      safe.add(file.sha256)
+      copies = staying.filter(row => row.1.sha256 == file.sha256).map(row => copy row.0).sorted()
+      if copies.first_where(twin => is_in(twin, choice.keep)) is some(twin) {
+        fates.push((path, :in_kept_folder, twin))
+      } else if copies.first_where(other => model_counts(other, masters, choice)) is some(other) {
+        fates.push((path, :elsewhere, other))
+      } else {
+        new = "{shelter}{path[choice.retire.size..]}"
+        if new.size > 1024 or new.count("/") >= 32 {
+          return :refused(:rescue_path_too_long(at, path))
+        }
+
+        fates.push((path, :rescued, new))
+        staying.push((new, file))
+      }
     }
 
-    if safe.size > safe_before { shelters.push(plain) }
+    if staying.size > count_before { shelters.push(plain) }
   }
 
-  none
+  :accepted(fates)
+}
+
+fn model_counts(path: Str, masters: [Text], choice: Choice) -> Bool {
+  masters.filter(master => is_in(choice.keep, master)).all(master => {
+    if is_in(choice.retire, master) {
+      is_in(path, master)
+    } else {
+      masters.any(other => is_in(path, other))
+    }
+  })
 }
 
 // Brings a path close to the limit on its bytes or its names.
@@ -202,9 +260,10 @@ fn Stretch.applied_to(self, path: Str) -> Text {
   }
 }
 
-test "a refusal points where a plain model does, each time that a manager corrects the batch" (
+test "a batch goes as in a plain model, each time that a manager corrects it" (
   drawn: [(DrawnFile, Stretch?); 16],
   batch: [DrawnChoice; 6],
+  marked: DrawnMasters,
   by_name: (u8, DrawnFolder, DrawnFolder),
 ) {
   // Half of the files are unique, or few would need rescuing.
@@ -221,10 +280,11 @@ test "a refusal points where a plain model does, each time that a manager correc
     keep: keep.path(),
   })
 
+  masters = sample.drawn_masters(files, marked)
   loop {
-    refusal = refusal_of(copy files, choices)
-    expect refusal == model_refusal(files, choices)
-    found = refusal else return
+    verdict = verdict_of(copy files, masters, choices)
+    expect verdict == model_verdict(files, masters.paths, choices)
+    :refused(found) = verdict else return
     match found {
       :no_such_folder(at, _)
         | :retired_twice(at)
@@ -235,7 +295,29 @@ test "a refusal points where a plain model does, each time that a manager correc
   }
 }
 
-fn refusal_of(take files: live.Files, choices: [Choice]) -> Refusal? {
-  _ = apply(edit files, sample.no_masters(), choices) catch refusal { return refusal }
-  none
+test "the batches that are accepted go as in the model, and no master loses a content" (
+  drawn: [DrawnFile; 24],
+  batch: [DrawnChoice; 24],
+  marked: DrawnMasters,
+) {
+  before = sample.drawn_files(drawn)
+  masters = sample.drawn_masters(before, marked)
+  var choices = List<Choice>()
+  for choice in sample.drawn_choices(before, batch) {
+    verdict = verdict_of(copy before, masters, choices + [choice])
+    expect verdict == model_verdict(before, masters.paths, choices + [choice])
+    if verdict is :accepted(_) { choices.push(choice) }
+  }
+
+  var files = copy before
+  _ = apply(edit files, masters, choices)
+  for master in masters.paths {
+    expect contents(files, "{master}/").has_all(contents(before, "{master}/"))
+  }
+}
+
+fn verdict_of(take files: live.Files, masters: Masters, choices: [Choice]) -> Verdict {
+  outcomes = apply(edit files, masters, choices) catch refusal { return :refused(refusal) }
+  departures = outcomes.flat_map(outcome => outcome.departures)
+  :accepted(departures.map(gone => (copy gone.path, gone.fate, copy gone.live_copy)))
 }

@@ -81,6 +81,18 @@ pub State is saved_state.Stored {
 
     kept_masters_apart = tx.keeps_rule("no master is inside another", masters_apart)
     proved require kept_masters_apart
+
+    master_paths = marked.all().keys()
+    masters_whole = files.all_changes(before.files, (path, was, _) => {
+      file = was else return true
+      master_paths.all(master => {
+        not tree_path.is_inside(path, master)
+          or live.first_copy(files, file.sha256, "{master}/") is not none
+      })
+    })
+
+    kept_masters_whole = tx.keeps_rule("a master never loses a content", masters_whole)
+    proved require kept_masters_whole
   }
 }
 

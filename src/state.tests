@@ -8,8 +8,9 @@ const stamp = Stamp { by: "wanjiku", at: Moment.epoch() }
 
 // Returns the name of the rule that this edit breaks, if any.
 fn broken_rule(role: Role, make_edit: fn(edit State)) -> Text? {
-  var before = State { files: sample.files("new/a=x old/a=x old/last=y gone/a=x office/loans/a=m") }
-  before.marked.put("office/loans", stamp)
+  office = "office/loans/a=m office/loans/old/a=m office/members/a=m"
+  var before = State { files: sample.files("new/a=x old/a=x old/last=y gone/a=x {office}") }
+  for master in ["office/loans", "office/members"] { before.marked.put(master, stamp) }
   move_to_archive(edit before, "gone/a")
   var after = copy before, tx = saved_state.fake_tx("wanjiku", Moment.epoch(), role.rank)
   make_edit(edit after)
@@ -92,4 +93,13 @@ test "no master is inside another" {
   path = each("office", "office/loans/2019")
   expect broken_rule(:manager, state => state.marked.put(path, stamp))
     == "no master is inside another"
+}
+
+test "a master never loses a content, even one that another master has" {
+  expect broken_rule(:manager, state => move_to_archive(edit state, "office/loans/a")) is none
+  paths = each("office/members/a", "office/loans/a office/loans/old/a")
+  expect broken_rule(
+    :manager,
+    state => for path in paths.words() { move_to_archive(edit state, path) },
+  ) == "a master never loses a content"
 }
