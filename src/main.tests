@@ -824,6 +824,24 @@ test "a master keeps a content whose last two copies there are retired at the sa
   })
 }
 
+// The report's first identical and contained pairs.
+fn first_pairs(client: TestClient) -> List<Text> {
+  report = client.get("/matches")
+  ["identical.0", "contained.0"].map(pair => {
+    "{report.text_at("{pair}.folder.path")} > {report.text_at("{pair}.other.path")}"
+  })
+}
+
+test "the report prefers a master as the other folder" {
+  with_server(() => {
+    manager = log_in("amina")
+    upload_letters(manager, "backup:abc office/loans:abc office/hr:h part:a tmp:az")
+    expect first_pairs(manager) == ["office/loans > backup", "part > tmp"]
+    expect mark(manager, "office/loans").status() == 201
+    expect first_pairs(manager) == ["backup > office/loans", "part > office/loans"]
+  })
+}
+
 // The next two tests find each route by themselves. If one of them can't make a request work, send
 // that route one here.
 fn set_up_office(name: Str) -> Customer {

@@ -5,6 +5,7 @@ import json { Json }
 import server/http { Request, SignedIn }
 import server/verbs { Verbs }
 import ./live
+import ./masters { Masters }
 import ./matches { Pair }
 import ./state { database }
 import ./survey { FolderId, Survey }
@@ -49,10 +50,10 @@ data Wanted is http.Query {
 data Report is Json { identical: List<PairView>, contained: List<PairView>, near: List<PairView> }
 
 fn report(_: SignedIn<Text>, request: Request, wanted: Wanted) -> Report {
-  database.read(request, state => Report(state.files, wanted))
+  database.read(request, state => Report(state.files, Masters(state.marked), wanted))
 }
 
-fn Report.new(files: live.Files, wanted: Wanted) -> Report {
+fn Report.new(files: live.Files, masters: Masters, wanted: Wanted) -> Report {
   // A folder is only called redundant if the other would have all of its contents without it.
   claim every pair in result.identical + result.contained {
     is_spare(pair.folder.path, pair.other.path, files)
@@ -71,7 +72,7 @@ fn Report.new(files: live.Files, wanted: Wanted) -> Report {
 
   prefix = tree_path.prefix(wanted.under)
   survey = Survey(files, prefix)
-  found = matches.find(survey, wanted.similarity, wanted.limit)
+  found = matches.find(survey, masters, wanted.similarity, wanted.limit)
   prove every pair in found.identical + found.contained {
     is_spare(survey.folders[pair.folder].path, survey.folders[pair.other].path, files)
   } by {

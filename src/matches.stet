@@ -1,6 +1,7 @@
 // Finds the largest pairs of folders whose contents match.
 part proofs/matches
 
+import ./masters { Masters, Standing }
 import ./survey { ContentId, Folder, FolderId, Survey, total_bytes }
 
 // What two folders have in common, counting each content once.
@@ -16,7 +17,7 @@ pub type Limit = Int where 1 <= it <= 1000
 pub type Percent = Int where 1 <= it <= 100
 
 // Returns at most `limit` pairs of each kind.
-pub fn find(survey: Survey, min_similarity: Percent, limit: Limit) -> Matches {
+pub fn find(survey: Survey, masters: Masters, min_similarity: Percent, limit: Limit) -> Matches {
   claim every pair in result.identical { pair.is_identical(survey) }
   claim every pair in result.contained { pair.is_contained(survey) }
   claim every pair in result.near { pair.is_near(survey, min_similarity) }
@@ -29,10 +30,16 @@ pub fn find(survey: Survey, min_similarity: Percent, limit: Limit) -> Matches {
   }
 
   largest_first = survey.largest_first()
-  Identical { pairs, counted } = identical_pairs(survey, largest_first)
+  standings = masters.standings(survey)
+  Identical { pairs, counted } = if masters.paths.is_empty() {
+    identical_pairs(survey, largest_first)  // This only saves sorting the folders again.
+  } else {
+    identical_pairs_preferring_masters(survey, standings)
+  }
+
   Matches {
     identical: pairs.first_items(limit),
-    contained: contained_pairs(survey, largest_first, counted, limit),
+    contained: contained_pairs(survey, standings, largest_first, counted, limit),
     near: near_pairs(survey, largest_first, counted, min_similarity, limit),
   }
 }
@@ -45,6 +52,15 @@ fn all_of(folder: Folder) -> Shared {
 // its descendants are `counted`, and appear in no further pair.
 data Identical { pairs: List<Pair>, counted: List<Bool> }
 
+// Masters decide which folder is the `other`, but not how the pairs are sorted.
+fn identical_pairs_preferring_masters(survey: Survey, standings: [Standing]) -> Identical {
+  order = survey.largest_first_preferring(standings.map(standing => standing is not :apart))
+  var found = identical_pairs(survey, order)
+  found.pairs.sort_by(pair => survey.rank(pair.folder))
+  found
+}
+
+// Of identical folders, the one that comes first is the `other`.
 fn identical_pairs(survey: Survey, largest_first: [FolderId]) -> Identical {
   proved require survey.is_outermost_first(largest_first)
   claim every pair in result.pairs { pair.is_identical(survey) }
@@ -110,6 +126,7 @@ fn identical_pairs(survey: Survey, largest_first: [FolderId]) -> Identical {
 // has the same files as its subfolder, so one search settles both.
 fn contained_pairs(
   survey: Survey,
+  standings: [Standing],
   largest_first: [FolderId],
   counted: [Bool],
   limit: Limit,
@@ -124,7 +141,7 @@ fn contained_pairs(
     if folder.parent is some(parent)
         and (covered[parent] or survey.folders[parent].is_wrapper(survey.folders)) {
       covered[id] = covered[parent]
-    } else if smallest_container(survey, id, counted) is some(other) {
+    } else if best_container(survey, standings, id, counted) is some(other) {
       pairs.push(Pair { folder: id, other, shared: all_of(folder) })
       covered[id] = true
     }
@@ -133,7 +150,13 @@ fn contained_pairs(
   pairs
 }
 
-fn smallest_container(survey: Survey, folder: FolderId, counted: [Bool]) -> FolderId? {
+// The smallest container that's in a master, or else the smallest of all.
+fn best_container(
+  survey: Survey,
+  standings: [Standing],
+  folder: FolderId,
+  counted: [Bool],
+) -> FolderId? {
   claim if result is some(other) {
     is_container(survey, other, folder) and counted.get(other) == false
   }
@@ -152,7 +175,7 @@ fn smallest_container(survey: Survey, folder: FolderId, counted: [Bool]) -> Fold
 
   containers
     .filter(id => not around.has(id) and not counted[id])
-    .min_by(id => (survey.folders[id].bytes, id))
+    .min_by(id => (not standings[id].is_in_master, survey.folders[id].bytes, id))
 }
 
 // Whether `other` has a copy of everything in `folder`, not counting the folder's own files.

@@ -1,14 +1,14 @@
 import ./live
-import ./sample { DrawnFile, DrawnFolder, all_folders }
+import ./sample { DrawnFile, DrawnFolder, DrawnMasters, all_folders }
 import ./tree_path
 
 fn named(survey: Survey, pairs: [Pair], sign: Str) -> List<Text> {
   pairs.map(pair => "{survey.path(pair.folder)} {sign} {survey.path(pair.other)}")
 }
 
-fn report(listing: Str, min_similarity: Percent = 80) -> Text {
+fn report(listing: Str, min_similarity: Percent = 80, masters: Str = "") -> Text {
   survey = Survey(sample.files(listing), "")
-  found = find(survey, min_similarity, 100)
+  found = find(survey, sample.masters(masters), min_similarity, 100)
   (
     named(survey, found.identical, "=")
       + named(survey, found.contained, "<")
@@ -75,6 +75,22 @@ test "a folder doesn't nearly match its own descendant" {
   expect report("a/1=x a/2=y a/3=z a/b/1=x a/b/2=y a/b/4=w", 1) == ""
 }
 
+test "a folder in or around a master is the other, and the pairs stay in their usual order" {
+  expect report("a/1=x b/m/1=x", masters: "b/m") == "a = b"
+  expect report("a/1=x m/sub/1=x m/2=y", masters: "m") == "a = m/sub"
+  expect report("a/1=x b/1=x c/1=x", masters: "b c") == "a = b, c = b"
+  expect report("a/1=x b/1=x c/1=y d/1=y", masters: "c d") == "b = a, d = c"
+}
+
+test "a container in a master is preferred, but not one that's only around a master" {
+  listing = "a/1=x b/1=x b/2=y c/1=x c/m/2=large"
+  expect report(listing, masters: "c") == "a < c" and report(listing, masters: "c/m") == "a < b"
+}
+
+test "masters don't change a near pair" {
+  expect report("a/1=x a/2=y b/1=x b/2=z", 30, each("", "a", "b")) == "b ~ a"
+}
+
 // The rest compares the report with a plain model, which works on paths and sets of hashes.
 
 fn is_within(path: Str, folder: Str) -> Bool { "{path}/".starts_with("{folder}/") }
@@ -100,14 +116,23 @@ fn uncounted_folders(files: live.Files, survey: Survey, found: Matches) -> List<
     .filter(path => not found.identical.any(pair => is_within(path, survey.path(pair.folder))))
 }
 
-test "identical pairs are true, counted once and all found" (drawn: List<DrawnFile>) {
+// Of identical folders, the least by this is the `other`.
+fn preference(folder: Str, masters: Masters) -> (Bool, Int, Text) {
+  (masters.paths.all(master => are_unrelated(folder, master)), folder.count("/"), "{folder}/")
+}
+
+test "identical pairs are true, counted once and all found" (
+  drawn: List<DrawnFile>,
+  marked: DrawnMasters,
+) {
   files = sample.drawn_files(drawn)
-  survey = Survey(files, "")
-  found = find(survey, 80, 1000)
+  (survey, masters) = (Survey(files, ""), sample.drawn_masters(files, marked))
+  found = find(survey, masters, 80, 1000)
   for at, pair in found.identical {
     (folder, other) = (survey.path(pair.folder), survey.path(pair.other))
     expect are_unrelated(folder, other) and hashes(files, folder) == hashes(files, other)
     expect pair.shared == measure(files, hashes(files, folder))
+    expect preference(other, masters) < preference(folder, masters)
     for second_at, second in found.identical {
       expect not is_within(survey.path(second.other), folder)
       expect second_at == at or not is_within(survey.path(second.folder), folder)
@@ -128,12 +153,13 @@ fn is_contained(files: live.Files, folder: Str, other: Str) -> Bool {
   Set.of(left.map(((_, file)) => copy file.sha256)).has_all(hashes(files, folder))
 }
 
-test "contained pairs are true, outermost, all found and name the smallest container" (
+test "contained pairs are true, outermost, all found and name the best container" (
   drawn: List<DrawnFile>,
+  marked: DrawnMasters,
 ) {
   files = sample.drawn_files(drawn)
-  survey = Survey(files, "")
-  found = find(survey, 80, 1000)
+  (survey, masters) = (Survey(files, ""), sample.drawn_masters(files, marked))
+  found = find(survey, masters, 80, 1000)
   left = uncounted_folders(files, survey, found)
 
   var expected = Map<Text, Text>()
@@ -143,8 +169,12 @@ test "contained pairs are true, outermost, all found and name the smallest conta
     innermost = containers.filter(
       other => left.has(other) and containers.count(inner => is_within(inner, other)) == 1
     )
-    expected[folder] =
-      innermost.min_by(other => (bytes_of(files, hashes(files, other)), "{other}/")) else continue
+    best = innermost.min_by(other => {
+      is_in_master = masters.paths.any(master => is_within(other, master))
+      (not is_in_master, bytes_of(files, hashes(files, other)), "{other}/")
+    })
+
+    expected[folder] = best else continue
   }
 
   expect found.contained.map(pair => "{survey.path(pair.folder)}").sorted()
@@ -166,11 +196,12 @@ fn nearly_shared(files: live.Files, a: Str, b: Str, percent: Int) -> Set<Text>? 
 
 test "near pairs are those that comparing every two folders finds" (
   drawn: List<DrawnFile>,
+  marked: DrawnMasters,
   percent: Percent,
 ) {
   files = sample.drawn_files(drawn)
-  survey = Survey(files, "")
-  found = find(survey, percent, 1000)
+  (survey, masters) = (Survey(files, ""), sample.drawn_masters(files, marked))
+  found = find(survey, masters, percent, 1000)
   (folders, left) = (all_folders(files), uncounted_folders(files, survey, found))
 
   var expected = List<(Text, Text, Int)>()
@@ -200,11 +231,12 @@ test "near pairs are those that comparing every two folders finds" (
   expect found.near.map(pair => -pair.shared.bytes).is_sorted()
 }
 
-test "a limit keeps the largest pairs" (drawn: List<DrawnFile>) {
-  survey = Survey(sample.drawn_files(drawn), "")
-  whole = find(survey, 20, 1000)
+test "a limit keeps the largest pairs" (drawn: List<DrawnFile>, marked: DrawnMasters) {
+  files = sample.drawn_files(drawn)
+  (survey, masters) = (Survey(files, ""), sample.drawn_masters(files, marked))
+  whole = find(survey, masters, 20, 1000)
   for limit in 1..4 {
-    cut = find(survey, 20, limit)
+    cut = find(survey, masters, 20, limit)
     expect cut.identical == whole.identical.first_items(limit)
     expect cut.contained == whole.contained.first_items(limit)
     expect cut.near == whole.near.first_items(limit)
@@ -215,6 +247,7 @@ test "a limit keeps the largest pairs" (drawn: List<DrawnFile>) {
 test "a report under a folder is that of a store with nothing else in it" (
   drawn: List<DrawnFile>,
   under: DrawnFolder,
+  marked: DrawnMasters,
   percent: Percent,
 ) {
   // Few drawn files fall under any one folder, so each is put there as well.
@@ -226,7 +259,9 @@ test "a report under a folder is that of a store with nothing else in it" (
   }
 
   (survey, survey_alone) = (Survey(files, tree_path.prefix(under.path())), Survey(alone, ""))
-  (found, found_alone) = (find(survey, percent, 1000), find(survey_alone, percent, 1000))
+  masters = sample.drawn_masters(files, marked)
+  (found, found_alone) =
+    (find(survey, masters, percent, 1000), find(survey_alone, masters, percent, 1000))
   expect found == found_alone
 
   // The survey has only a part of each folder around `under`, so no pair may name one of those.

@@ -297,22 +297,33 @@ pub fn Survey.path(self, id: FolderId) -> Str {
 }
 
 // Sorts the largest folder first, and a folder before all that are inside it.
-pub fn Survey.rank(self, id: FolderId) -> (Int, Int, Int, FolderId) {
+pub fn Survey.rank(
+  self,
+  id: FolderId,
+  is_preferred: Bool = false,
+) -> (Int, Int, Bool, Int, FolderId) {
   folder = @folders[id]
-  (-folder.bytes, -folder.contents.size, folder.depth, id)
+  (-folder.bytes, -folder.contents.size, not is_preferred, folder.depth, id)
 }
 
 pub fn Survey.largest_first(self) -> List<FolderId> {
   claim @is_outermost_first(result)
 
-  ranks = List.filled_by(@folders.size, id => @rank(id)).sorted()
+  @largest_first_preferring(List.filled(@folders.size, false))
+}
+
+// Of folders that are equally large, the preferred ones come first.
+pub fn Survey.largest_first_preferring(self, is_preferred: [Bool]) -> List<FolderId> {
+  claim @is_outermost_first(result)
+
+  ranks = List.filled_by(@folders.size, id => @rank(id, is_preferred[id])).sorted()
 
   // A rank ends with its folder's id, so no two tie.
   prove every later, rank in ranks {
     every earlier in 0..later { ranks[earlier] != rank }
   }
 
-  ranks.map(rank => rank.3)
+  ranks.map(rank => rank.4)
 }
 
 // Whether `inner` is this folder or one of its descendants.
