@@ -1,5 +1,7 @@
 import ./live
-import ./sample { DrawnFile, DrawnFolder, DrawnMasters, all_folders }
+import ./sample {
+  DrawnFile, DrawnFolder, DrawnMasters, all_folders, are_unrelated, bytes_of, hashes, is_within,
+}
 import ./tree_path
 
 fn named(survey: Survey, pairs: [Pair], sign: Str) -> List<Text> {
@@ -92,19 +94,6 @@ test "masters don't change a near pair" {
 }
 
 // The rest compares the report with a plain model, which works on paths and sets of hashes.
-
-fn is_within(path: Str, folder: Str) -> Bool { "{path}/".starts_with("{folder}/") }
-
-fn are_unrelated(a: Str, b: Str) -> Bool { not is_within(a, b) and not is_within(b, a) }
-
-fn hashes(files: live.Files, folder: Str) -> Set<Text> {
-  Set.of(files.all().with_prefix("{folder}/").values().map(file => copy file.sha256))
-}
-
-fn bytes_of(files: live.Files, contents: Set<Text>) -> Int {
-  sizes = Map.of(files.all().values(), file => (copy file.sha256, file.blob.size))
-  contents.keys().sum(hash => sizes[hash])
-}
 
 fn measure(files: live.Files, contents: Set<Text>) -> Shared {
   Shared { contents: contents.size, bytes: bytes_of(files, contents) }

@@ -97,3 +97,18 @@ pub fn drawn_choices(files: live.Files, drawn: [DrawnChoice]) -> List<Choice> {
     keep: folders[Int(choice.keep) % folders.size],
   })
 }
+
+// The terms of the plain models.
+
+pub fn is_within(path: Str, folder: Str) -> Bool { "{path}/".starts_with("{folder}/") }
+
+pub fn are_unrelated(a: Str, b: Str) -> Bool { not is_within(a, b) and not is_within(b, a) }
+
+pub fn hashes(files: live.Files, folder: Str) -> Set<Text> {
+  Set.of(files.all().with_prefix("{folder}/").values().map(file => copy file.sha256))
+}
+
+pub fn bytes_of(files: live.Files, wanted: Set<Text>) -> Int {
+  sizes = Map.of(files.all().values(), file => (copy file.sha256, file.blob.size))
+  wanted.keys().sum(hash => sizes[hash])
+}

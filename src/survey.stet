@@ -352,6 +352,14 @@ pub fn Content.copies_in(self, folder: Folder) -> Int {
     - @copies.partition_point(file => file < folder.first_file)
 }
 
+// The files below `folder` that have this content, in order.
+pub fn Content.copies_below(self, folder: Folder) -> [Int] {
+  from self
+
+  start = @copies.partition_point(file => file < folder.first_file)
+  @copies[start..start + @copies_in(folder)]
+}
+
 // The terms of the claims about a survey.
 
 // What `encloses` stands for, in terms of paths.

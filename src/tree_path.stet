@@ -58,12 +58,24 @@ pub spec fn is_moved(path: Str, from: Str, to: Str, new: Str) -> Bool {
 // What the paths inside `folder` start with. None stands for the whole store.
 pub fn prefix(folder: TreePath?) -> Text { folder.map(path => "{path}/") else "" }
 
+// The deepest folder that both paths are inside, or "" if there's none.
+pub fn common_folder(a: Str, b: Str) -> Text {
+  var size = 0
+  for at, byte in a.bytes {
+    if b.get(at) != byte { break }
+    if byte == '/' { size = at }
+  }
+
+  a[..size]
+}
+
 pub fn last_name(path: Str) -> Str {
   claim every byte in result.bytes { byte != '/' }
 
   path.cut_last('/').1 else path
 }
 
+expect common_folder("a/é/1", "a/è/1") == "a" and common_folder("a/b/1", "a/b/1") == "a/b"
 expect last_name("a/b/c") == "c" and last_name("a") == "a"
 expect ["a", "copy of backup/Mikopo – 2019/.hidden", "a\\b/..."].all(text => is_valid(text))
 expect not ["", "/a", "a/", "a//b", "a/../b", "./a", "a\0"].any(text => is_valid(text))
