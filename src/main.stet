@@ -15,6 +15,7 @@ import ./archive_routes
 import ./file_routes
 import ./master_routes
 import ./match_routes
+import ./plan_routes
 import ./retire_routes
 import ./roles { Role }
 import ./shut_out
@@ -35,6 +36,7 @@ fn add_routes(edit router: http.Router<Text>) {
   file_routes.add_routes(edit router)
   master_routes.add_routes(edit router)
   match_routes.add_routes(edit router)
+  plan_routes.add_routes(edit router)
   retire_routes.add_routes(edit router)
   archive_routes.add_routes(edit router)
   router.health("/healthz", () => true)

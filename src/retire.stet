@@ -275,6 +275,26 @@ fn rescue_unless_safe(
   Departure { path, file, fate: :rescued, live_copy: new_path }
 }
 
+// The rescues of a batch that grows by one choice at a time. Each choice has to retire a folder
+// that's apart from the masters, and keep one that's in a master. Only copies in masters then
+// count, and none of those leaves, so a later choice can't change what an earlier one rescues.
+pub type Rehearsal { before: live.Files, files: live.Files, numbers: ShelterNumbers = Map() }
+
+pub fn Rehearsal.new(files: live.Files) -> Rehearsal {
+  Rehearsal { before: copy files, files: copy files }
+}
+
+// Returns false, and leaves the choice out, if a rescued file's path would be too long or deep.
+pub fn Rehearsal.add_if_it_fits(edit self, masters: Masters, choice: Choice) -> Bool {
+  var files = copy @files
+  _ = rescue_folder(edit files, edit @numbers, @before, masters, choice) catch WontFit(_) {
+    return false
+  }
+
+  @files = files
+  true
+}
+
 // Changes if any retired file, or what becomes of it, does.
 pub fn fingerprint(outcomes: [Outcome]) -> Text {
   var hash = sha256.Sha256()

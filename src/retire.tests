@@ -1,5 +1,5 @@
 import server/attachments { fake_file }
-import ./sample { DrawnChoice, DrawnFile, DrawnFolder, DrawnMasters }
+import ./sample { DrawnChoice, DrawnFile, DrawnFolder, DrawnMasters, Stretch }
 
 // Each pair is the folder to retire and the one to keep. Returns the paths that are then live.
 fn after(listing: Str, pairs: [(Str, Str)], masters: Str = "") -> List<Text> {
@@ -248,16 +248,6 @@ fn model_counts(path: Str, masters: [Text], choice: Choice) -> Bool {
       masters.any(other => is_in(path, other))
     }
   })
-}
-
-// Brings a path close to the limit on its bytes or its names.
-type Stretch = longer(u8) | deeper(u8)
-
-fn Stretch.applied_to(self, path: Str) -> Text {
-  match self {
-    :longer(spare) => path.pad_end(1024 - Int(spare) % 32, 'n')
-    :deeper(spare) => path + "d{"/d".repeat(30 - Int(spare) % 3 - path.count("/"))}/file"
-  }
 }
 
 test "a batch goes as in a plain model, each time that a manager corrects it" (

@@ -58,6 +58,16 @@ pub fn drawn_files(drawn: [DrawnFile]) -> live.Files {
   all
 }
 
+// Brings a path close to the limit on its bytes or its names.
+pub type Stretch = longer(u8) | deeper(u8)
+
+pub fn Stretch.applied_to(self, path: Str) -> Text {
+  match self {
+    :longer(spare) => path.pad_end(1024 - Int(spare) % 32, 'n')
+    :deeper(spare) => path + "d{"/d".repeat(30 - Int(spare) % 3 - path.count("/"))}/file"
+  }
+}
+
 pub fn all_folders(files: live.Files) -> List<Text> {
   var folders = Set<Text>()
   for path in files.all().keys() {

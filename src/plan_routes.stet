@@ -1,0 +1,51 @@
+// The plan, which proposes a batch that retires the spare folders, and changes nothing.
+import json { Json }
+import server/http { Request }
+import server/verbs { Verbs }
+import ./live
+import ./masters { Masters }
+import ./matches
+import ./retire { Choice }
+import ./roles { Manager }
+import ./spares
+import ./state { database }
+import ./survey { Survey }
+import ./tree_path { TreePath }
+
+pub fn add_routes(edit router: http.Router<Text>) {
+  router.with(http.Options { time_limit: 2m, memory: 4 << 30 }, group => {
+    group.read("GET /plan", propose)
+  })
+}
+
+data Wanted is http.Query {
+  under: TreePath?,
+  coverage: matches.Percent = 80,
+  limit: matches.Limit = 1000,
+}
+
+data Plan is Json { retirements: List<Choice>, skipped: List<Text>, remaining: Int }
+
+fn propose(_: Manager, request: Request, wanted: Wanted) -> Plan {
+  database.read(request, state => Plan(state.files, Masters(state.marked), wanted))
+}
+
+fn Plan.new(files: live.Files, masters: Masters, wanted: Wanted) -> Plan {
+  // The survey is of the whole store, since masters count even if they aren't within `under`.
+  choices = spares.find(Survey(files, ""), masters, wanted.under, wanted.coverage)
+  var plan = Plan { retirements: [], skipped: [], remaining: choices.size }
+  var rehearsal = retire.Rehearsal(files)
+  for choice in choices {
+    if plan.retirements.size == wanted.limit { break }
+    plan.remaining -= 1
+
+    // allow(lost-edit): a plan is a dry run
+    if rehearsal.add_if_it_fits(masters, choice) {
+      plan.retirements.push(choice)
+    } else {
+      plan.skipped.push(choice.retire)
+    }
+  }
+
+  plan
+}
