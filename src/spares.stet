@@ -12,6 +12,8 @@ data Spare { folder: FolderId, master: FolderId }
 pub fn find(survey: Survey, masters: Masters, under: TreePath?, coverage: Percent) -> List<Choice> {
   var spares = outermost(survey, masters.standings(survey), under, coverage)
   spares.sort_by(spare => (-survey.folders[spare.folder].bytes, spare.folder))
+
+  // allow(slow-guard): it reads each path once
   spares.map(spare => Choice { retire: survey.path(spare.folder), keep: spare.keep(survey) })
 }
 

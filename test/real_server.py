@@ -1,5 +1,5 @@
 #!/usr/bin/env python3
-"""Fills the built server, and then reports, retires, kills it, restores and replaces its admin.
+"""Fills the built server, and then reports, retires, kills it, restores, plans and replaces its admin.
 
 Usage: real_server.py [SHAPE [FILES [full]]], in an empty folder, with PROGRAM and PORT set.
 With "full", it tops the store up to its limit first.
@@ -17,6 +17,7 @@ LOGIN = {"name": "amina", "password": "a long password"}
 UPLOADERS = 16
 MIB = 1 << 20
 MAX_FILES = 200_000
+MAX_MASTERS = 100
 LONGEST_PATH = "long/".ljust(1024, "n")
 
 
@@ -117,6 +118,10 @@ class Server:
         return hashes
 
 
+def subfolders(paths):
+    return sorted({"/".join(path.split("/")[:2]) for path in paths if path.count("/") > 1})
+
+
 def check_large_file(server, mebibytes):
     chunk = os.urandom(MIB)
     server.send("PUT", "/files/keep/scan.tif", (chunk for _ in range(mebibytes))).read()
@@ -139,6 +144,38 @@ def check_last_retirement_refused(server, folders):
         body = json.dumps({"retirements": fair + [{"retire": retire, "keep": keep}]})
         for route in ("/retirements/preview", "/retirements"):
             assert server.refusal("POST", route, body) == refusal
+
+
+def apply_plan(server):
+    order = {"retirements": server.call("GET", "/plan?coverage=1")["retirements"]}
+    order["fingerprint"] = server.call("POST", "/retirements/preview", order)["fingerprint"]
+    return [done["folder"] for done in server.call("POST", "/retirements", order)["retirements"]]
+
+
+def check_masters(server):
+    # This gives the master a copy of everything in "old", even of what "backup" has.
+    server.call("PUT", "/masters/keep")
+    [done] = server.call("POST", "/retirements", {"retirements": [{"retire": "old", "keep": "keep"}]})["retirements"]
+    server.call("POST", f"/retirements/{done['id']}/restore")
+
+    folders = subfolders(server.hashes_under("old"))
+    small_masters, spare = folders[: MAX_MASTERS - 1], folders[MAX_MASTERS - 1 :]
+    for master in small_masters:
+        server.send("PUT", f"/masters/{master}").read()
+    contents = set(server.hashes_under("keep").values())
+
+    server.call("GET", "/matches")
+    planned = server.call("GET", "/plan?under=old")
+    assert len(planned["retirements"]) + planned["remaining"] == len(spare)
+    assert set(apply_plan(server)) <= {"backup", *spare}
+
+    for master in small_masters:
+        server.send("DELETE", f"/masters/{master}").read()
+    assert apply_plan(server) == ["old"]
+
+    rescued = subfolders(server.hashes_under("keep"))[:1000]
+    server.call("POST", "/retirements", {"retirements": [{"retire": f, "keep": "keep"} for f in rescued]})
+    assert set(server.hashes_under("keep").values()) == contents
 
 
 def check_admin_replaced(server):
@@ -189,10 +226,12 @@ def check(server, shape, count, is_full):
     assert server.hashes_under("").items() >= sent.items()
 
     # As many retirements as one request may have.
-    folders = sorted({"/".join(path.split("/")[:2]) for path in sent})[:1000]
+    folders = subfolders(sent)[:1000]
     check_last_retirement_refused(server, folders[:999])
-    server.call("POST", "/retirements", {"retirements": [{"retire": f, "keep": "keep"} for f in folders]})
+    done = server.call("POST", "/retirements", {"retirements": [{"retire": f, "keep": "keep"} for f in folders]})
     assert set(server.hashes_under("").values()) >= set(sent.values())
+    for retirement in done["retirements"]:
+        server.send("POST", f"/retirements/{retirement['id']}/restore").read()
 
 
 def main(shape="forms", count="2000", fill=""):
@@ -200,6 +239,7 @@ def main(shape="forms", count="2000", fill=""):
     server.start()
     try:
         check(server, shape, int(count), fill == "full")
+        check_masters(server)
         check_admin_replaced(server)
     finally:
         server.kill()
