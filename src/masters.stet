@@ -9,9 +9,13 @@ type SeparatePaths = List<Text>
     every earlier in it[..at] { not tree_path.overlap(earlier, path) }
   }
 
-pub type Masters { pub readonly paths: SeparatePaths }
+// A master's prefix is what the paths of its files start with.
+pub type Masters { pub readonly paths: SeparatePaths, pub readonly prefixes: List<Text> }
 
-pub fn Masters.new(marked: Marks) -> Masters { Masters { paths: marks.paths(marked) } }
+pub fn Masters.new(marked: Marks) -> Masters {
+  paths = marks.paths(marked)
+  Masters { paths, prefixes: paths.map(path => "{path}/") }
+}
 
 // The master that this folder is, or is inside.
 pub fn Masters.holding(self, folder: Str) -> Text? {

@@ -86,7 +86,7 @@ pub fn apply(edit files: live.Files, masters: Masters, choices: [Choice]) -> Lis
     if not live.is_folder(files, choice.keep) { fail Refusal.kept_folder_retired(at) }
   }
 
-  var outcomes = List<Outcome>(), numbers: ShelterNumbers = Map()
+  var outcomes = List<Outcome>(), memo = Memo {}
   for at, choice in choices {
     // The only contents that aren't live are those of folders that are still to be rescued.
     invariant every path: Text {
@@ -105,7 +105,7 @@ pub fn apply(edit files: live.Files, masters: Masters, choices: [Choice]) -> Lis
       live.is_new(path, files, before) == any outcome in outcomes { outcome.rescues_to(path) }
     }
 
-    outcome = rescue_folder(edit files, edit numbers, before, masters, choice) catch WontFit(file) {
+    outcome = rescue_folder(edit files, edit memo, before, masters, choice) catch WontFit(file) {
       fail Refusal.rescue_path_too_long(at, file.path)
     }
 
@@ -137,12 +137,15 @@ fn check_choices(files: live.Files, masters: Masters, choices: [Choice]) {
   }
 }
 
+// What a batch has found so far, so that it needn't search again.
+data Memo { numbers: ShelterNumbers = Map(), copies: MasterCopies = Map() }
+
 // A file, by its present path, whose new one would be too long or deep.
 data WontFit { path: Text }
 
 fn rescue_folder(
   edit files: live.Files,
-  edit numbers: ShelterNumbers,
+  edit memo: Memo,
   before: live.Files,
   masters: Masters,
   choice: Choice,
@@ -171,8 +174,7 @@ fn rescue_folder(
     result.choice == choice and result.lists_folder(before) and result.is_true_of(files)
   }
 
-  shelter = new_shelter(edit numbers, files, before, choice)
-  safe = safe_prefixes(masters, choice)
+  shelter = new_shelter(edit memo.numbers, files, before, choice)
   var departures = List<Departure>()
   rows = before.all().with_prefix("{choice.retire}/").to_list()
   for at, (path, file) in rows {
@@ -193,7 +195,9 @@ fn rescue_folder(
 
     invariant every gone in departures { gone.is_true_of(files, choice.keep) }
 
-    departures.push(rescue_unless_safe(edit files, choice, safe, shelter, path, file))
+    departures.push(
+      rescue_unless_safe(edit files, edit memo.copies, masters, choice, shelter, path, file)
+    )
   }
 
   prove every gone in departures {
@@ -228,17 +232,11 @@ fn new_shelter(
   }
 }
 
-// A copy only spares a file from rescue if its path starts with one of these.
-fn safe_prefixes(masters: Masters, choice: Choice) -> List<Text> {
-  master = masters.holding(choice.keep) else return [""]
-  if tree_path.is_within(choice.retire, master) { return ["{master}/"] }
-  masters.paths.map(path => "{path}/")
-}
-
 fn rescue_unless_safe(
   edit files: live.Files,
+  edit copies: MasterCopies,
+  masters: Masters,
   choice: Choice,
-  safe: [Text],
   shelter: Str,
   path: Str,
   file: File,
@@ -266,19 +264,40 @@ fn rescue_unless_safe(
     return Departure { path, file, fate: :in_kept_folder, live_copy }
   }
 
-  if live.first_copy_among(files, file.sha256, safe) is some(live_copy) {
+  if first_safe_copy(edit copies, files, masters, choice, file.sha256) is some(live_copy) {
     return Departure { path, file, fate: :elsewhere, live_copy }
   }
 
   new_path = tree_path.moved(path, choice.retire, shelter) else fail WontFit { path }
   files.insert(new_path, file)
+  _ = copies.swap_remove(file.sha256)  // The new copy may come before the one that's noted.
   Departure { path, file, fate: :rescued, live_copy: new_path }
+}
+
+// The first path in any master, by SHA-256. Finding one may take a lookup for each master.
+type MasterCopies = Map<Text, Text>
+
+// The first copy of a content that spares this choice's files from rescue.
+fn first_safe_copy(
+  edit copies: MasterCopies,
+  files: live.Files,
+  masters: Masters,
+  choice: Choice,
+  hash: Str,
+) -> Text? {
+  master = masters.holding(choice.keep) else return live.first_copy(files, hash, "")
+  if tree_path.is_within(choice.retire, master) { return live.first_copy(files, hash, "{master}/") }
+  if not copies.has(hash) {
+    copies[hash] = try live.first_copy_among(files, hash, masters.prefixes)
+  }
+
+  copies[hash]
 }
 
 // The rescues of a batch that grows by one choice at a time. Each choice has to retire a folder
 // that's apart from the masters, and keep one that's in a master. Only copies in masters then
 // count, and none of those leaves, so a later choice can't change what an earlier one rescues.
-pub type Rehearsal { before: live.Files, files: live.Files, numbers: ShelterNumbers = Map() }
+pub type Rehearsal { before: live.Files, files: live.Files, memo: Memo = Memo {} }
 
 pub fn Rehearsal.new(files: live.Files) -> Rehearsal {
   Rehearsal { before: copy files, files: copy files }
@@ -287,7 +306,7 @@ pub fn Rehearsal.new(files: live.Files) -> Rehearsal {
 // Returns false, and leaves the choice out, if a rescued file's path would be too long or deep.
 pub fn Rehearsal.add_if_it_fits(edit self, masters: Masters, choice: Choice) -> Bool {
   var files = copy @files
-  _ = rescue_folder(edit files, edit @numbers, @before, masters, choice) catch WontFit(_) {
+  _ = rescue_folder(edit files, edit @memo, @before, masters, choice) catch WontFit(_) {
     return false
   }
 

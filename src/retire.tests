@@ -98,6 +98,17 @@ test "a file that's elsewhere is shown at the first copy that counts" {
     == :accepted([("m/old/1", :elsewhere, "m/1")])
 }
 
+test "a copy that's rescued in the middle of a batch can become the first that counts" {
+  files = sample.files("a/1=a a/old/1=x b/1=x c/1=c p/1=x q/1=x")
+  choices =
+    [("p", "c"), ("a/old", "a"), ("q", "c")].map(((retire, keep)) => Choice { retire, keep })
+  expect verdict_of(files, sample.masters("a b c"), choices) == :accepted([
+    ("p/1", :elsewhere, "b/1"),
+    ("a/old/1", :rescued, "a/rescued from old/1"),
+    ("q/1", :elsewhere, "a/rescued from old/1"),
+  ])
+}
+
 test "a master keeps a content whose last two copies there go together" {
   expect after("m/1=m m/a/1=x m/b/1=x other/1=x", [("m/a", "m"), ("m/b", "m")], "m other")
     == ["m/1", "m/rescued from a/1", "other/1"]

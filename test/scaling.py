@@ -11,7 +11,7 @@ import time
 from itertools import combinations, product
 
 sys.dont_write_bytecode = True
-from real_server import Server
+from real_server import MAX_MASTERS, Server
 
 MAX_SLOWDOWN = 10
 MAX_RETIREMENTS = 1000
@@ -74,6 +74,28 @@ def check_report(server, depth, per_folder, stock):
     check_slowdowns(easy_time, {case: best_time(server, "GET", f"/matches?under={case}")})
 
 
+def check_masters(server):
+    """Times retirements for the first of many masters, against the same ones with no masters."""
+    masters = [f"masters/{i:03}/real" for i in range(MAX_MASTERS)]
+    server.upload_in_parallel(
+        [(f"{master}/file", master) for master in masters]
+        + [(f"{master}-not/form", "blank") for master in masters]
+        + [(f"{masters[-1]}/form", "blank")]
+        + [(f"blanks/{i}", "blank") for i in range(REPORT_FILES)]
+        + [(f"deeds/{i}", f"deed {i}") for i in range(REPORT_FILES)]
+    )
+
+    def time_of(folder):
+        order = {"retirements": [{"retire": folder, "keep": masters[0]}]}
+        return best_time(server, "POST", "/retirements/preview", order)
+
+    easy_deeds, easy_blanks = time_of("deeds"), time_of("blanks")
+    for master in masters:
+        server.send("PUT", f"/masters/{master}").read()
+    check_slowdowns(easy_deeds, {"files that no master has": time_of("deeds")})
+    check_slowdowns(easy_blanks, {"files with a copy beside each master": time_of("blanks")})
+
+
 def main():
     server = Server()
     server.start()
@@ -82,6 +104,7 @@ def main():
         check_retirements(server)
         for depth, (per_folder, stock) in product([2, 28], [(4, 24), (8, 24), (100, 120)]):
             check_report(server, depth, per_folder, stock)
+        check_masters(server)
     finally:
         server.kill()
 
