@@ -20,6 +20,12 @@ pub spec fn has_content(files: Files, sha256: Text) -> Bool {
   any path: Text { files.row(path) is some(file) and file.sha256 == sha256 }
 }
 
+pub spec fn has_no_copy(files: Files, sha256: Str, prefix: Str) -> Bool {
+  every path: Text {
+    not (path.starts_with(prefix) and files.row(path)?.sha256 == sha256)
+  }
+}
+
 pub spec fn has_folder(files: Files, folder: Str) -> Bool {
   any path: Text {
     files.row(path) is not none and path.starts_with("{folder}/")
@@ -37,6 +43,17 @@ pub spec fn keeps_all(files: Files, before: Files) -> Bool {
 pub spec fn keeps_contents(files: Files, before: Files) -> Bool {
   every path: Text {
     if before.row(path) is some(file) { has_content(files, file.sha256) }
+  }
+}
+
+// Whether each content that was inside `folder` still has a copy there.
+pub spec fn keeps_contents_in(folder: Text, files: Files, before: Files) -> Bool {
+  every path: Text {
+    if path.starts_with("{folder}/") and before.row(path) is some(file) {
+      any twin: Text {
+        twin.starts_with("{folder}/") and files.row(twin)?.sha256 == file.sha256
+      }
+    }
   }
 }
 
@@ -88,13 +105,26 @@ pub fn first_copy(files: Files, sha256: Str, prefix: Str) -> Text? {
   files.all_with_key(it => it.content, sha256).with_prefix(prefix).limit(1).keys().first()
 }
 
-// The first path that starts with any of the prefixes, which are sorted, and has this content.
+// The first path that starts with any of the prefixes and has this content.
 pub fn first_copy_among(files: Files, sha256: Str, prefixes: [Text]) -> Text? {
+  proved require prefixes.is_sorted()
+  claim if result is some(path) {
+    files.row(path)?.sha256 == sha256 and any prefix in prefixes { path.starts_with(prefix) }
+  }
+
+  claim if result is none {
+    every prefix in prefixes { has_no_copy(files, sha256, prefix) }
+  }
+
   // One lookup settles all the prefixes up to the copy that it finds.
   var at = 0
   while at < prefixes.size {
+    invariant every prefix in prefixes[..at] { has_no_copy(files, sha256, prefix) }
+
     path = try next_copy(files, sha256, prefixes[at])
     while at < prefixes.size and prefixes[at] <= path {
+      invariant every prefix in prefixes[..at] { has_no_copy(files, sha256, prefix) }
+
       if path.starts_with(prefixes[at]) { return path }
       at += 1
     }
@@ -105,6 +135,13 @@ pub fn first_copy_among(files: Files, sha256: Str, prefixes: [Text]) -> Text? {
 
 // The first path from `start` on that has this content.
 fn next_copy(files: Files, sha256: Str, start: Str) -> Text? {
+  claim if result is some(path) { files.row(path)?.sha256 == sha256 }
+  claim every other: Text {
+    if start <= other and files.row(other)?.sha256 == sha256 {
+      result is some(path) and path <= other
+    }
+  }
+
   files.all_with_key(it => it.content, sha256).from(start).limit(1).keys().first()
 }
 

@@ -13,6 +13,18 @@ pub type Refusal = no_such_folder | masters_overlap | too_many_masters
 
 // Returns false, and changes nothing, if the folder is marked already.
 pub fn add(edit marked: Marks, files: live.Files, path: Str, stamp: Stamp) -> Bool {
+  claim if succeeds and result {
+    marked.differs_only_at(old marked, path)
+      and marked.row(path) == stamp
+      and live.has_folder(files, path)
+      and marked.size() <= 100
+      and every other: Text {
+        if (old marked).row(other) is not none { not tree_path.overlap(other, path) }
+      }
+  } else {
+    identical(marked, old marked)
+  }
+
   if marked.has(path) { return false }
   if not live.is_folder(files, path) { fail Refusal.no_such_folder }
   if marked.all().keys().any(master => tree_path.overlap(master, path)) {

@@ -1,6 +1,7 @@
 // The master folders, as the code that retires and compares folders sees them.
+import ./live
 import ./marks { Marks }
-import ./survey { Survey }
+import ./survey { Folder, Survey }
 import ./tree_path
 
 // `State.rules` keeps the marks from overlapping.
@@ -11,14 +12,21 @@ type SeparatePaths = List<Text>
 
 // A master's prefix is what the paths of its files start with.
 pub type Masters { pub readonly paths: SeparatePaths, pub readonly prefixes: List<Text> }
+  claim @prefixes.size == @paths.size and every at, path in @paths { @prefixes[at] == "{path}/" }
+  claim @prefixes.is_sorted()
 
 pub fn Masters.new(marked: Marks) -> Masters {
+  claim every path: Text { result.paths.has(path) == (marked.row(path) is not none) }
+
   paths = marks.paths(marked)
   Masters { paths, prefixes: paths.map(path => "{path}/") }
 }
 
 // The master that this folder is, or is inside.
 pub fn Masters.holding(self, folder: Str) -> Text? {
+  claim if result is some(master) { @paths.has(master) }
+  claim every master in @paths { (result == master) == "{folder}/".starts_with("{master}/") }
+
   @paths.first_where(master => tree_path.is_within(folder, master))
 }
 
@@ -37,8 +45,16 @@ pub table Standing | is_in_master: Bool {
 
 // Returns the standing of each of the survey's folders, by its id.
 pub fn Masters.standings(self, survey: Survey) -> List<Standing> {
+  claim @are_standings(result, survey.folders)
+
   var standings = List<Standing>()
   for id, folder in survey.folders {
+    invariant @are_standings(standings, survey.folders[..id])
+
+    prove if folder.parent is some(parent) {
+      folder.is_within(survey.folders[parent]) and folder.path != survey.folders[parent].path
+    }
+
     // Most are settled by their parent's, without comparing any paths.
     standings.push(match folder.parent.map(parent => standings[parent]) {
       some(:apart) => :apart
@@ -51,9 +67,40 @@ pub fn Masters.standings(self, survey: Survey) -> List<Standing> {
 }
 
 fn Masters.standing(self, folder: Str) -> Standing {
+  claim result == @standing_of(folder)
+
   if @holding(folder) is some(master) {
     return if master == folder { :master } else { :inside }
   }
 
   if @any_within(folder) { :around } else { :apart }
+}
+
+// The terms of the claims about masters.
+
+pub spec fn Masters.has_path(self, path: Text) -> Bool {
+  any master in @paths { path.starts_with("{master}/") }
+}
+
+// Whether some master has `path`, but not `other`.
+pub spec fn Masters.has_without(self, path: Text, other: Text) -> Bool {
+  any master in @paths {
+    path.starts_with("{master}/") and not other.starts_with("{master}/")
+  }
+}
+
+// Whether each master has every content that it had before.
+pub spec fn Masters.lose_nothing(self, files: live.Files, before: live.Files) -> Bool {
+  every master in @paths { live.keeps_contents_in(master, files, before) }
+}
+
+pub spec fn Masters.standing_of(self, folder: Text) -> Standing {
+  if @paths.has(folder) { return :master }
+  if @has_path("{folder}/") { return :inside }
+  if (any master in @paths { "{master}/".starts_with("{folder}/") }) { :around } else { :apart }
+}
+
+pub spec fn Masters.are_standings(self, standings: [Standing], folders: [Folder]) -> Bool {
+  standings.size == folders.size
+    and every id, folder in folders { standings[id] == @standing_of(folder.path) }
 }

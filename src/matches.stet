@@ -30,16 +30,15 @@ pub fn find(survey: Survey, masters: Masters, min_similarity: Percent, limit: Li
   }
 
   largest_first = survey.largest_first()
-  standings = masters.standings(survey)
   Identical { pairs, counted } = if masters.paths.is_empty() {
     identical_pairs(survey, largest_first)  // This only saves sorting the folders again.
   } else {
-    identical_pairs_preferring_masters(survey, standings)
+    identical_pairs_preferring_masters(survey, masters)
   }
 
   Matches {
     identical: pairs.first_items(limit),
-    contained: contained_pairs(survey, standings, largest_first, counted, limit),
+    contained: contained_pairs(survey, masters.standings(survey), largest_first, counted, limit),
     near: near_pairs(survey, largest_first, counted, min_similarity, limit),
   }
 }
@@ -53,9 +52,11 @@ fn all_of(folder: Folder) -> Shared {
 data Identical { pairs: List<Pair>, counted: List<Bool> }
 
 // Masters decide which folder is the `other`, but not how the pairs are sorted.
-fn identical_pairs_preferring_masters(survey: Survey, standings: [Standing]) -> Identical {
-  order = survey.largest_first_preferring(standings.map(standing => standing is not :apart))
-  var found = identical_pairs(survey, order)
+fn identical_pairs_preferring_masters(survey: Survey, masters: Masters) -> Identical {
+  claim result.is_true(survey)
+
+  is_preferred = masters.standings(survey).map(standing => standing is not :apart)
+  var found = identical_pairs(survey, survey.largest_first_preferring(is_preferred))
   found.pairs.sort_by(pair => survey.rank(pair.folder))
   found
 }
@@ -63,13 +64,7 @@ fn identical_pairs_preferring_masters(survey: Survey, standings: [Standing]) -> 
 // Of identical folders, the one that comes first is the `other`.
 fn identical_pairs(survey: Survey, largest_first: [FolderId]) -> Identical {
   proved require survey.is_outermost_first(largest_first)
-  claim every pair in result.pairs { pair.is_identical(survey) }
-  claim are_counted_once(result.pairs, survey)
-  claim every pair in result.pairs {
-    every id in 0..survey.folders.size {
-      if lies_within(id, pair.folder, survey) { result.counted.get(id) == true }
-    }
-  }
+  claim result.is_true(survey)
 
   var pairs = List<Pair>(), counted = List.filled(survey.folders.size, false)
   var originals = Map<List<ContentId>, List<FolderId>>()

@@ -34,13 +34,13 @@ fn Plan.new(files: live.Files, masters: Masters, wanted: Wanted) -> Plan {
   // The survey is of the whole store, since masters count even if they aren't within `under`.
   choices = spares.find(Survey(files, ""), masters, wanted.under, wanted.coverage)
   var plan = Plan { retirements: [], skipped: [], remaining: choices.size }
-  var rehearsal = retire.Rehearsal(files)
+  var rehearsal = retire.Rehearsal(files, masters)
   for choice in choices {
     if plan.retirements.size == wanted.limit { break }
     plan.remaining -= 1
 
     // allow(lost-edit): a plan is a dry run
-    if rehearsal.add_if_it_fits(masters, choice) {
+    if rehearsal.add_if_it_fits(choice) {
       plan.retirements.push(choice)
     } else {
       plan.skipped.push(choice.retire)

@@ -37,6 +37,9 @@ pub fn apply(edit files: live.Files, masters: Masters, choices: [Choice]) -> Lis
   // No content loses its last live copy.
   claim if succeeds { live.keeps_contents(files, old files) }
 
+  // No master loses a content.
+  claim if succeeds { masters.lose_nothing(files, old files) }
+
   // A file outside the retired folders is left as it is.
   claim every path: Text {
     if (old files).row(path) is not none and not is_retired(path, choices) {
@@ -54,7 +57,7 @@ pub fn apply(edit files: live.Files, masters: Masters, choices: [Choice]) -> Lis
     result.size == choices.size and every at, outcome in result {
       outcome.choice == choices[at]
         and outcome.lists_folder(old files)
-        and outcome.is_true_of(files)
+        and outcome.is_true_of(masters, old files, files)
     }
   }
 
@@ -69,7 +72,8 @@ pub fn apply(edit files: live.Files, masters: Masters, choices: [Choice]) -> Lis
     }
   }
 
-  // Fair choices are accepted, if there's a path for each rescued file.
+  // Just the fair choices are accepted, if there's a path for each rescued file.
+  claim if succeeds { are_fair(choices, old files, masters) }
   claim if are_fair(choices, old files, masters) { succeeds or fails :rescue_path_too_long(_, _) }
 
   // What a refusal points at has the problem that it names.
@@ -96,7 +100,9 @@ pub fn apply(edit files: live.Files, masters: Masters, choices: [Choice]) -> Lis
     }
 
     invariant outcomes.size == at and every done, outcome in outcomes {
-      outcome.choice == choices[done] and outcome.lists_folder(before) and outcome.is_true_of(files)
+      outcome.choice == choices[done]
+        and outcome.lists_folder(before)
+        and outcome.is_true_of(masters, before, files)
     }
 
     // A rescue brings back no retired folder, and adds just the files that its outcome names.
@@ -105,13 +111,18 @@ pub fn apply(edit files: live.Files, masters: Masters, choices: [Choice]) -> Lis
       live.is_new(path, files, before) == any outcome in outcomes { outcome.rescues_to(path) }
     }
 
+    invariant are_in_masters(memo.copies, files, masters)
+
+    spec so_far = files
     outcome = rescue_folder(edit files, edit memo, before, masters, choice) catch WontFit(file) {
+      proof refused_file_needs_rescue(masters, choices, outcomes, before, so_far, file.path)
       fail Refusal.rescue_path_too_long(at, file.path)
     }
 
     outcomes.push(outcome)
   }
 
+  proof masters_lose_nothing(masters, choices, outcomes, before, files)
   outcomes
 }
 
@@ -119,7 +130,11 @@ fn check_choices(files: live.Files, masters: Masters, choices: [Choice]) {
   claim if are_fair(choices, files, masters) { succeeds }
   claim if fails Refusal(refusal) { refusal.is_true(choices, files, masters) }
   claim if succeeds {
-    every choice in choices { choice.folders_exist(files) }
+    every at, choice in choices {
+      choice.folders_exist(files)
+        and not overlaps_any(choice, choices[..at])
+        and choice.respects(masters)
+    }
   }
 
   for at, choice in choices {
@@ -150,14 +165,19 @@ fn rescue_folder(
   masters: Masters,
   choice: Choice,
 ) -> Outcome {
+  proved require are_in_masters(memo.copies, files, masters)
+
+  // The memo stays true even if these rescues are discarded.
+  claim are_in_masters(memo.copies, old files, masters)
+
   claim if fails WontFit(long) {
     long.path.starts_with("{choice.retire}/")
       and before.row(long.path) is some(file)
-      and not live.has_content(old files, file.sha256)
+      and choice.has_no_safe_copy(file.sha256, old files, masters)
   }
 
   claim live.keeps_all(files, old files)
-  claim adds_only_new_contents(files, old files)
+  claim adds_only_missing_contents(files, old files, masters)
   claim if succeeds {
     every path: Text {
       live.is_new(path, files, old files) == result.rescues_to(path)
@@ -171,14 +191,24 @@ fn rescue_folder(
   }
 
   claim if succeeds {
-    result.choice == choice and result.lists_folder(before) and result.is_true_of(files)
+    result.choice == choice
+      and result.lists_folder(before)
+      and result.is_true_of(masters, before, files)
   }
 
   shelter = new_shelter(edit memo.numbers, files, before, choice)
   var departures = List<Departure>()
   rows = before.all().with_prefix("{choice.retire}/").to_list()
+  prove every path: Text {
+    if path.starts_with("{choice.retire}/") and before.row(path) is not none {
+      any row in rows { row.0 == path }
+    }
+  }
+
   for at, (path, file) in rows {
-    invariant live.keeps_all(files, old files) and adds_only_new_contents(files, old files)
+    invariant live.keeps_all(files, old files)
+      and adds_only_missing_contents(files, old files, masters)
+    invariant are_in_masters(memo.copies, old files, masters)
     invariant departures.size == at
     invariant every new: Text {
       live.is_new(new, files, old files)
@@ -189,11 +219,15 @@ fn rescue_folder(
       if gone.fate is :rescued { gone.live_copy.starts_with("{shelter}/") }
     }
 
+    invariant every row in rows[..at] {
+      any gone in departures { gone.path == row.0 }
+    }
+
     invariant every done, gone in departures {
       gone.path == rows[done].0 and identical(gone.file, rows[done].1)
     }
 
-    invariant every gone in departures { gone.is_true_of(files, choice.keep) }
+    invariant every gone in departures { gone.is_true_of(choice, masters, before, files) }
 
     departures.push(
       rescue_unless_safe(edit files, edit memo.copies, masters, choice, shelter, path, file)
@@ -241,10 +275,16 @@ fn rescue_unless_safe(
   path: Str,
   file: File,
 ) -> Departure {
+  proved require are_in_masters(copies, files, masters)
   proved require shelter.starts_with("{choice.keep}/") and path.starts_with("{choice.retire}/")
 
   claim if fails WontFit(long) {
-    long.path == path and not live.has_content(old files, file.sha256)
+    long.path == path and choice.has_no_safe_copy(file.sha256, old files, masters)
+  }
+
+  claim are_in_masters(copies, files, masters)
+  claim every hash, noted in copies {
+    (old copies).get(hash) == noted or not noted.starts_with("{choice.keep}/")
   }
 
   claim if succeeds and result.fate is :rescued { result.live_copy.starts_with("{shelter}/") }
@@ -255,9 +295,11 @@ fn rescue_unless_safe(
   }
 
   claim live.keeps_all(files, old files)
-  claim adds_only_new_contents(files, old files)
+  claim adds_only_missing_contents(files, old files, masters)
   claim if succeeds {
-    result.path == path and identical(result.file, file) and result.is_true_of(files, choice.keep)
+    result.path == path
+      and identical(result.file, file)
+      and result.is_true_of(choice, masters, files, files)
   }
 
   if live.first_copy(files, file.sha256, "{choice.keep}/") is some(live_copy) {
@@ -285,6 +327,15 @@ fn first_safe_copy(
   choice: Choice,
   hash: Str,
 ) -> Text? {
+  proved require are_in_masters(copies, files, masters)
+  claim are_in_masters(copies, files, masters)
+  claim every key, noted in copies { (old copies).get(key) == noted or result == noted }
+  claim if result is some(path) {
+    files.row(path)?.sha256 == hash and choice.counts(path, masters)
+  }
+
+  claim if result is none { choice.has_no_safe_copy(hash, files, masters) }
+
   master = masters.holding(choice.keep) else return live.first_copy(files, hash, "")
   if tree_path.is_within(choice.retire, master) { return live.first_copy(files, hash, "{master}/") }
   if not copies.has(hash) {
@@ -297,16 +348,17 @@ fn first_safe_copy(
 // The rescues of a batch that grows by one choice at a time. Each choice has to retire a folder
 // that's apart from the masters, and keep one that's in a master. Only copies in masters then
 // count, and none of those leaves, so a later choice can't change what an earlier one rescues.
-pub type Rehearsal { before: live.Files, files: live.Files, memo: Memo = Memo {} }
+pub type Rehearsal { before: live.Files, files: live.Files, masters: Masters, memo: Memo = Memo {} }
+  claim are_in_masters(@memo.copies, @files, @masters)
 
-pub fn Rehearsal.new(files: live.Files) -> Rehearsal {
-  Rehearsal { before: copy files, files: copy files }
+pub fn Rehearsal.new(files: live.Files, masters: Masters) -> Rehearsal {
+  Rehearsal { before: copy files, files: copy files, masters }
 }
 
 // Returns false, and leaves the choice out, if a rescued file's path would be too long or deep.
-pub fn Rehearsal.add_if_it_fits(edit self, masters: Masters, choice: Choice) -> Bool {
+pub fn Rehearsal.add_if_it_fits(edit self, choice: Choice) -> Bool {
   var files = copy @files
-  _ = rescue_folder(edit files, edit @memo, @before, masters, choice) catch WontFit(_) {
+  _ = rescue_folder(edit files, edit @memo, @before, @masters, choice) catch WontFit(_) {
     return false
   }
 
@@ -346,7 +398,8 @@ spec fn are_fair(choices: [Choice], files: live.Files, masters: Masters) -> Bool
 }
 
 // Whether it points at the first folder with its problem, or else at a file that needs rescuing:
-// one with no copy that stays, or that an earlier choice would have rescued.
+// no copy that counts stays, and any earlier choice that has one counts a place that this one
+// doesn't.
 spec fn Refusal.is_true(self, choices: [Choice], files: live.Files, masters: Masters) -> Bool {
   match self {
     :no_such_folder(at, side) => 0 <= at < choices.size
@@ -368,7 +421,16 @@ spec fn Refusal.is_true(self, choices: [Choice], files: live.Files, masters: Mas
       and path.starts_with("{choices[at].retire}/")
       and files.row(path) is some(file)
       and every other: Text {
-        if files.row(other)?.sha256 == file.sha256 { is_retired(other, choices[at..]) }
+        if files.row(other)?.sha256 == file.sha256 {
+          (is_retired(other, choices) or not choices[at].counts(other, masters))
+            and every earlier in choices[..at] {
+              if other.starts_with("{earlier.retire}/") {
+                any place: Text {
+                  earlier.counts(place, masters) and not choices[at].counts(place, masters)
+                }
+              }
+            }
+        }
       }
   }
 }
@@ -415,22 +477,59 @@ pub spec fn Outcome.rescues_to(self, path: Text) -> Bool {
   any gone in @departures { gone.fate is :rescued and gone.live_copy == path }
 }
 
-pub spec fn Outcome.is_true_of(self, after: live.Files) -> Bool {
-  every gone in @departures { gone.is_true_of(after, @choice.keep) }
+pub spec fn Outcome.is_true_of(
+  self,
+  masters: Masters,
+  before: live.Files,
+  after: live.Files,
+) -> Bool {
+  every gone in @departures { gone.is_true_of(@choice, masters, before, after) }
 }
 
-pub spec fn Departure.is_true_of(self, after: live.Files, keep: Text) -> Bool {
-  @fate.is_true(@file.sha256, @live_copy, keep, after)
+pub spec fn Departure.is_true_of(
+  self,
+  choice: Choice,
+  masters: Masters,
+  before: live.Files,
+  after: live.Files,
+) -> Bool {
+  @fate.is_true(@file.sha256, @live_copy, choice, masters, before, after)
 }
 
-// What each fate says of a content, in terms of the files that are live afterwards.
-pub spec fn Fate.is_true(self, hash: Text, live_copy: Text, keep: Text, after: live.Files) -> Bool {
-  after.row(live_copy)?.sha256 == hash and match self {
-    :in_kept_folder => live_copy.starts_with("{keep}/")
-    :elsewhere => every path: Text {
-      after.row(path)?.sha256 != hash or not path.starts_with("{keep}/")
+// What each fate says of a content, in terms of the files that are live afterwards. The only copy
+// that it overlooks is one that the batch rescued into a master that `live_copy` isn't in.
+pub spec fn Fate.is_true(
+  self,
+  hash: Text,
+  live_copy: Text,
+  choice: Choice,
+  masters: Masters,
+  before: live.Files,
+  after: live.Files,
+) -> Bool {
+  after.row(live_copy)?.sha256 == hash
+    and choice.counts(live_copy, masters)
+    and live_copy.starts_with("{choice.keep}/") == (self is not :elsewhere)
+    and every path: Text {
+      if after.row(path)?.sha256 == hash and path != live_copy {
+        (before.row(path) is none and masters.has_without(path, live_copy)) or match self {
+          :in_kept_folder => true
+          :elsewhere => not path.starts_with("{choice.keep}/")
+          :rescued => not choice.counts(path, masters)
+        }
+      }
     }
-    :rescued => live_copy.starts_with("{keep}/")
-      and every path: Text { after.row(path)?.sha256 != hash or path == live_copy }
+}
+
+// Whether a copy at `path` spares this choice's files from rescue.
+pub spec fn Choice.counts(self, path: Text, masters: Masters) -> Bool {
+  every master in masters.paths {
+    if "{@keep}/".starts_with("{master}/") {
+      if "{@retire}/".starts_with("{master}/") {
+        path.starts_with("{master}/")
+      } else {
+        masters.has_path(path)
+      }
+    }
   }
 }

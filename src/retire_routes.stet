@@ -148,6 +148,15 @@ fn carry_out(edit state: State, edit tx: Tx, order: Order) -> List<RetirementVie
   }
 
   claim if succeeds { live.keeps_contents(state.files, old state.files) }
+  claim if succeeds {
+    every master: Text {
+      if state.marked.row(master) is not none {
+        live.keeps_contents_in(master, state.files, old state.files)
+      }
+    }
+  }
+
+  claim identical(state.marked, old state.marked)
   claim state.archive.keeps_all(old state.archive)
 
   outcomes = apply_as_previewed(edit state.files, Masters(state.marked), order)
@@ -169,15 +178,15 @@ fn carry_out(edit state: State, edit tx: Tx, order: Order) -> List<RetirementVie
 fn apply_as_previewed(edit files: live.Files, masters: Masters, order: Order) -> List<Outcome> {
   // It does what a preview of the same files shows, and accepts no fingerprint but that preview's.
   claim if succeeds and Preview(old files, masters, order.retirements) returns shown {
-    shown.is_true(order.retirements, old files, files)
+    shown.is_true(order.retirements, masters, old files, files)
       and (order.fingerprint is none or order.fingerprint == shown.fingerprint)
   }
 
   outcomes = apply_or_refuse(edit files, masters, order.retirements)
   prove every shown: Preview {
-    if shown.shows(outcomes) { shown.is_true(order.retirements, old files, files) }
+    if shown.shows(outcomes) { shown.is_true(order.retirements, masters, old files, files) }
   } by {
-    preview_is_true(shown, outcomes, order.retirements, old files, files)
+    preview_is_true(shown, outcomes, order.retirements, masters, old files, files)
   }
 
   if order.fingerprint is some(seen) and seen != retire.fingerprint(outcomes) {
@@ -188,12 +197,18 @@ fn apply_as_previewed(edit files: live.Files, masters: Masters, order: Order) ->
 }
 
 // Whether it has a true view of each choice, and the only new files are those listed as rescued.
-spec fn Preview.is_true(self, choices: [Choice], before: live.Files, after: live.Files) -> Bool {
+spec fn Preview.is_true(
+  self,
+  choices: [Choice],
+  masters: Masters,
+  before: live.Files,
+  after: live.Files,
+) -> Bool {
   @retirements.size == choices.size
     and (every at, view in @retirements {
       view.retire == choices[at].retire
         and view.keep == choices[at].keep
-        and view.is_true(before, after)
+        and view.is_true(choices[at], masters, before, after)
     })
     and every path: Text {
       live.is_new(path, after, before) == any view in @retirements {
@@ -203,9 +218,15 @@ spec fn Preview.is_true(self, choices: [Choice], before: live.Files, after: live
 }
 
 // Whether each listed file is what its list says, and the kept folder has a copy of all the others.
-spec fn OutcomeView.is_true(self, before: live.Files, after: live.Files) -> Bool {
-  (every gone in @rescued { @is_right_about(gone, :rescued, before, after) })
-    and (every gone in @elsewhere { @is_right_about(gone, :elsewhere, before, after) })
+spec fn OutcomeView.is_true(
+  self,
+  choice: Choice,
+  masters: Masters,
+  before: live.Files,
+  after: live.Files,
+) -> Bool {
+  (every gone in @rescued { gone.is_true(:rescued, choice, masters, before, after) })
+    and (every gone in @elsewhere { gone.is_true(:elsewhere, choice, masters, before, after) })
     and every path: Text {
       if path.starts_with("{@retire}/") and before.row(path) is some(file) {
         (any gone in @rescued { gone.path == path })
@@ -217,15 +238,16 @@ spec fn OutcomeView.is_true(self, before: live.Files, after: live.Files) -> Bool
     }
 }
 
-spec fn OutcomeView.is_right_about(
+spec fn DepartureView.is_true(
   self,
-  gone: DepartureView,
   fate: Fate,
+  choice: Choice,
+  masters: Masters,
   before: live.Files,
   after: live.Files,
 ) -> Bool {
-  gone.path.starts_with("{@retire}/")
-    and before.row(gone.path) is some(file)
-    and gone.bytes == file.blob.size
-    and fate.is_true(file.sha256, gone.live_copy, @keep, after)
+  @path.starts_with("{choice.retire}/")
+    and before.row(@path) is some(file)
+    and @bytes == file.blob.size
+    and fate.is_true(file.sha256, @live_copy, choice, masters, before, after)
 }

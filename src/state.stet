@@ -75,8 +75,7 @@ pub State is saved_state.Stored {
     proved require kept_marks_for_managers
 
     masters_apart = marked.all_changes(before.marked, (path, _, now) => {
-      now is none
-        or marked.all().keys().all(other => other == path or not tree_path.overlap(other, path))
+      now is none or overlaps_no_other(marked, path)
     })
 
     kept_masters_apart = tx.keeps_rule("no master is inside another", masters_apart)
@@ -85,15 +84,35 @@ pub State is saved_state.Stored {
     master_paths = marked.all().keys()
     masters_whole = files.all_changes(before.files, (path, was, _) => {
       file = was else return true
-      master_paths.all(master => {
-        not tree_path.is_inside(path, master)
-          or live.first_copy(files, file.sha256, "{master}/") is not none
-      })
+      its_master_has(files, master_paths, path, file.sha256)
     })
 
     kept_masters_whole = tx.keeps_rule("a master never loses a content", masters_whole)
     proved require kept_masters_whole
   }
+}
+
+fn overlaps_no_other(marked: Marks, path: Str) -> Bool {
+  claim result == every other: Text {
+    if marked.row(other) is not none and other != path { not tree_path.overlap(other, path) }
+  }
+
+  marked.all().keys().all(other => other == path or not tree_path.overlap(other, path))
+}
+
+// Whether this content is in the master that's around `path`, if there is one.
+fn its_master_has(files: live.Files, masters: [Text], path: Str, sha256: Str) -> Bool {
+  claim result == every master in masters {
+    if path.starts_with("{master}/") { not live.has_no_copy(files, sha256, "{master}/") }
+  }
+
+  for master in masters {
+    if tree_path.is_inside(path, master) and live.first_copy(files, sha256, "{master}/") is none {
+      return false
+    }
+  }
+
+  true
 }
 
 // The live file at the place to which this retired one was restored.

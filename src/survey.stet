@@ -314,6 +314,13 @@ pub fn Survey.largest_first(self) -> List<FolderId> {
 
 // Of folders that are equally large, the preferred ones come first.
 pub fn Survey.largest_first_preferring(self, is_preferred: [Bool]) -> List<FolderId> {
+  // Each folder that's around a preferred one has to be preferred too.
+  proved require is_preferred.size == @folders.size and every id, inner in @folders {
+    every outer_id, outer in @folders {
+      if is_preferred[id] and inner.is_within(outer) { is_preferred[outer_id] }
+    }
+  }
+
   claim @is_outermost_first(result)
 
   ranks = List.filled_by(@folders.size, id => @rank(id, is_preferred[id])).sorted()

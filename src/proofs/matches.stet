@@ -1,6 +1,16 @@
 // Why nothing inside an identical copy is in another pair.
 part of matches
 
+spec fn Identical.is_true(self, survey: Survey) -> Bool {
+  (every pair in @pairs { pair.is_identical(survey) })
+    and are_counted_once(@pairs, survey)
+    and every pair in @pairs {
+      every id in 0..survey.folders.size {
+        if lies_within(id, pair.folder, survey) { @counted.get(id) == true }
+      }
+    }
+}
+
 spec fn are_counted_once(pairs: [Pair], survey: Survey) -> Bool {
   every at, twin in pairs {
     every other_at, pair in pairs { other_at == at or pair.is_outside(twin.folder, survey) }

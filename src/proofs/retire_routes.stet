@@ -29,17 +29,20 @@ proof fn preview_is_true(
   shown: Preview,
   outcomes: [Outcome],
   choices: [Choice],
+  masters: Masters,
   before: live.Files,
   after: live.Files,
 ) {
   require shown.shows(outcomes) and outcomes.size == choices.size
   require every at, outcome in outcomes {
-    outcome.choice == choices[at] and outcome.lists_folder(before) and outcome.is_true_of(after)
+    outcome.choice == choices[at]
+      and outcome.lists_folder(before)
+      and outcome.is_true_of(masters, before, after)
   }
 
   require every path: Text {
     live.is_new(path, after, before) == any outcome in outcomes { outcome.rescues_to(path) }
   }
 
-  claim shown.is_true(choices, before, after)
+  claim shown.is_true(choices, masters, before, after)
 }
