@@ -94,6 +94,15 @@ pub spec fn Masters.lose_nothing(self, files: live.Files, before: live.Files) ->
   every master in @paths { live.keeps_contents_in(master, files, before) }
 }
 
+// Whether each content that was inside `folder` is now in some master.
+pub spec fn Masters.have_all_of(self, folder: Text, files: live.Files, before: live.Files) -> Bool {
+  every path: Text {
+    if path.starts_with("{folder}/") and before.row(path) is some(file) {
+      any twin: Text { @has_path(twin) and files.row(twin)?.sha256 == file.sha256 }
+    }
+  }
+}
+
 pub spec fn Masters.standing_of(self, folder: Text) -> Standing {
   if @paths.has(folder) { return :master }
   if @has_path("{folder}/") { return :inside }

@@ -31,11 +31,20 @@ fn propose(_: Manager, request: Request, wanted: Wanted) -> Plan {
 }
 
 fn Plan.new(files: live.Files, masters: Masters, wanted: Wanted) -> Plan {
-  // The survey is of the whole store, since masters count even if they aren't within `under`.
-  choices = spares.find(Survey(files, ""), masters, wanted.under, wanted.coverage)
+  // The batch meets all of `retire.apply`'s conditions but one: that the rescued files' paths fit.
+  claim retire.are_fair(result.retirements, files, masters)
+  claim result.retirements.size <= wanted.limit
+
+  // Each kept folder is in a master, so `retire.apply` leaves all that's retired in a master.
+  claim every choice in result.retirements { spares.is_for_a_master(choice, files, masters) }
+
+  choices = spares.find(files, masters, wanted.under, wanted.coverage)
   var plan = Plan { retirements: [], skipped: [], remaining: choices.size }
   var rehearsal = retire.Rehearsal(files, masters)
-  for choice in choices {
+  for at, choice in choices {
+    invariant every planned in plan.retirements { choices[..at].has(planned) }
+    invariant spares.are_separate(plan.retirements)
+
     if plan.retirements.size == wanted.limit { break }
     plan.remaining -= 1
 
@@ -47,5 +56,6 @@ fn Plan.new(files: live.Files, masters: Masters, wanted: Wanted) -> Plan {
     }
   }
 
+  proof spares.choices_are_fair(plan.retirements, files, masters)
   plan
 }

@@ -34,7 +34,7 @@ test "skipped folders don't count toward the limit, and none is tried beyond it"
 // A plain model, which tries the whole batch again for each spare folder.
 fn model_plan(files: live.Files, masters: Masters, wanted: Wanted) -> Plan {
   var plan = Plan { retirements: [], skipped: [], remaining: 0 }
-  for choice in spares.find(Survey(files, ""), masters, wanted.under, wanted.coverage) {
+  for choice in spares.find(files, masters, wanted.under, wanted.coverage) {
     if plan.retirements.size == wanted.limit {
       plan.remaining += 1
     } else if is_too_long(copy files, masters, plan.retirements + [choice]) {

@@ -40,6 +40,13 @@ pub fn apply(edit files: live.Files, masters: Masters, choices: [Choice]) -> Lis
   // No master loses a content.
   claim if succeeds { masters.lose_nothing(files, old files) }
 
+  // Whatever is retired for a folder in a master is then in a master.
+  claim if succeeds {
+    every choice in choices {
+      if masters.has_path("{choice.keep}/") { masters.have_all_of(choice.retire, files, old files) }
+    }
+  }
+
   // A file outside the retired folders is left as it is.
   claim every path: Text {
     if (old files).row(path) is not none and not is_retired(path, choices) {
@@ -122,7 +129,7 @@ pub fn apply(edit files: live.Files, masters: Masters, choices: [Choice]) -> Lis
     outcomes.push(outcome)
   }
 
-  proof masters_lose_nothing(masters, choices, outcomes, before, files)
+  proof masters_have_the_live_copies(masters, choices, outcomes, before, files)
   outcomes
 }
 
@@ -388,7 +395,7 @@ pub spec fn is_retired(path: Text, choices: [Choice]) -> Bool {
 
 // Whether the folders to retire exist, don't overlap and aren't protected, and each kept one has a
 // file that stays.
-spec fn are_fair(choices: [Choice], files: live.Files, masters: Masters) -> Bool {
+pub spec fn are_fair(choices: [Choice], files: live.Files, masters: Masters) -> Bool {
   every at, choice in choices {
     live.has_folder(files, choice.retire)
       and not overlaps_any(choice, choices[..at])

@@ -4,7 +4,7 @@ import ./sample {
 }
 
 fn spares(listing: Str, masters: Str, coverage: Percent = 50, under: TreePath? = none) -> Text {
-  found = find(Survey(sample.files(listing), ""), sample.masters(masters), under, coverage)
+  found = find(sample.files(listing), sample.masters(masters), under, coverage)
   found.map(choice => "{choice.retire} for {choice.keep}").join(", ")
 }
 
@@ -73,7 +73,7 @@ test "the spare folders are those that a plain model finds" (
   percent: Percent,
 ) {
   files = sample.drawn_files(drawn.filter_map(file => file))
-  (survey, masters) = (Survey(files, ""), sample.drawn_masters(files, marked))
+  masters = sample.drawn_masters(files, marked)
   queries: List<(TreePath?, Percent)> = [(none, percent), (none, 50), (top.path(), percent)]
   for (under, coverage) in queries {
     spare = all_folders(files)
@@ -86,6 +86,6 @@ test "the spare folders are those that a plain model finds" (
     expected = spare
       .filter(choice => spare.count(outer => is_within(choice.retire, outer.retire)) == 1)
       .sorted_by(choice => (-bytes_of(files, hashes(files, choice.retire)), "{choice.retire}/"))
-    expect find(survey, masters, under, coverage) == expected
+    expect find(files, masters, under, coverage) == expected
   }
 }

@@ -362,6 +362,9 @@ pub fn Content.copies_in(self, folder: Folder) -> Int {
 // The files below `folder` that have this content, in order.
 pub fn Content.copies_below(self, folder: Folder) -> [Int] {
   from self
+  claim if @copies.is_sorted() {
+    every file in result { folder.has_file(file) }
+  }
 
   start = @copies.partition_point(file => file < folder.first_file)
   @copies[start..start + @copies_in(folder)]

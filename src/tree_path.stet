@@ -60,8 +60,21 @@ pub fn prefix(folder: TreePath?) -> Text { folder.map(path => "{path}/") else ""
 
 // The deepest folder that both paths are inside, or "" if there's none.
 pub fn common_folder(a: Str, b: Str) -> Text {
+  claim every folder: Text {
+    if a.starts_with("{folder}/") and b.starts_with("{folder}/") {
+      a.starts_with("{result}/")
+        and b.starts_with("{result}/")
+        and "{result}/".starts_with("{folder}/")
+    }
+  }
+
   var size = 0
   for at, byte in a.bytes {
+    invariant b.bytes.starts_with(a.bytes[..at])
+    invariant every slash in 0..at {
+      if a[slash] == '/' { slash <= size < at and a[size] == '/' }
+    }
+
     if b.get(at) != byte { break }
     if byte == '/' { size = at }
   }

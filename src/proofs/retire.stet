@@ -48,8 +48,9 @@ spec fn is_subfolder(path: Text, parent: Text) -> Bool {
   path.starts_with("{parent}/") and every at in parent.size + 1..path.size { path[at] != '/' }
 }
 
-// A file that leaves a master does so for a folder in that master, where its live copy then is.
-proof fn masters_lose_nothing(
+// Each retired file has a live copy that counts. If it leaves a master, that's one in the same
+// master.
+proof fn masters_have_the_live_copies(
   masters: Masters,
   choices: [Choice],
   outcomes: [Outcome],
@@ -70,6 +71,9 @@ proof fn masters_lose_nothing(
   }
 
   claim masters.lose_nothing(after, before)
+  claim every choice in choices {
+    if masters.has_path("{choice.keep}/") { masters.have_all_of(choice.retire, after, before) }
+  }
 }
 
 // An earlier choice that has this file's content left a live copy, in a place that it counts.
