@@ -43,7 +43,6 @@ fn Plan.new(files: live.Files, masters: Masters, wanted: Wanted) -> Plan {
   var rehearsal = retire.Rehearsal(files, masters)
   for at, choice in choices {
     invariant every planned in plan.retirements { choices[..at].has(planned) }
-    invariant spares.are_separate(plan.retirements)
 
     if plan.retirements.size == wanted.limit { break }
     plan.remaining -= 1

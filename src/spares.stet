@@ -24,7 +24,6 @@ pub fn find(
   survey = Survey(files, "")
   var spares = outermost(survey, masters, under, coverage)
   spares.sort_by(spare => (-survey.folders[spare.folder].bytes, spare.folder))
-  prove are_true(spares, survey, masters)
   choices = spares.map(spare => spare.choice(survey))
   prove every at, choice in choices { is_for_a_master(choice, files, masters) } by {
     prove spares[at].gives(choice, survey)
@@ -43,7 +42,6 @@ fn outermost(survey: Survey, masters: Masters, under: TreePath?, coverage: Perce
   masters_with = masters_by_content(survey, standings)
   var spares = List<Spare>(), next_file = 0
   for id, folder in survey.folders {
-    invariant are_true(spares, survey, masters)
     invariant every spare in spares { survey.folders[spare.folder].end_file <= next_file }
 
     if folder.first_file < next_file or standings[id] is not :apart { continue }

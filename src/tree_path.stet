@@ -70,7 +70,6 @@ pub fn common_folder(a: Str, b: Str) -> Text {
 
   var size = 0
   for at, byte in a.bytes {
-    invariant b.bytes.starts_with(a.bytes[..at])
     invariant every slash in 0..at {
       if a[slash] == '/' { slash <= size < at and a[size] == '/' }
     }

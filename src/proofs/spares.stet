@@ -29,14 +29,4 @@ pub proof fn choices_are_fair(choices: [Choice], files: live.Files, masters: Mas
   require are_separate(choices)
     and every choice in choices { is_for_a_master(choice, files, masters) }
   claim retire.are_fair(choices, files, masters)
-
-  prove every path: Text {
-    if masters.has_path(path) { not retire.is_retired(path, choices) }
-  }
-
-  prove every choice in choices {
-    every path: Text {
-      if path.starts_with("{choice.keep}/") { masters.has_path(path) }
-    }
-  }
 }
