@@ -97,7 +97,7 @@ pub fn apply(edit files: live.Files, masters: Masters, choices: [Choice]) -> Lis
     if not live.is_folder(files, choice.keep) { fail Refusal.kept_folder_retired(at) }
   }
 
-  var outcomes = List<Outcome>(), memo = Memo {}
+  var outcomes = List<Outcome>(), numbers: ShelterNumbers = Map(), copies: MasterCopies = Map()
   for at, choice in choices {
     // The only contents that aren't live are those of folders that are still to be rescued.
     invariant every path: Text {
@@ -118,10 +118,18 @@ pub fn apply(edit files: live.Files, masters: Masters, choices: [Choice]) -> Lis
       live.is_new(path, files, before) == any outcome in outcomes { outcome.rescues_to(path) }
     }
 
-    invariant are_in_masters(memo.copies, files, masters)
+    invariant are_in_masters(copies, files, masters)
 
+    shelter = new_shelter(edit numbers, files, before, choice)
     spec so_far = files
-    outcome = rescue_folder(edit files, edit memo, before, masters, choice) catch WontFit(file) {
+    outcome = rescue_folder(
+      edit files,
+      edit copies,
+      before,
+      masters,
+      choice,
+      shelter,
+    ) catch WontFit(file) {
       proof refused_file_needs_rescue(masters, choices, outcomes, before, so_far, file.path)
       fail Refusal.rescue_path_too_long(at, file.path)
     }
@@ -159,23 +167,22 @@ fn check_choices(files: live.Files, masters: Masters, choices: [Choice]) {
   }
 }
 
-// What a batch has found so far, so that it needn't search again.
-data Memo { numbers: ShelterNumbers = Map(), copies: MasterCopies = Map() }
-
 // A file, by its present path, whose new one would be too long or deep.
 data WontFit { path: Text }
 
 fn rescue_folder(
   edit files: live.Files,
-  edit memo: Memo,
+  edit copies: MasterCopies,
   before: live.Files,
   masters: Masters,
   choice: Choice,
+  shelter: Str,
 ) -> Outcome {
-  proved require are_in_masters(memo.copies, files, masters)
+  proved require is_subfolder(shelter, choice.keep) and not live.has_folder(before, shelter)
+  proved require are_in_masters(copies, files, masters)
 
-  // The memo stays true even if these rescues are discarded.
-  claim are_in_masters(memo.copies, old files, masters)
+  // The noted copies stay live even if these rescues are undone.
+  claim are_in_masters(copies, old files, masters)
 
   claim if fails WontFit(long) {
     long.path.starts_with("{choice.retire}/")
@@ -203,7 +210,6 @@ fn rescue_folder(
       and result.is_true_of(masters, before, files)
   }
 
-  shelter = new_shelter(edit memo.numbers, files, before, choice)
   var departures = List<Departure>()
   rows = before.all().with_prefix("{choice.retire}/").to_list()
   prove every path: Text {
@@ -215,7 +221,7 @@ fn rescue_folder(
   for at, (path, file) in rows {
     invariant live.keeps_all(files, old files)
       and adds_only_missing_contents(files, old files, masters)
-    invariant are_in_masters(memo.copies, old files, masters)
+    invariant are_in_masters(copies, old files, masters)
     invariant departures.size == at
     invariant every new: Text {
       live.is_new(new, files, old files)
@@ -237,7 +243,7 @@ fn rescue_folder(
     invariant every gone in departures { gone.is_true_of(choice, masters, before, files) }
 
     departures.push(
-      rescue_unless_safe(edit files, edit memo.copies, masters, choice, shelter, path, file)
+      rescue_unless_safe(edit files, edit copies, masters, choice, shelter, path, file)
     )
   }
 
@@ -263,6 +269,7 @@ fn new_shelter(
   choice: Choice,
 ) -> Text {
   claim is_subfolder(result, choice.keep) and not live.has_folder(before, result)
+  claim not live.has_folder(files, result)
 
   plain = "{choice.keep}/rescued from {tree_path.last_name(choice.retire)}"
   edit number = numbers.get_or_insert(plain, 1)
@@ -355,8 +362,14 @@ fn first_safe_copy(
 // The rescues of a batch that grows by one choice at a time. Each choice has to retire a folder
 // that's apart from the masters, and keep one that's in a master. Only copies in masters then
 // count, and none of those leaves, so a later choice can't change what an earlier one rescues.
-pub type Rehearsal { before: live.Files, files: live.Files, masters: Masters, memo: Memo = Memo {} }
-  claim are_in_masters(@memo.copies, @files, @masters)
+pub type Rehearsal {
+  before: live.Files,
+  files: live.Files,
+  masters: Masters,
+  numbers: ShelterNumbers = Map(),
+  copies: MasterCopies = Map(),
+}
+  claim are_in_masters(@copies, @files, @masters)
 
 pub fn Rehearsal.new(files: live.Files, masters: Masters) -> Rehearsal {
   Rehearsal { before: copy files, files: copy files, masters }
@@ -364,12 +377,20 @@ pub fn Rehearsal.new(files: live.Files, masters: Masters) -> Rehearsal {
 
 // Returns false, and leaves the choice out, if a rescued file's path would be too long or deep.
 pub fn Rehearsal.add_if_it_fits(edit self, choice: Choice) -> Bool {
-  var files = copy @files
-  _ = rescue_folder(edit files, edit @memo, @before, @masters, choice) catch WontFit(_) {
+  shelter = new_shelter(edit @numbers, @files, @before, choice)
+  _ = rescue_folder(
+    edit @files,
+    edit @copies,
+    @before,
+    @masters,
+    choice,
+    shelter,
+  ) catch WontFit(_) {
+    // Undoing it is much faster than trying it on a copy, which would copy every earlier rescue.
+    _ = @files.remove_range(:prefix("{shelter}/"))
     return false
   }
 
-  @files = files
   true
 }
 

@@ -96,11 +96,30 @@ def check_masters(server):
     check_slowdowns(easy_blanks, {"files with a copy beside each master": time_of("blanks")})
 
 
+def check_plan(server):
+    """Times a plan that skips many folders after a large rescue, against each of those alone."""
+    files = [(f"plan/rescued/{i}", f"loan {i}") for i in range(REPORT_FILES)]
+    files += [(f"plan/master/{i}", f"loan {i}") for i in range(REPORT_FILES // 50)]
+    for i in range(REPORT_FILES // 2):
+        files += [(f"plan/skipped/{i}/a", "loan 0"), (f"plan/skipped/{i}/".ljust(1024, "n"), f"long {i}")]
+    server.upload_in_parallel(files)
+    server.send("PUT", "/masters/plan/master").read()
+    plan = server.call("GET", "/plan?coverage=1&under=plan")
+    assert len(plan["retirements"]) == 1 and len(plan["skipped"]) == REPORT_FILES // 2
+
+    def time_of(folder):
+        return best_time(server, "GET", f"/plan?coverage=1&under={folder}")
+
+    check_slowdowns(time_of("plan/rescued") + time_of("plan/skipped"), {"rescued and skipped": time_of("plan")})
+    server.send("DELETE", "/masters/plan/master").read()
+
+
 def main():
     server = Server()
     server.start()
     try:
         server.log_in()
+        check_plan(server)  # This is first, since a plan reads the whole store.
         check_retirements(server)
         for depth, (per_folder, stock) in product([2, 28], [(4, 24), (8, 24), (100, 120)]):
             check_report(server, depth, per_folder, stock)
