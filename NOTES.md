@@ -1,7 +1,7 @@
 # Notes
 
 ## Open questions
-None.
+- Should an undo (a restore with `rescued=remove`) take a master's last copy of a content? The ticket removes every rescued copy and doesn't mention masters, but rule 10 forbids that one. For now the rule wins: the restore succeeds, and that copy stays and isn't counted in `removed`. So undoing a planned retirement usually removes nothing, unless the master is unmarked first.
 
 ### Decided by the owner
 - Nothing is deleted for good. A file that was uploaded by mistake stays, and retiring a folder frees no disk space.
@@ -23,9 +23,11 @@ None.
 7. Only staff see the files, and only a manager retires, restores, marks or unmarks a folder, or asks for a plan.
 8. Shutting someone out never leaves the service without an admin who isn't shut out, and no request can shut out an admin.
 9. A refused batch changes nothing, and what the refusal points at really has the problem that it names.
-10. While a folder is a master, it never loses a content, whatever is retired, together or at the same moment.
+10. While a folder is a master, it never loses a content, whatever is retired or restored, together or at the same moment.
 11. If nothing has changed meanwhile, a plan's `retirements`, unless empty, are accepted as they stand, and every content that they retire is then in a master.
 12. No master is inside another.
+13. A restore removes no file but a rescued copy of that same retirement.
+14. A refused restore changes nothing.
 
 ## Other rules
 - A folder exists only while it has a live file, so empty folders aren't stored.
@@ -53,7 +55,11 @@ None.
 - A batch with several problems is refused for one. Each retirement in turn is checked for `no_such_folder`, `retired_twice` and then `master_protected`. After that the whole batch is checked for `kept_folder_retired`, then `path_too_long`, and last `stale_preview`.
 - Marking or unmarking only makes a preview stale if it changes what the batch would do.
 - A plan's `skipped` folders don't count toward its `limit`, and the folders inside them aren't proposed in their place. An `under` that names no folder gives an empty plan.
-- A retirement can be restored once, and its rescued copies stay. If any other file is in the way, nothing is restored.
+- A retirement can be restored once. If any other file is in the way, even a rescued copy that would be removed, nothing is restored.
+- An undo leaves a rescued copy that's at the very path where it restores a file, as with `to=loans/rescued from old`. That's now the restored file, and isn't counted in `removed`.
+- A rescued copy is known by its path and content alone. So if it left, and the same content was later uploaded, restored or rescued to that path, an undo removes that file.
+- An undo goes by the masters that are marked when it's made. An original that it restores into a master counts as that master's copy.
+- An empty `rescued=` gets 400.
 - Once the store has 200,000 uploaded files, live or retired, a new one gets 507. Rescued copies don't count, so retiring and restoring still work, and so does sending a file again.
 - Nobody signs up by themselves. Managers and admins add accounts up to their own role, and shut out those below it. Whoever adds an account knows its first password.
 - A start with `SHUT_OUT=name` shuts out that account, of any role, for good and before any request is served. The name is matched as at login, so its case and any spaces around it don't matter. An empty setting, or an account that's already shut out, changes nothing.
