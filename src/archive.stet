@@ -3,6 +3,7 @@ import json { Json }
 import server/attachments { File }
 import server/store
 import ./live
+import ./masters { Masters }
 import ./retire { Outcome }
 import ./tree_path { TreePath }
 
@@ -171,6 +172,39 @@ pub fn Archive.restore(
   retirement.restored = Restoration { to: folder, by: stamp.by, at: stamp.at }
   @retirements.put(id, retirement)
   retirement
+}
+
+// `removed` counts the rescued copies that were taken out of the live files.
+pub data Restored { retirement: Retirement, removed: Int }
+
+// Restores a folder, and then removes its rescued copies, apart from any that's now a restored file
+// or is a master's last copy of its content. If it fails, its changes have to be discarded.
+pub fn Archive.undo(
+  edit self,
+  edit live_files: live.Files,
+  masters: Masters,
+  id: Str,
+  to: TreePath?,
+  stamp: Stamp,
+) -> Restored {
+  before = copy self
+  retirement = @restore(edit live_files, id, to, stamp)
+
+  folder: Text = to else retirement.folder
+  var removed = 0
+  for row in before.files.all().under(id).values() {
+    path = row.rescued_to else continue
+    if live_files.get(path)?.sha256 != row.file.sha256 { continue }
+
+    is_restored_file = path.strip_prefix(folder) is some(rest)
+      and before.files.has((id, "{retirement.folder}{rest}"))
+    if is_restored_file or masters.need(live_files, path, row.file.sha256) { continue }
+
+    live_files.remove(path)
+    removed += 1
+  }
+
+  Restored { retirement, removed }
 }
 
 // Whether restoring this retirement moved the file that was at `path` to `new`.

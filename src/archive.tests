@@ -27,6 +27,30 @@ test "restoring undoes retirements in any order, apart from the rescued copies" 
   expect files.all().to_list() == before.all().to_list() and archive.files.size() == 0
 }
 
+test "undoing every retirement of a batch, in either order, leaves just the files from before" (
+  drawn: List<DrawnFile>,
+  is_latest_first: Bool,
+) {
+  var before = sample.drawn_files(drawn)
+  for (path, file) in sample.files("a/9=x b/9=y keep/9=z").all().to_list() {
+    before.put(path, file)
+  }
+
+  var files = copy before, archive = Archive {}, ids = ["a", "b"]
+  choices = [Choice { retire: "a", keep: "keep" }, Choice { retire: "b", keep: "keep" }]
+  for at, outcome in retire.apply(edit files, sample.no_masters(), choices) {
+    _ = archive.add(ids[at], outcome, stamp)
+  }
+
+  if is_latest_first { ids.reverse() }
+  for id in ids {
+    done = archive.undo(edit files, sample.no_masters(), id, none, stamp)
+    expect done.removed == done.retirement.rescued
+  }
+
+  expect files.all().to_list() == before.all().to_list() and archive.files.size() == 0
+}
+
 test "a restore is refused if any one path would be too long or deep" {
   (inner, longest) = each(("n".repeat(1000), "n".repeat(23)), ("n/".repeat(29) + "n", "n/n"))
   var files = sample.files("old/a=x old/{inner}=y keep/a=x keep/b=y"), archive = Archive {}
@@ -45,15 +69,19 @@ test "a restore is refused if any one path would be too long or deep" {
 type Step =
   | upload(DrawnFile)
   | upload_at_folder(DrawnFile)
+  | upload_at_rescued_path(u8, DrawnFile)
   | retire(DrawnChoice)
-  | restore(u8)
-  | restore_to(u8, DrawnFolder)
-  | restore_to_file(u8, DrawnFile)
+  | restore(DrawnRestore)
+  | restore_to(DrawnRestore, DrawnFolder)
+  | restore_to_file(DrawnRestore, DrawnFile)
+  | restore_among_rescued(DrawnRestore, u8)
+
+data DrawnRestore { pick: u8, is_undo: Bool, masters: sample.DrawnMasters }
 
 // Each file's path, and its hash.
 type Listing = Map<Text, Text>
 
-data ModelRetirement { folder: Text, files: Listing, restored_to: Text? = none }
+data ModelRetirement { folder: Text, files: Listing, rescued: Listing, restored_to: Text? = none }
 data Model { live: Listing, retired: List<ModelRetirement> = [] }
 data Real { files: live.Files, archive: Archive = Archive {} }
 
@@ -96,11 +124,18 @@ fn retire_one(edit real: Real, edit model: Model, drawn: DrawnChoice) {
   var inside = copy model.live
   inside.retain((path, _) => path.starts_with("{folder}/"))
   model.live.retain((path, _) => not inside.has(path))
+  var rescued: Listing = Map()
   for gone in outcome.departures.filter(gone => gone.fate is :rescued) {
     model.live[gone.live_copy] = inside[gone.path]
+    rescued[gone.live_copy] = inside[gone.path]
   }
 
-  model.retired.push(ModelRetirement { folder, files: inside })
+  model.retired.push(ModelRetirement { folder, files: inside, rescued })
+}
+
+fn ModelRetirement.files_at(self, to: TreePath?) -> List<(Text, Text)> {
+  folder: Text = to else @folder
+  @files.map((path, hash) => ("{folder}{path[@folder.size..]}", copy hash))
 }
 
 // Returns why it's refused, if it is.
@@ -109,8 +144,7 @@ fn Model.restore(edit self, at: Int, to: TreePath?) -> Refusal? {
   if retirement.restored_to is not none { return :already_restored }
 
   folder: Text = to else retirement.folder
-  back =
-    retirement.files.map((path, hash) => ("{folder}{path[retirement.folder.size..]}", copy hash))
+  back = retirement.files_at(to)
   if not back.all(((path, hash)) => @has_room(path, hash)) { return :path_taken }
 
   for (path, hash) in back { @live[path] = hash }
@@ -119,17 +153,61 @@ fn Model.restore(edit self, at: Int, to: TreePath?) -> Refusal? {
   none
 }
 
-fn restore(edit real: Real, edit model: Model, pick: u8, to: TreePath?) {
-  at = Int(pick) % (model.retired.size + 1)
+// Each master, paired with each content that it has.
+fn Model.master_contents(self, masters: Masters) -> Set<(Text, Text)> {
+  var pairs = Set<(Text, Text)>()
+  for master in masters.paths {
+    for path, hash in @live {
+      if sample.is_within(path, master) { pairs.add((master, hash)) }
+    }
+  }
+
+  pairs
+}
+
+// Tries taking each rescued copy out, and puts it back if that did any harm. Returns how many went.
+fn Model.remove_rescued(edit self, was: ModelRetirement, to: TreePath?, masters: Masters) -> Int {
+  (size, contents) = (@live.size, @master_contents(masters))
+  for path, hash in was.rescued {
+    if @live.get(path) != hash { continue }
+    _ = @live.swap_remove(path)
+    is_whole = was.files_at(to).all(((restored, _)) => @live.has(restored))
+    if not is_whole or @master_contents(masters) != contents { @live[path] = hash }
+  }
+
+  size - @live.size
+}
+
+fn Real.restore(edit self, id: Str, to: TreePath?, is_undo: Bool, masters: Masters) -> Int {
+  if is_undo {
+    return @archive.undo(edit @files, masters, id, to, stamp).removed
+  }
+
+  _ = @archive.restore(edit @files, id, to, stamp)
+  0
+}
+
+fn restore(edit real: Real, edit model: Model, drawn: DrawnRestore, to: TreePath?) {
+  at = Int(drawn.pick) % (model.retired.size + 1)
+  masters = sample.drawn_masters(real.files, drawn.masters)
+  retired = copy model.retired
   expected = model.restore(at, to)
   var draft = copy real  // The store discards a change that fails.
-  _ = draft.archive.restore(edit draft.files, "{at}", to, stamp) catch refusal {
+  removed = draft.restore("{at}", to, drawn.is_undo, masters) catch refusal {
     expect expected == refusal
     return
   }
 
   expect expected is none
+  if drawn.is_undo {
+    expect removed == model.remove_rescued(retired[at], to, masters)
+  }
+
   real = draft
+}
+
+fn picked(paths: [Text], pick: u8) -> Text? {
+  if paths.is_empty() { none } else { paths[Int(pick) % paths.size] }
 }
 
 test "every retired file is kept, and comes back wherever there's room for it" (
@@ -143,10 +221,19 @@ test "every retired file is kept, and comes back wherever there's room for it" (
     match step {
       :upload(new) => upload(edit real, edit model, new.path(), new.file())
       :upload_at_folder(new) => upload(edit real, edit model, new.folder.path(), new.file())
+      :upload_at_rescued_path(pick, new) => {
+        path = picked(model.retired.flat_map(was => was.rescued.keys()), pick) else continue
+        upload(edit real, edit model, path, new.file())
+      }
       :retire(choice) => retire_one(edit real, edit model, choice)
-      :restore(pick) => restore(edit real, edit model, pick, none)
-      :restore_to(pick, to) => restore(edit real, edit model, pick, to.path())
-      :restore_to_file(pick, to) => restore(edit real, edit model, pick, to.path())
+      :restore(which) => restore(edit real, edit model, which, none)
+      :restore_to(which, to) => restore(edit real, edit model, which, to.path())
+      :restore_to_file(which, to) => restore(edit real, edit model, which, to.path())
+      :restore_among_rescued(which, pick) => {
+        shelters = sample.all_folders(real.files).filter(path => path.contains("rescued from"))
+        to = picked(shelters, pick) else continue
+        restore(edit real, edit model, which, to)
+      }
     }
 
     expect listing(real.files) == model.live

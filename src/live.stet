@@ -105,6 +105,12 @@ pub fn first_copy(files: Files, sha256: Str, prefix: Str) -> Text? {
   files.all_with_key(it => it.content, sha256).with_prefix(prefix).limit(1).keys().first()
 }
 
+// Whether any path but this one starts with `prefix` and has this content.
+pub fn has_other_copy(files: Files, sha256: Str, prefix: Str, path: Str) -> Bool {
+  copies = files.all_with_key(it => it.content, sha256).with_prefix(prefix).limit(2).keys()
+  copies.any(other => other != path)
+}
+
 // The first path that starts with any of the prefixes and has this content.
 pub fn first_copy_among(files: Files, sha256: Str, prefixes: [Text]) -> Text? {
   proved require prefixes.is_sorted()

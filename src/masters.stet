@@ -35,6 +35,13 @@ pub fn Masters.any_within(self, folder: Str) -> Bool {
   @paths.any(master => tree_path.is_within(master, folder))
 }
 
+// Whether `path` is in a master that has this content nowhere else.
+pub fn Masters.need(self, files: live.Files, path: Str, sha256: Str) -> Bool {
+  @prefixes.any(prefix => {
+    path.starts_with(prefix) and not live.has_other_copy(files, sha256, prefix, path)
+  })
+}
+
 // Where a folder is, in relation to the masters.
 pub table Standing | is_in_master: Bool {
   apart            | false
