@@ -47,9 +47,12 @@ pub State is saved_state.Stored {
         > before.archive.files.count_by(it => it.original, (path, file.sha256))
     })
 
-    // This is only guarded, since a proof can't tell that a count has room to grow. The route that
-    // retires files has a claim of its own.
-    tx.guard_rule("a live file only leaves for the recoverable area", recoverable)
+    // This is only guarded, since a proof can't tell that a count has room to grow. Retiring and
+    // undoing have claims of their own.
+    tx.guard_rule(
+      "a live file only leaves for the recoverable area, or as a restored file's rescued copy",
+      recoverable or removes_only_rescued_copies(before, after),
+    )
 
     stays_until_restored = retired.all_changes(before.archive.files, ((id, path), was, _) => {
       row = was else return true
@@ -90,6 +93,20 @@ pub State is saved_state.Stored {
     kept_masters_whole = tx.keeps_rule("a master never loses a content", masters_whole)
     proved require kept_masters_whole
   }
+}
+
+// Whether each live file that's gone was the rescued copy of one that left the archive with it.
+fn removes_only_rescued_copies(before: State, after: State) -> Bool {
+  var copies = Set<(Text, Text)>()
+  _ = after.archive.files.all_old_rows(before.archive.files, row => {
+    if row.rescued_to is some(path) { copies.add((path, row.file.sha256)) }
+    true
+  })
+
+  after.files.all_changes(before.files, (path, was, _) => {
+    file = was else return true
+    copies.has((path, file.sha256))
+  })
 }
 
 fn overlaps_no_other(marked: Marks, path: Str) -> Bool {

@@ -6,22 +6,22 @@ import ./sample
 
 const stamp = Stamp { by: "wanjiku", at: Moment.epoch() }
 
-// Returns the name of the rule that this edit breaks, if any.
-fn broken_rule(role: Role, make_edit: fn(edit State)) -> Text? {
+// Returns the name of the rule that this edit breaks, if any. `rescued_to` is that of "gone/a".
+fn broken_rule(role: Role, make_edit: fn(edit State), rescued_to: Text? = none) -> Text? {
   office = "office/loans/a=m office/loans/old/a=m office/members/a=m"
   var before = State { files: sample.files("new/a=x old/a=x old/last=y gone/a=x {office}") }
   for master in ["office/loans", "office/members"] { before.marked.put(master, stamp) }
-  move_to_archive(edit before, "gone/a")
+  move_to_archive(edit before, "gone/a", rescued_to)
   var after = copy before, tx = saved_state.fake_tx("wanjiku", Moment.epoch(), role.rank)
   make_edit(edit after)
   saved_state.run_rules(before, after, edit tx)
   tx.broken_rule.map(rule => "{rule.text()}")
 }
 
-fn move_to_archive(edit state: State, path: Str) {
+fn move_to_archive(edit state: State, path: Str, rescued_to: Text? = none) {
   file = state.files.get(path) else panic("the file is live")
   state.files.remove(path)
-  state.archive.files.put(("id", path), RetiredFile { file, rescued_to: none })
+  state.archive.files.put(("id", path), RetiredFile { file, rescued_to })
 }
 
 test "no file is overwritten" {
@@ -43,9 +43,11 @@ test "every content keeps a live copy" {
   ) == "every content keeps a live copy"
 }
 
+const no_deleting =
+  "a live file only leaves for the recoverable area, or as a restored file's rescued copy"
+
 test "no file is deleted" {
-  expect broken_rule(:manager, state => state.files.remove("old/a"))
-    == "a live file only leaves for the recoverable area"
+  expect broken_rule(:manager, state => state.files.remove("old/a")) == no_deleting
   expect broken_rule(:manager, state => state.archive.files.remove(("id", "gone/a")))
     == "a retired file is kept until it's restored"
 }
@@ -75,6 +77,22 @@ test "a restore has to bring the same content back, to the place that it records
   (path, content) = each(("back/a", "y"), ("back/b", "x"), ("gone/a", "x"))
   expect broken_rule(:manager, state => restore_as(edit state, path, content))
     == "a retired file is kept until it's restored"
+}
+
+fn restore_and_remove(edit state: State, paths: Str) {
+  restore_as(edit state, "back/a", "x")
+  for path in paths.words() { state.files.remove(path) }
+}
+
+test "only a rescued copy can be removed, and only as its original is restored" {
+  expect broken_rule(:manager, state => restore_and_remove(edit state, "new/a"), "new/a") is none
+  expect broken_rule(:manager, state => state.files.remove("new/a"), "new/a") == no_deleting
+
+  // The last of these has another content.
+  (paths, rescued_to) =
+    each(("old/a", "new/a"), ("new/a old/a", "new/a"), ("office/loans/a", "office/loans/a"))
+  expect broken_rule(:manager, state => restore_and_remove(edit state, paths), rescued_to)
+    == no_deleting
 }
 
 test "a clerk can't restore a file" {
