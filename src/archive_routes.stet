@@ -1,10 +1,12 @@
 // The routes for the recoverable area. All staff may look in it, and managers may restore from it.
 import error
+import format
 import json { Json }
 import server/http { Request, Response, SignedIn }
 import server/verbs { Verbs }
-import ./archive { Restoration, Retirement, Stamp }
+import ./archive { Restoration, Restored, Retirement, Stamp }
 import ./file_routes
+import ./masters { Masters }
 import ./paging
 import ./roles { Manager }
 import ./state { database, stamp_of }
@@ -74,20 +76,27 @@ fn download(_: SignedIn<Text>, edit out: http.Stream, id: Str, rest: http.Rest, 
   file_routes.send(request, rest.text, row.file, edit out)
 }
 
-data Destination is http.Query { to: ReachablePath? }
+// What a restore does with the copies that its retirement rescued.
+type RescuedCopies = keep | remove
 
-fn restore(caller: Manager, request: Request, id: Str, destination: Destination) -> Response {
+data RestoreOptions is http.Query { to: ReachablePath?, rescued: RescuedCopies = :keep }
+data RestoredView is Json { retirement: format.Flat<RetirementView>, removed: Int }
+
+fn restore(caller: Manager, request: Request, id: Str, options: RestoreOptions) -> Response {
   database.write(request, caller, (state, tx) => {
-    retirement = state.archive.restore(
-      edit state.files,
-      id,
-      destination.to,
-      stamp_of(tx),
-    ) catch refusal {
+    (to, stamp) = (options.to, stamp_of(tx))
+    Restored { retirement, removed } = match options.rescued {
+      :keep => Restored {
+        retirement: state.archive.restore(edit state.files, id, to, stamp),
+        removed: 0,
+      }
+      :remove => state.archive.undo(edit state.files, Masters(state.marked), id, to, stamp)
+    } catch refusal {
       fail error_for(refusal)
     }
 
-    http.json_of(200, RetirementView(id, retirement))
+    view = RetirementView(id, retirement)
+    http.json_of(200, RestoredView { retirement: format.Flat(view), removed })
   })
 }
 
