@@ -1,5 +1,5 @@
 #!/usr/bin/env python3
-"""Fills the built server, and then reports, retires, kills it, restores, plans and replaces its admin.
+"""Fills the built server, and then reports, retires, kills it, restores, undoes, plans and replaces its admin.
 
 Usage: real_server.py [SHAPE [FILES [full]]], in an empty folder, with PROGRAM and PORT set.
 With "full", it tops the store up to its limit first.
@@ -19,6 +19,7 @@ MIB = 1 << 20
 MAX_FILES = 200_000
 MAX_MASTERS = 100
 LONGEST_PATH = "long/".ljust(1024, "n")
+DESKS = [f"desks/{i}" for i in range(MAX_MASTERS)]
 
 
 def forms(count):
@@ -152,11 +153,29 @@ def apply_plan(server):
     return [done["folder"] for done in server.call("POST", "/retirements", order)["retirements"]]
 
 
+def retire_and_undo(server, folder):
+    """Returns how many files were rescued, and how many of those were removed."""
+    [done] = server.call("POST", "/retirements", {"retirements": [{"retire": folder, "keep": "keep"}]})["retirements"]
+    undone = server.call("POST", f"/retirements/{done['id']}/restore?rescued=remove")
+    return undone["rescued"], undone["removed"]
+
+
+def check_undo(server):
+    before = server.hashes_under("")
+    for desk in DESKS:
+        server.send("PUT", f"/masters/{desk}").read()
+    rescued, removed = retire_and_undo(server, "old")
+    assert removed == rescued and server.hashes_under("") == before
+    for desk in DESKS:
+        server.send("DELETE", f"/masters/{desk}").read()
+    assert retire_and_undo(server, "desks") == (len(DESKS), len(DESKS))
+
+
 def check_masters(server):
-    # This gives the master a copy of everything in "old", even of what "backup" has.
+    # This gives the master a copy of everything in "old", even of what "backup" has, and it keeps them all.
     server.call("PUT", "/masters/keep")
-    [done] = server.call("POST", "/retirements", {"retirements": [{"retire": "old", "keep": "keep"}]})["retirements"]
-    server.call("POST", f"/retirements/{done['id']}/restore")
+    lacking = set(server.hashes_under("old").values()) - set(server.hashes_under("keep").values())
+    assert retire_and_undo(server, "old") == (len(lacking), 0)
 
     folders = subfolders(server.hashes_under("old"))
     small_masters, spare = folders[: MAX_MASTERS - 1], folders[MAX_MASTERS - 1 :]
@@ -198,10 +217,11 @@ def check(server, shape, count, is_full):
 
     make_files, pair_counts = SHAPES[shape]
     files = list(make_files(count))
-    server.upload_in_parallel(files + [(LONGEST_PATH, "can't be rescued")])
+    others = [(LONGEST_PATH, "can't be rescued")] + [(f"{desk}/file", desk) for desk in DESKS]
+    server.upload_in_parallel(files + others)
 
     if is_full:
-        stored = len(files) + 2  # with the large file and the longest path
+        stored = len(files) + len(others) + 1  # with the large file
         server.upload((f"keep/{i}", f"filler {i}") for i in range(stored, MAX_FILES))
         check_upload_refused(server)
 
@@ -209,6 +229,7 @@ def check(server, shape, count, is_full):
     assert [len(report[kind]) for kind in ("identical", "contained", "near")] == pair_counts
     server.call("GET", "/matches?similarity=1&limit=1000")
 
+    check_undo(server)
     check_last_retirement_refused(server, ["old"])
     order = {"retirements": [{"retire": "old", "keep": "keep"}]}
     order["fingerprint"] = server.call("POST", "/retirements/preview", order)["fingerprint"]
