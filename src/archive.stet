@@ -111,23 +111,10 @@ pub fn Archive.restore(
   }
 
   // Every one of its files is live again in that place, and no other file is new.
-  claim if succeeds {
-    every path: Text {
-      if (old @files).row((id, path)) is some(row) {
-        any new: Text {
-          result.puts_back(path, new) and live_files.row(new)?.sha256 == row.file.sha256
-        }
-      }
-    }
-  }
-
+  claim if succeeds { (old self).is_back(id, result, live_files) }
   claim if succeeds {
     every new: Text {
-      if live.is_new(new, live_files, old live_files) {
-        any path: Text {
-          (old @files).row((id, path)) is not none and result.puts_back(path, new)
-        }
-      }
+      if live.is_new(new, live_files, old live_files) { (old self).restores_to(id, result, new) }
     }
   }
 
@@ -187,20 +174,101 @@ pub fn Archive.undo(
   to: TreePath?,
   stamp: Stamp,
 ) -> Restored {
+  // It only removes this retirement's rescued copies, and changes no other file.
+  claim every path: Text {
+    if (old live_files).row(path) is some(file) {
+      identical(live_files.row(path), some(file))
+        or (live_files.row(path) is none and (old self).has_rescued(id, path, file.sha256))
+    }
+  }
+
+  // No content loses its last live copy, and no master loses a content.
+  claim if succeeds { live.keeps_contents(live_files, old live_files) }
+  claim if succeeds { masters.lose_nothing(live_files, old live_files) }
+
+  // It's only restored once, and the record says where to.
+  claim if succeeds {
+    (old @retirements).row(id) is some(was)
+      and was.restored is none
+      and result.retirement.folder == was.folder
+      and result.retirement.restored?.to == (to else was.folder)
+      and @retirements.row(id) == result.retirement
+  }
+
+  // Every one of its files is live again in that place, and no other file is new.
+  claim if succeeds { (old self).is_back(id, result.retirement, live_files) }
+  claim if succeeds {
+    every new: Text {
+      if live.is_new(new, live_files, old live_files) {
+        (old self).restores_to(id, result.retirement, new)
+      }
+    }
+  }
+
+  // A rescued copy only stays if it's now a restored file, or a master needs it.
+  claim if succeeds {
+    every path: Text {
+      if live_files.row(path) is some(file) and (old self).has_rescued(id, path, file.sha256) {
+        (old self).restores_to(id, result.retirement, path)
+          or masters.have_only_at(live_files, path, file.sha256)
+      }
+    }
+  }
+
+  // Its files leave the archive, and no others do.
+  claim every key: (Text, Text) {
+    if key.0 != id {
+      identical(@files.row(key), (old @files).row(key))
+    } else {
+      fails or @files.row(key) is none
+    }
+  }
+
+  claim @retirements.differs_only_at(old @retirements, id)
+
   before = copy self
   retirement = @restore(edit live_files, id, to, stamp)
+  spec restored = live_files
 
   folder: Text = to else retirement.folder
   var removed = 0
-  for row in before.files.all().under(id).values() {
+  rows = before.files.all().under(id).to_list()
+  prove every original: Text {
+    if before.files.row((id, original)) is some(row) {
+      any (_, listed) in rows { identical(listed, row) }
+    }
+  }
+
+  for at, (key, row) in rows {
+    invariant every path: Text {
+      identical(live_files.row(path), restored.row(path))
+        or (live_files.row(path) is none
+          and restored.row(path) is some(file)
+          and before.has_rescued(id, path, file.sha256)
+          and not before.restores_to(id, retirement, path))
+    }
+
+    invariant masters.lose_nothing(live_files, restored)
+    invariant every (_, done) in rows[..at] {
+      if done.rescued_to is some(path) and live_files.row(path)?.sha256 == done.file.sha256 {
+        before.restores_to(id, retirement, path)
+          or masters.have_only_at(live_files, path, done.file.sha256)
+      }
+    }
+
     path = row.rescued_to else continue
     if live_files.get(path)?.sha256 != row.file.sha256 { continue }
 
     is_restored_file = path.strip_prefix(folder) is some(rest)
       and before.files.has((id, "{retirement.folder}{rest}"))
+    prove is_restored_file == before.restores_to(id, retirement, path)
     if is_restored_file or masters.need(live_files, path, row.file.sha256) { continue }
 
+    prove identical(before.files.row((id, key.1)), some(row))
+    prove before.has_rescued(id, path, row.file.sha256)
+    spec so_far = live_files
     live_files.remove(path)
+    proof masters.can_spare(path, restored, so_far, live_files)
     removed += 1
   }
 
@@ -210,4 +278,34 @@ pub fn Archive.undo(
 // Whether restoring this retirement moved the file that was at `path` to `new`.
 pub spec fn Retirement.puts_back(self, path: Str, new: Text) -> Bool {
   @restored is some(restored) and tree_path.is_moved(path, @folder, restored.to, new)
+}
+
+// Whether this retirement rescued a file of this content to `path`.
+pub spec fn Archive.has_rescued(self, id: Text, path: Text, sha256: Text) -> Bool {
+  any original: Text {
+    @files.row((id, original)) is some(row) and row.rescued_to == path and row.file.sha256 == sha256
+  }
+}
+
+// Whether restoring this retirement moved any of its files to `new`.
+pub spec fn Archive.restores_to(self, id: Text, retirement: Retirement, new: Text) -> Bool {
+  any path: Text {
+    @files.row((id, path)) is not none and retirement.puts_back(path, new)
+  }
+}
+
+// Whether each of this retirement's files is live where it was restored to.
+pub spec fn Archive.is_back(
+  self,
+  id: Text,
+  retirement: Retirement,
+  live_files: live.Files,
+) -> Bool {
+  every path: Text {
+    if @files.row((id, path)) is some(row) {
+      any new: Text {
+        retirement.puts_back(path, new) and live_files.row(new)?.sha256 == row.file.sha256
+      }
+    }
+  }
 }

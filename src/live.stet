@@ -107,8 +107,15 @@ pub fn first_copy(files: Files, sha256: Str, prefix: Str) -> Text? {
 
 // Whether any path but this one starts with `prefix` and has this content.
 pub fn has_other_copy(files: Files, sha256: Str, prefix: Str, path: Str) -> Bool {
-  copies = files.all_with_key(it => it.content, sha256).with_prefix(prefix).limit(2).keys()
-  copies.any(other => other != path)
+  claim result == any other: Text {
+    other != path and other.starts_with(prefix) and files.row(other)?.sha256 == sha256
+  }
+
+  for row in files.all_with_key(it => it.content, sha256).with_prefix(prefix) {
+    if row.key() != path { return true }
+  }
+
+  false
 }
 
 // The first path that starts with any of the prefixes and has this content.

@@ -1,4 +1,6 @@
 // The master folders, as the code that retires and compares folders sees them.
+part proofs/masters
+
 import ./live
 import ./marks { Marks }
 import ./survey { Folder, Survey }
@@ -37,6 +39,8 @@ pub fn Masters.any_within(self, folder: Str) -> Bool {
 
 // Whether `path` is in a master that has this content nowhere else.
 pub fn Masters.need(self, files: live.Files, path: Str, sha256: Str) -> Bool {
+  claim result == @have_only_at(files, path, sha256)
+
   @prefixes.any(prefix => {
     path.starts_with(prefix) and not live.has_other_copy(files, sha256, prefix, path)
   })
@@ -93,6 +97,15 @@ pub spec fn Masters.has_path(self, path: Text) -> Bool {
 pub spec fn Masters.has_without(self, path: Text, other: Text) -> Bool {
   any master in @paths {
     path.starts_with("{master}/") and not other.starts_with("{master}/")
+  }
+}
+
+// Whether some master has `path`, and has this content at no other path.
+pub spec fn Masters.have_only_at(self, files: live.Files, path: Text, sha256: Text) -> Bool {
+  any master in @paths {
+    path.starts_with("{master}/") and every other: Text {
+      if other.starts_with("{master}/") and files.row(other)?.sha256 == sha256 { other == path }
+    }
   }
 }
 
