@@ -898,6 +898,29 @@ test "a plan leaves someone's own work alone, and skips a folder that can't be r
   })
 }
 
+test "an empty file that a master also has doesn't put someone's own work in the plan" {
+  with_server(() => {
+    manager = log_in("amina")
+    upload_letters(manager, "loans/2019:abcd jane/copy:abcd jane/work:x")
+    upload_all(manager, "jane/work/empty= loans/empty= todo/empty=")
+    expect mark(manager, "loans").status() == 201
+    expect planned(manager, "") == ["jane/copy for loans/2019"]
+  })
+}
+
+test "an empty file doesn't keep a copy out of the plan, and is still rescued" {
+  with_server(() => {
+    manager = log_in("amina")
+    upload_letters(manager, "loans/2019:abcd old:a")
+    upload_all(manager, "old/empty=")
+    expect mark(manager, "loans").status() == 201
+    expect planned(manager, "") == ["old for loans/2019"]
+
+    _ = retired(manager, "old", "loans/2019")
+    expect rescued_paths(manager) == ["loans/2019/rescued from old/empty"]
+  })
+}
+
 const undo = "restore?rescued=remove"
 const copy_of_y = "loans/rescued from old/2019/y"
 const copy_of_x = "loans/rescued from old/x"
