@@ -1,3 +1,4 @@
+import server/attachments { fake_file }
 import ./live
 import ./sample {
   DrawnFile, DrawnFolder, DrawnMasters, all_folders, are_unrelated, bytes_of, hashes, is_within,
@@ -37,6 +38,23 @@ test "the kept folder is around every copy in the master" {
 test "under picks from inside a spare folder, and never the folders around it" {
   expect spares("a/b/c/1=x a/b2/1=x m/1=x", "m", under: "a/b") == "a/b for m"
   expect spares("a/1=x m/old/1=x", "m", under: each("m", "m/old", "a/1", "nope")) == ""
+}
+
+test "adding empty files never changes which folders are spare, or what's kept for them" (
+  drawn: [DrawnFile?; 24],
+  with_empty_file: List<DrawnFolder>,
+  marked: DrawnMasters,
+  percent: Percent,
+) {
+  before =
+    sample.drawn_files(drawn.filter_map(file => file).filter(file => file.file().blob.size > 0))
+  var after = copy before
+  for folder in with_empty_file { after.put("{folder.path()}/empty", fake_file("")) }
+
+  masters = sample.drawn_masters(after, marked)
+  for coverage in [1, Int(percent), 100] {
+    expect find(after, masters, none, coverage) == find(before, masters, none, coverage)
+  }
 }
 
 // The rest compares the search with a plain model, which works on paths and sets of hashes.
