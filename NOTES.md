@@ -28,12 +28,13 @@
 12. No master is inside another.
 13. A restore removes no file but a rescued copy of that same retirement.
 14. A refused restore changes nothing.
+15. Adding empty files never changes which folders are spare, or their `keep`.
 
 ## Other rules
 - A folder exists only while it has a live file, so empty folders aren't stored.
 - Paths are compared byte for byte, so `Old` and `old` are two folders.
 - An upload's path, and the folder that a restore names, get 400 if they aren't UTF-8, or have an ASCII control character, or a `.` or `..` that's set off by `/`, `\` or `;`. Such a file couldn't be downloaded.
-- An empty file is a content like any other.
+- An empty file is a content like any other, except when a plan decides which folders are spare, their master and their `keep`.
 - Folders are ordered as their files are listed, so `old (2)` comes before `old`. "In a master" includes the master itself.
 - Marking a master again changes nothing, even when there are 100. Any other path is checked for `no_such_folder`, then `masters_overlap`, then `too_many_masters`.
 - Of identical folders, the `other` is one in or around a master if there is one, then the shallowest, and then the first in order. If both are in or around masters, one is still called a copy.

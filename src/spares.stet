@@ -1,12 +1,12 @@
 // Finds the spare folders, which are copies of a master or of part of one, and what to keep for
-// each.
+// each. Empty files play no part in that, since having one says nothing about what was copied.
 part proofs/spares
 
 import ./live
 import ./masters { Masters, Standing }
 import ./matches { Percent }
 import ./retire { Choice }
-import ./survey { Folder, FolderId, Survey }
+import ./survey { ContentId, Folder, FolderId, Survey }
 import ./tree_path { TreePath }
 
 data Spare { folder: FolderId, master: FolderId }
@@ -54,7 +54,11 @@ fn outermost(survey: Survey, masters: Masters, under: TreePath?, coverage: Perce
   spares
 }
 
-// For each content, the masters that have it, in order.
+fn nonempty_contents(survey: Survey, folder: Folder) -> List<ContentId> {
+  folder.contents.filter(id => survey.contents[id].bytes > 0)
+}
+
+// For each content but the empty one, the masters that have it, in order.
 fn masters_by_content(survey: Survey, standings: [Standing]) -> List<List<FolderId>> {
   claim every holders in result {
     every id in holders { standings.get(id) == :master }
@@ -63,7 +67,7 @@ fn masters_by_content(survey: Survey, standings: [Standing]) -> List<List<Folder
   var masters_with = List.filled(survey.contents.size, List<FolderId>())
   for id, folder in survey.folders {
     if standings[id] is not :master { continue }
-    for content in folder.contents { masters_with[content].push(id) }
+    for content in nonempty_contents(survey, folder) { masters_with[content].push(id) }
   }
 
   masters_with
@@ -80,11 +84,13 @@ fn master_of(
     any holders in masters_with { holders.has(master) }
   }
 
-  // No other master may have any of the rest, so its own has to have all of these.
-  shared = folder.contents.filter(id => not masters_with[id].is_empty())
-  if shared.size * 100 < folder.contents.size * coverage { return none }
+  contents = nonempty_contents(survey, folder)
 
-  is_work_beside_a_copy = shared.size < folder.contents.size and folder.children.any(child => {
+  // No other master may have any of the rest, so its own has to have all of these.
+  shared = contents.filter(id => not masters_with[id].is_empty())
+  if shared.is_empty() or shared.size * 100 < contents.size * coverage { return none }
+
+  is_work_beside_a_copy = shared.size < contents.size and folder.children.any(child => {
     survey.folders[child].contents.count(id => not masters_with[id].is_empty()) == shared.size
   })
 
@@ -98,7 +104,7 @@ fn Spare.choice(self, survey: Survey) -> Choice {
 
   master = survey.folders[@master]
   var first = master.end_file - 1, last = master.first_file
-  for id in survey.folders[@folder].contents {
+  for id in nonempty_contents(survey, survey.folders[@folder]) {
     invariant master.has_file(first) and master.has_file(last)
 
     copies = survey.contents[id].copies_below(master)

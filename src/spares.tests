@@ -40,14 +40,21 @@ test "under picks from inside a spare folder, and never the folders around it" {
   expect spares("a/1=x m/old/1=x", "m", under: each("m", "m/old", "a/1", "nope")) == ""
 }
 
+fn without_empty_files(take files: live.Files) -> live.Files {
+  for (path, file) in files.all().to_list() {
+    if file.blob.size == 0 { files.remove(path) }
+  }
+
+  files
+}
+
 test "adding empty files never changes which folders are spare, or what's kept for them" (
   drawn: [DrawnFile?; 24],
   with_empty_file: List<DrawnFolder>,
   marked: DrawnMasters,
   percent: Percent,
 ) {
-  before =
-    sample.drawn_files(drawn.filter_map(file => file).filter(file => file.file().blob.size > 0))
+  before = without_empty_files(sample.drawn_files(drawn.filter_map(file => file)))
   var after = copy before
   for folder in with_empty_file { after.put("{folder.path()}/empty", fake_file("")) }
 
@@ -90,8 +97,8 @@ test "the spare folders are those that a plain model finds" (
   top: DrawnFolder,
   percent: Percent,
 ) {
-  files = sample.drawn_files(drawn.filter_map(file => file))
-  masters = sample.drawn_masters(files, marked)
+  stored = sample.drawn_files(drawn.filter_map(file => file))
+  (files, masters) = (without_empty_files(copy stored), sample.drawn_masters(stored, marked))
   queries: List<(TreePath?, Percent)> = [(none, percent), (none, 50), (top.path(), percent)]
   for (under, coverage) in queries {
     spare = all_folders(files)
@@ -104,6 +111,6 @@ test "the spare folders are those that a plain model finds" (
     expected = spare
       .filter(choice => spare.count(outer => is_within(choice.retire, outer.retire)) == 1)
       .sorted_by(choice => (-bytes_of(files, hashes(files, choice.retire)), "{choice.retire}/"))
-    expect find(files, masters, under, coverage) == expected
+    expect find(stored, masters, under, coverage) == expected
   }
 }
