@@ -1003,6 +1003,33 @@ test "an undo needs a manager and the exact word, and can go to another folder" 
   })
 }
 
+test "a misplaced or misspelled option doesn't use up the restore" {
+  with_server(() => {
+    (manager, clerk) = (log_in("amina"), hired("otieno", "clerk"))
+    upload_letters(manager, "loans:a old:x")
+    restore = "/retirements/{retired(manager, "old", "loans")}/restore"
+    for (query, body, body_type) in [
+      ("", "rescued=remove", scenarios.BodyType.form),
+      ("", "to=back", :form),
+      ("", `{"rescued":"remove"}`, :json),
+      ("?rescue=remove", "", :form),
+      ("?rescued=remove&too=back", "", :form),
+    ] {
+      expect_options_refused(manager.post(restore + query, body, body_type))
+      expect clerk.post(restore + query, body, body_type).status() == 403
+      expect anonymous().post(restore + query, body, body_type).status() == 401
+    }
+
+    expect removed_by(manager, "{restore}?rescued=remove") == 1
+  })
+}
+
+fn expect_options_refused(reply: Reply) {
+  expect reply.status() == 400
+  expect reply.text_at("message")
+    == "a restore takes just `to` and `rescued`, in the query, and no body"
+}
+
 test "an undo leaves the files that were added beside its copies" {
   with_server(() => {
     (manager, old_url, _) = set_up_mistake()
