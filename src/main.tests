@@ -1030,6 +1030,40 @@ fn expect_options_refused(reply: Reply) {
     == "a restore takes just `to` and `rescued`, in the query, and no body"
 }
 
+// Something that a restore doesn't take. A huge body is over the server's limit.
+type Extra = parameter(DrawnName) | misspelled(u8) | body(DrawnName) | huge_body
+
+const misspellings: List<Text> = ["To=back", "rescued%20=remove", "to[]=back", "remove", "=back"]
+
+test "a restore with anything but its own options is refused, and changes nothing" (
+  extras: [Extra; 8],
+  spelling: u8,
+) {
+  with_server(() => {
+    (manager, old_url, _) = set_up_mistake()
+    clerk = hired("otieno", "clerk")
+    queries: List<Text> = ["", "to=", "rescued=remove", "&%74o=a%26b%3Dc&&rescued=keep&"]
+    query = queries[Int(spelling) % queries.size]
+    lists: List<Text> = ["/files", "/retirements", "{old_url}/files"]
+    before = lists.map(list => manager.get(list).body)
+    for extra in extras {
+      sent: (Text, Text) = match extra {
+        :parameter(name) => ("{spell(name).percent_encode()}_=1&{query}", "")
+        :misspelled(at) => ("{query}&{misspellings[Int(at) % misspellings.size]}", "")
+        :body(text) => (query, spell(text))
+        :huge_body => (query, " ".repeat(70_000))
+      }
+
+      (url, body) = ("{old_url}/restore?{sent.0}", sent.1)
+      expect_options_refused(manager.post(url, body))
+      expect clerk.post(url, body).status() == 403 and anonymous().post(url, body).status() == 401
+    }
+
+    expect lists.map(list => manager.get(list).body) == before
+    expect manager.post("{old_url}/restore?{query}", "").status() == 200
+  })
+}
+
 test "an undo leaves the files that were added beside its copies" {
   with_server(() => {
     (manager, old_url, _) = set_up_mistake()
