@@ -2,6 +2,7 @@
 import error
 import format
 import json { Json }
+import url
 import server/http { Request, Response, SignedIn }
 import server/verbs { Verbs }
 import ./archive { Restoration, Restored, Retirement, Stamp }
@@ -82,7 +83,16 @@ type RescuedCopies = keep | remove
 data RestoreOptions is http.Query { to: ReachablePath?, rescued: RescuedCopies = :keep }
 data RestoredView is Json { retirement: format.Flat<RetirementView>, removed: Int }
 
-fn restore(caller: Manager, request: Request, id: Str, options: RestoreOptions) -> Response {
+fn restore(
+  caller: Manager,
+  request: Request,
+  id: Str,
+  options: RestoreOptions,
+  body: http.Body,
+) -> Response {
+  // A retirement is only restored once, so an option that was ignored couldn't be sent again.
+  if not body.bytes.is_empty() or has_unknown_option(request) { fail misplaced_option() }
+
   database.write(request, caller, (state, tx) => {
     (to, stamp) = (options.to, stamp_of(tx))
     Restored { retirement, removed } = match options.rescued {
@@ -98,6 +108,25 @@ fn restore(caller: Manager, request: Request, id: Str, options: RestoreOptions) 
     view = RetirementView(id, retirement)
     http.json_of(200, RestoredView { retirement: format.Flat(view), removed })
   })
+}
+
+fn has_unknown_option(request: Request) -> Bool {
+  query = request.target().cut('?').1 else return false
+  url.parse_query(query).any(option => option.name != "to" and option.name != "rescued")
+}
+
+fn misplaced_option() -> error.Error {
+  error.bad_request("a restore takes just `to` and `rescued`, in the query, and no body")
+}
+
+// The server refuses a body that's over its limit before `restore` can, and with the wrong reason.
+pub fn reworded(request: Request, failure: error.Error) -> error.Error {
+  is_restore = request.route() == "/retirements/:id/restore"
+  if is_restore and failure.status == 413 and request.has_body() {
+    misplaced_option()
+  } else {
+    failure
+  }
 }
 
 fn error_for(refusal: archive.Refusal) -> error.Error {

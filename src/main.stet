@@ -70,7 +70,7 @@ fn serve(max_files: Int) {
         port,
         http_config,
         sign_in,
-        http.coded_errors,
+        (request, failure) => http.coded_errors(request, archive_routes.reworded(request, failure)),
         add_routes,
         store: database.upkeep(),
       )

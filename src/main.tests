@@ -1192,6 +1192,11 @@ fn set_up_office(name: Str) -> Customer {
   _ = manager.post("/retirements/{retired(manager, "{name}/old", "{name}/loans")}/restore", "")
   upload_all(clerk, "{name}/old/c={name}_c")
   _ = manager.post("/retirements/{retired(manager, "{name}/old", "{name}/loans")}/{undo}", "")
+  upload_all(clerk, "{name}/tmp/d={name}_d")
+  _ = manager.post(
+    "/retirements/{retired(manager, "{name}/tmp", "{name}/loans")}/{undo}&to={name}/back",
+    "",
+  )
   id = retired(manager, "{name}/old", "{name}/loans")
   _ = clerk.get("/retirements/{id}/files/{name}/old/a")
   _ = mark(manager, "{name}/backup")

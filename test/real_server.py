@@ -243,7 +243,9 @@ def check(server, shape, count, is_full):
     assert not server.hashes_under("old")
     assert set(server.hashes_under("").values()) >= set(sent.values())
 
-    server.call("POST", f"/retirements/{retirement['id']}/restore")
+    restore = f"/retirements/{retirement['id']}/restore"
+    assert server.refusal("POST", restore, iter([b"to=back"]))[0] == 400  # An iterator is sent in chunks.
+    server.call("POST", restore)
     assert server.hashes_under("").items() >= sent.items()
 
     # As many retirements as one request may have.
@@ -252,7 +254,7 @@ def check(server, shape, count, is_full):
     done = server.call("POST", "/retirements", {"retirements": [{"retire": f, "keep": "keep"} for f in folders]})
     assert set(server.hashes_under("").values()) >= set(sent.values())
     for retirement in done["retirements"]:
-        server.send("POST", f"/retirements/{retirement['id']}/restore").read()
+        server.send("POST", f"/retirements/{retirement['id']}/restore", iter([])).read()
 
 
 def main(shape="forms", count="2000", fill=""):
