@@ -640,6 +640,52 @@ test "of the uploads that race for the last place in the store, one gets it" {
   })
 }
 
+type Damage = cut_short(at: u32) | altered(at: u32) | lengthened | deleted
+
+// Uploads a store's first file, and returns where it is on the server's disk.
+fn upload_first(client: TestClient, path: Str, content: Str) -> Text {
+  expect upload(client, path, content).status() == 201
+  on_disk = scenarios.main_host().edit_disk(disk => disk.files.keys())
+  [stored] = on_disk.filter(name => name.starts_with("data/blobs/") and name != "data/blobs/-kit")
+    else panic("it's the only upload")
+  stored
+}
+
+// Stops the server, damages a file on its disk, and starts it again.
+fn damage(path: Str, how: Damage) {
+  kill()
+  scenarios.main_host().edit_disk(disk => {
+    size = disk.files[path].size
+    match how {
+      :cut_short(at) => disk.files[path].truncate(Int(at) % size)
+      :altered(at) => disk.files[path][Int(at) % size] ^= 1
+      :lengthened => disk.files[path].push(0)
+      :deleted => _ = disk.files.swap_remove(path)
+    }
+  })
+
+  start([])
+}
+
+const ledger = "ledger".repeat(1000)
+
+test "sending a damaged file again mends it" {
+  with_server(() => {
+    clerk = hired("otieno", "clerk")
+    stored = upload_first(clerk, "loans/a", ledger)
+    if each(false, true) { expect mark(log_in("amina"), "loans").status() == 201 }
+    damage(stored, each(Damage.cut_short(3000), :altered(3000), :deleted))
+    expect clerk.get("/files/loans/a").status() == 503
+
+    expect upload(clerk, "loans/a", "minutes").status() == 409
+    expect upload(clerk, "loans/a", ledger).status() == 200
+    expect download(clerk, "loans/a") == ledger
+    power_loss()
+    start([])
+    expect download(clerk, "loans/a") == ledger
+  })
+}
+
 // Takes words such as "old:ab", each a folder and its files. A file is named by one letter, and
 // holds just that letter.
 fn upload_letters(client: TestClient, listing: Str) {
