@@ -686,6 +686,79 @@ test "sending a damaged file again mends it" {
   })
 }
 
+// What has become of "old/a". In the last two, its stored file also serves a second path.
+type History = untouched | undone | rescued | restored
+
+// Returns the file's live path.
+fn History.act_out(self, manager: TestClient) -> Text {
+  if self is :untouched { return "old/a" }
+  url = "/retirements/{retired(manager, "old", "loans")}"
+  if self is :rescued { return "loans/rescued%20from%20old/a" }
+  _ = removed_by(manager, if self is :undone { "{url}/{undo}" } else { "{url}/restore" })
+  "old/a"
+}
+
+const file_sizes: List<Int> = [0, 1, 6000, 300_000]
+
+test "when an upload succeeds, its path downloads as it was sent" (
+  size: u8,
+  history: History,
+  harm: Damage?,
+  is_full: Bool,
+  has_key: Bool,
+) {
+  with_room_for(if is_full { 2 } else { 3 }, () => {
+    manager = log_in("amina")
+    sender = manager.with_header(
+      "idempotency-key",
+      if has_key and history is not :rescued { "a" } else { "" },
+    )
+    content = "x".repeat(file_sizes[Int(size) % file_sizes.size])
+    stored = upload_first(sender, "old/a", content)
+    upload_letters(manager, "loans:b")
+    path = history.act_out(manager)
+    if harm is some(how) { damage(stored, how) }
+
+    needs_room = harm is not none and history is :rescued | :restored
+    status = upload(sender, path, content).status()
+    if needs_room and is_full {
+      expect status == 507
+    } else {
+      is_replayed = has_key and history is not :rescued and harm is none
+      expect status == if is_replayed { 201 } else { 200 }
+      expect download(manager, path) == content
+    }
+
+    expect upload(manager, "loans/c", "c").status() == if is_full or needs_room { 507 } else { 201 }
+  })
+}
+
+test "whatever fails as a file is mended, it's whole once an upload gets 200" {
+  set_time_limit(120s)
+  with_server(() => {
+    amina = log_in("amina")
+    damage(upload_first(amina, "loans/a", "ledger"), :altered(0))
+    reply = simulate(() => upload(amina, "loans/a", "ledger"))
+    if reply.end is not :status(200) { expect upload(amina, "loans/a", "ledger").status() == 200 }
+    expect download(amina, "loans/a") == "ledger"
+  })
+}
+
+test "uploads mend a damaged file that's restored to their path at the same moment" {
+  with_server(() => {
+    manager = log_in("amina")
+    damage(upload_first(manager, "old/a", "ledger"), :deleted)
+    upload_letters(manager, "loans:b")
+    restore = "/retirements/{retired(manager, "old", "loans")}/restore"
+    statuses = simulate(only: [], () => tasks.map_index(3, i => match i {
+      0 | 1 => upload(manager.with_slow_body(1s), "old/a", "ledger").status()
+      else => manager.post(restore, "").status()
+    }))
+
+    expect statuses == [200, 200, 200] and download(manager, "old/a") == "ledger"
+  })
+}
+
 // Takes words such as "old:ab", each a folder and its files. A file is named by one letter, and
 // holds just that letter.
 fn upload_letters(client: TestClient, listing: Str) {
