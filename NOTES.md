@@ -19,7 +19,7 @@
 3. Matches inside an already reported identical pair aren't counted again.
 4. What the report says of a pair is true of their contents, whatever the files are called.
 5. Every file of a retired folder can be got back as it was.
-6. No upload, rescue or restore overwrites a file.
+6. No upload, rescue or restore overwrites a file. Mending a damaged one with the same content isn't overwriting.
 7. Only staff see the files, and only a manager retires, restores, marks or unmarks a folder, or asks for a plan.
 8. Shutting someone out never leaves the service without an admin who isn't shut out, and no request can shut out an admin.
 9. A refused batch changes nothing, and what the refusal points at really has the problem that it names.
@@ -29,6 +29,7 @@
 13. A restore removes no file but a rescued copy of that same retirement.
 14. A refused restore changes nothing.
 15. Adding empty files never changes which folders are spare, or their `keep`.
+16. When an upload gets 200 or 201, that path then downloads as it was sent.
 
 ## Other rules
 - A folder exists only while it has a live file, so empty folders aren't stored.
@@ -61,7 +62,9 @@
 - A rescued copy is known by its path and content alone. So if it left, and the same content was later uploaded, restored or rescued to that path, an undo removes that file.
 - An undo goes by the masters that are marked when it's made. An original that it restores into a master counts as that master's copy.
 - An empty `rescued=` gets 400.
-- Once the store has 200,000 uploaded files, live or retired, a new one gets 507. Rescued copies don't count, so retiring and restoring still work, and so does sending a file again.
+- Once the store has 200,000 uploaded files, live or retired, a new one gets 507. Rescued copies don't count, so retiring and restoring still work, and so does sending an undamaged file again.
+- A rescued copy shares its original's stored file. Mending one of the two while the other exists counts as a new file, so it gets 507 in a full store. Mending any other file takes no new place.
+- An upload to a damaged file's path ignores its `idempotency-key`, so that a repeat mends it too.
 - Nobody signs up by themselves. Managers and admins add accounts up to their own role, and shut out those below it. Whoever adds an account knows its first password.
 - A start with `SHUT_OUT=name` shuts out that account, of any role, for good and before any request is served. The name is matched as at login, so its case and any spaces around it don't matter. An empty setting, or an account that's already shut out, changes nothing.
 - If `SHUT_OUT` names no account, or the last admin who isn't shut out, nobody is shut out and the server doesn't start. A new admin from `ADMIN_NAME` is added before that's judged, and stays even if the start then fails.

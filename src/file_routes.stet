@@ -1,7 +1,9 @@
 // The routes for live files, which all staff may use.
 import error
 import json { Json }
+import tasks
 import server/attachments { File }
+import server/blobs
 import server/http { Request, SignedIn }
 import server/rules
 import server/verbs { Verbs }
@@ -18,7 +20,9 @@ const quota_owner = "cooperative"
 pub fn add_routes(edit router: http.Router<Text>) {
   router.read("GET /files", list)
   router.stream("GET /files/*", download)
-  router.with(http.Options { max_body: max_file_bytes, stream_body: true }, group => {
+
+  // Checking the largest stored file takes seconds.
+  router.with(http.Options { max_body: max_file_bytes, stream_body: true, cpu: 60s }, group => {
     group.write_stream("PUT /files/*", upload)
   })
 }
@@ -32,9 +36,14 @@ fn FileView.new(path: Str, file: File) -> FileView {
 fn upload(caller: SignedIn<Text>, edit out: http.Stream, rest: http.Rest, request: Request) {
   path = TreePath.of(rest.text)
     else fail error.bad_request("a path is 1 to 32 names joined by /, in 1,024 bytes", "bad_path")
+
+  stored = database.state().files.get(path)
+  is_damaged = stored is some(file) and not is_readable(file)
+  author = rules.caller(caller)
   attachments.receive(
     request,
-    rules.caller(caller),
+    // A repeated key would get the first upload's reply, and mend nothing.
+    if is_damaged { author.ignore_idempotency_key() } else { author },
     database.upload_folder(),
     max_file_bytes,
     edit out,
@@ -45,9 +54,24 @@ fn upload(caller: SignedIn<Text>, edit out: http.Stream, rest: http.Rest, reques
         fail error.conflict("another file or folder is in the way", "path_taken")
       }
 
+      // A file that came here while the body was being sent is unchecked, so it's replaced too.
+      is_intact = not is_damaged and state.files.get(path) == stored
+      if not is_new and not is_intact { state.files.put(path, file) }
       http.json_of(if is_new { 201 } else { 200 }, FileView(path, file))
     },
   )
+}
+
+// Reads all of a stored file, with the checks that a download makes. Any failure counts against it,
+// since it's harmless to replace a good file with the same content.
+fn is_readable(file: File) -> Bool {
+  blobs.read(database.upload_folder(), file.blob, 0, file.blob.size, _ => {
+    if not tasks.yield_now() { fail error.new(503, "the upload was canceled") }
+  }) catch _ {
+    return false
+  }
+
+  true
 }
 
 data Scope is http.Query { under: TreePath? }

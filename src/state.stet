@@ -31,8 +31,11 @@ pub State is saved_state.Stored {
     // A new table won't compile until it's listed here.
     State { files, archive: Archive { retirements, files: retired }, marked } = after
 
-    none_overwritten = files.all_changes(before.files, (_, was, now) => was is none or now is none)
-      and retired.all_changes(before.archive.files, (_, was, now) => was is none or now is none)
+    // Mending a live file gives it a new stored copy of the same content, which isn't overwriting.
+    none_overwritten = files.all_changes(before.files, (_, was, now) => {
+      was is none or now is none or now?.sha256 == was?.sha256
+    }) and retired.all_changes(before.archive.files, (_, was, now) => was is none or now is none)
+
     kept_none_overwritten = tx.keeps_rule("no file is overwritten", none_overwritten)
     proved require kept_none_overwritten
 
@@ -41,10 +44,11 @@ pub State is saved_state.Stored {
     kept_still_live = tx.keeps_rule("every content keeps a live copy", still_live)
     proved require kept_still_live
 
-    recoverable = files.all_changes(before.files, (path, was, _) => {
+    recoverable = files.all_changes(before.files, (path, was, now) => {
       file = was else return true
-      retired.count_by(it => it.original, (path, file.sha256))
-        > before.archive.files.count_by(it => it.original, (path, file.sha256))
+      now is not none
+        or retired.count_by(it => it.original, (path, file.sha256))
+          > before.archive.files.count_by(it => it.original, (path, file.sha256))
     })
 
     // This is only guarded, since a proof can't tell that a count has room to grow. Retiring and

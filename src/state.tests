@@ -34,6 +34,10 @@ test "no file is overwritten" {
   })) == "no file is overwritten"
 }
 
+test "a clerk can mend a file, even a master's last copy" {
+  expect broken_rule(:clerk, state => state.files.put("office/members/a", fake_file("m"))) is none
+}
+
 test "every content keeps a live copy" {
   expect broken_rule(:manager, state => move_to_archive(edit state, "old/a")) is none
   paths = each("old/last", "old/a new/a")

@@ -125,9 +125,19 @@ def subfolders(paths):
 
 def check_large_file(server, mebibytes):
     chunk = os.urandom(MIB)
-    server.send("PUT", "/files/keep/scan.tif", (chunk for _ in range(mebibytes))).read()
-    reply = server.send("GET", "/files/keep/scan.tif")
-    assert all(reply.read(MIB) == chunk for _ in range(mebibytes)) and not reply.read()
+
+    def upload_and_download():
+        server.send("PUT", "/files/keep/scan.tif", (chunk for _ in range(mebibytes))).read()
+        reply = server.send("GET", "/files/keep/scan.tif")
+        assert all(reply.read(MIB) == chunk for _ in range(mebibytes)) and not reply.read()
+
+    upload_and_download()
+
+    # Only reading all of the file finds this damage.
+    with open(max(os.scandir("data/blobs"), key=os.path.getsize), "r+b") as stored:
+        stored.seek(mebibytes * MIB - 1)
+        stored.write(bytes([chunk[-1] ^ 1]))
+    upload_and_download()
 
 
 def check_upload_refused(server):
