@@ -32,6 +32,10 @@ fn store_options(max_files: Int) -> saved_state.Options {
 }
 
 fn add_routes(edit router: http.Router<Text>) {
+  // Freeing a request's data is one step that can't be paused, and for gigabytes it takes longer
+  // than the usual limit on CPU time. So a route that may use more memory needs more of that too.
+  claim before http.Router.with(_, options, _) { options.memory is none or options.cpu == 60s }
+
   accounts.add_routes(edit router)
   file_routes.add_routes(edit router)
   master_routes.add_routes(edit router)
