@@ -12,7 +12,7 @@ import ./survey { FolderId, Survey }
 import ./tree_path { TreePath }
 
 pub fn add_routes(edit router: http.Router<Text>) {
-  router.with(http.Options { time_limit: 2m, memory: 4 << 30 }, group => {
+  router.with(http.Options { time_limit: 2m, memory: 4 << 30, cpu: 60s }, group => {
     group.read("GET /matches", report)
   })
 }
