@@ -1,6 +1,6 @@
 #!/bin/sh
 # Runs test/real_server.py with a full store of each shape, and once with the largest file.
-# Then runs long_paths.py. Build the program first.
+# Then runs small_files.py and long_paths.py. Build the program first.
 set -e
 top=$(cd "$(dirname "$0")/.." && pwd)
 export PROGRAM="${PROGRAM:-$top/tmp/main}" PORT="${PORT:-8391}"
@@ -18,4 +18,5 @@ run forms 4096
 run letters 1
 run snapshots 1
 run deep 1
+"$top/slow/small_files.py"
 "$top/slow/long_paths.py"

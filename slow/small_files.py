@@ -1,0 +1,53 @@
+#!/usr/bin/env python3
+"""Times the default report on large stores, before and after each level gets a desktop.ini.
+
+Run it in an empty folder, with PROGRAM and PORT set.
+"""
+import random
+import shutil
+import sys
+from pathlib import Path
+
+sys.dont_write_bytecode = True
+sys.path.append(str(Path(__file__).resolve().parent.parent / "test"))
+from real_server import Server
+from scaling import best_time
+
+MAX_SLOWDOWN = 4
+DEPTH = 10
+
+
+def forms(folders, stock):
+    rng = random.Random(1)
+    return [{f: f"form {f}" for f in rng.sample(range(stock), 100)} for _ in range(folders)]
+
+
+def daily_copies(days):
+    return [{f: f"file {f} version {(day + 199 - f) // 200}" for f in range(200)} for day in range(days)]
+
+
+def check(folders, small_file, near_pairs):
+    server = Server()
+    server.start()
+    try:
+        server.log_in()
+        server.upload_in_parallel(
+            [(f"{i}/{'sub/' * DEPTH}{name}", text) for i, files in enumerate(folders) for name, text in files.items()]
+        )
+        before = best_time(server, "GET", "/matches")
+        paths = [f"{i}/{'sub/' * level}desktop.ini" for i in range(len(folders)) for level in range(DEPTH)]
+        server.upload_in_parallel([(path, small_file(path)) for path in paths])
+        after = best_time(server, "GET", "/matches")
+        print(f"{before:6.2f} s without the small files, and {after:.2f} s with them", flush=True)
+        assert after <= MAX_SLOWDOWN * before, "the report is too slow"
+
+        report = server.call("GET", "/matches")
+        assert [len(report[kind]) for kind in ("identical", "contained", "near")] == [0, 0, near_pairs]
+    finally:
+        server.kill()
+        shutil.rmtree("data")
+
+
+check(forms(500, stock=120), lambda path: path, near_pairs=50)
+check(daily_copies(500), lambda _: "ini", near_pairs=50)
+check(forms(1800, stock=200), lambda _: "ini", near_pairs=0)
