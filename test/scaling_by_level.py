@@ -1,0 +1,57 @@
+#!/usr/bin/env python3
+"""Checks that the built server's report isn't far slower when deep folders have a file at each level.
+
+Run it in an empty folder, with PROGRAM and PORT set.
+"""
+import random
+import sys
+from itertools import product
+
+sys.dont_write_bytecode = True
+from real_server import Server
+from scaling import best_time, check_slowdowns
+
+# The files at the bottom of a folder, by the folder's number.
+BOTTOMS = {
+    "unlike": lambda rng, i: rng.sample(range(200), 100),
+    "daily": lambda rng, i: range(i, i + 100),
+    "tied": lambda rng, i: [*range(99), 1000 + i],
+}
+
+# The name and the content of the small file at each level above those.
+SMALL_FILES = {
+    "same": lambda rng, i, level: ("ini", "ini"),
+    "by-level": lambda rng, i, level: ("ini", f"ini {level}"),
+    "drawn": lambda rng, i, level: ("ini", f"ini {rng.randrange(12)}"),
+    "unique-in-a-folder": lambda rng, i, level: (".svn/ini", f"ini {i} {level}"),
+}
+
+
+def check_small_files(server, bottom, small_file, folders=60, depth=10):
+    """Times deep folders that have a small file at each level, against the same ones without."""
+    case, rng = f"{bottom}-with-{small_file}", random.Random(1)
+    server.upload_in_parallel(
+        [(f"{case}/{i}/{'sub/' * depth}{f}", f"form {f}") for i in range(folders) for f in BOTTOMS[bottom](rng, i)]
+    )
+    easy_time = best_time(server, "GET", f"/matches?under={case}")
+
+    files = []
+    for i, level in product(range(folders), range(depth)):
+        name, content = SMALL_FILES[small_file](rng, i, level)
+        files.append((f"{case}/{i}/{'sub/' * level}{name}", content))
+    server.upload_in_parallel(files)
+    check_slowdowns(easy_time, {case: best_time(server, "GET", f"/matches?under={case}")})
+
+
+def main():
+    server = Server()
+    server.start()
+    try:
+        server.log_in()
+        for bottom, small_file in product(BOTTOMS, SMALL_FILES):
+            check_small_files(server, bottom, small_file)
+    finally:
+        server.kill()
+
+
+main()
