@@ -2,6 +2,7 @@
 part proofs/matches
 
 import ./masters { Masters, Standing }
+import ./nests { Nest, NestId, Nests }
 import ./survey { ContentId, Folder, FolderId, Survey, total_bytes }
 
 // What two folders have in common, counting each content once.
@@ -36,9 +37,17 @@ pub fn find(survey: Survey, masters: Masters, min_similarity: Percent, limit: Li
     identical_pairs_preferring_masters(survey, masters)
   }
 
+  nests = Nests(survey, counted)
   Matches {
     identical: pairs.first_items(limit),
-    contained: contained_pairs(survey, masters.standings(survey), largest_first, counted, limit),
+    contained: contained_pairs(
+      survey,
+      nests,
+      masters.standings(survey),
+      largest_first,
+      counted,
+      limit,
+    ),
     near: near_pairs(survey, largest_first, counted, min_similarity, limit),
   }
 }
@@ -121,6 +130,7 @@ fn identical_pairs(survey: Survey, largest_first: [FolderId]) -> Identical {
 // has the same files as its subfolder, so one search settles both.
 fn contained_pairs(
   survey: Survey,
+  nests: Nests,
   standings: [Standing],
   largest_first: [FolderId],
   counted: [Bool],
@@ -129,6 +139,7 @@ fn contained_pairs(
   claim every pair in result { pair.is_contained(survey) and pair.is_uncounted(counted) }
 
   var pairs = List<Pair>(), covered = List.filled(survey.folders.size, false)
+  var uncontained = Map<NestId, FolderId?>()
   for id in largest_first {
     if pairs.size == limit { break }
     if counted[id] { continue }
@@ -136,7 +147,18 @@ fn contained_pairs(
     if folder.parent is some(parent)
         and (covered[parent] or survey.folders[parent].is_wrapper(survey.folders)) {
       covered[id] = covered[parent]
-    } else if best_container(survey, standings, id, counted) is some(other) {
+      continue
+    }
+
+    // Nothing around a folder can have a container unless that folder has one.
+    nest = nests.by_folder[id]
+    known = uncontained.get_or_insert_by(
+      nest,
+      () => innermost_uncontained(survey, nests, nests.all[nest]),
+    )
+    if known is some(inner) and folder.encloses(survey.folders[inner]) { continue }
+
+    if best_container(survey, nests, standings, id, counted) is some(other) {
       pairs.push(Pair { folder: id, other, shared: all_of(folder) })
       covered[id] = true
     }
@@ -145,9 +167,19 @@ fn contained_pairs(
   pairs
 }
 
+fn innermost_uncontained(survey: Survey, nests: Nests, nest: Nest) -> FolderId? {
+  nest.levels.first_where(level => {
+    rarest = survey.folders[level.folder].contents[0]
+    not nests.holders[rarest].any(
+      holder => contains(survey, nests.all[holder.nest].outermost, level.folder)
+    )
+  })?.folder
+}
+
 // The smallest container that's in a master, or else the smallest of all.
 fn best_container(
   survey: Survey,
+  nests: Nests,
   standings: [Standing],
   folder: FolderId,
   counted: [Bool],
@@ -156,9 +188,9 @@ fn best_container(
     is_container(survey, other, folder) and counted.get(other) == false
   }
 
-  rarest = survey.contents[survey.folders[folder].contents[0]]
-  containers =
-    rarest.holders.map(holder => holder.folder).filter(id => contains(survey, id, folder)).sorted()
+  containers = nests.holders[survey.folders[folder].contents[0]]
+    .filter_map(holder => innermost_container(survey, nests.all[holder.nest], folder))
+    .sorted()
 
   // Whatever is around a container only repeats its match, even one that's already been counted.
   // A folder's descendants directly follow it, so it's around one only if it's around the next.
@@ -171,6 +203,13 @@ fn best_container(
   containers
     .filter(id => not around.has(id) and not counted[id])
     .min_by(id => (not standings[id].is_in_master, survey.folders[id].bytes, id))
+}
+
+fn innermost_container(survey: Survey, nest: Nest, folder: FolderId) -> FolderId? {
+  claim if result is some(other) { is_container(survey, other, folder) }
+
+  if not contains(survey, nest.outermost, folder) { return none }
+  nest.levels.first_where(level => contains(survey, level.folder, folder))?.folder
 }
 
 // Whether `other` has a copy of everything in `folder`, not counting the folder's own files.

@@ -1,6 +1,7 @@
 import ./live
 import ./sample {
-  DrawnFile, DrawnFolder, DrawnMasters, all_folders, are_unrelated, bytes_of, hashes, is_within,
+  DrawnDeepFile, DrawnFile, DrawnFolder, DrawnMasters, all_folders, are_unrelated, bytes_of, hashes,
+  is_within,
 }
 import ./tree_path
 
@@ -144,9 +145,14 @@ fn is_contained(files: live.Files, folder: Str, other: Str) -> Bool {
 
 test "contained pairs are true, outermost, all found and name the best container" (
   drawn: List<DrawnFile>,
+  deep: [DrawnDeepFile; 40],
   marked: DrawnMasters,
 ) {
-  files = sample.drawn_files(drawn)
+  check_contained_pairs(sample.drawn_files(drawn), marked)
+  check_contained_pairs(sample.drawn_deep_files(deep), marked)
+}
+
+fn check_contained_pairs(files: live.Files, marked: DrawnMasters) {
   (survey, masters) = (Survey(files, ""), sample.drawn_masters(files, marked))
   found = find(survey, masters, 80, 1000)
   left = uncounted_folders(files, survey, found)

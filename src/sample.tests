@@ -58,6 +58,20 @@ pub fn drawn_files(drawn: [DrawnFile]) -> live.Files {
   all
 }
 
+// A file in one of four chains of folders, which are five deep. Most files are at the bottom, and
+// a level above often adds little or nothing.
+pub data DrawnDeepFile { top: u8, depth: u8, content: u8 }
+
+pub fn drawn_deep_files(drawn: [DrawnDeepFile]) -> live.Files {
+  var all: live.Files = store.Table()
+  for at, file in drawn {
+    folder = "{file.top % 4}{"/sub".repeat(min(Int(file.depth) % 10, 4))}"
+    all.put("{folder}/{at}", fake_file("{file.content % 12}"))
+  }
+
+  all
+}
+
 // Brings a path close to the limit on its bytes or its names.
 pub type Stretch = longer(u8) | deeper(u8)
 
