@@ -3,7 +3,7 @@ part proofs/matches
 
 import ./masters { Masters, Standing }
 import ./nests { Nest, NestId, Nests }
-import ./survey { ContentId, Folder, FolderId, Survey, total_bytes }
+import ./survey { ContentId, Folder, FolderId, Rank, Survey, total_bytes }
 
 // What two folders have in common, counting each content once.
 pub data Shared { contents: Int, bytes: Int }
@@ -48,7 +48,7 @@ pub fn find(survey: Survey, masters: Masters, min_similarity: Percent, limit: Li
       counted,
       limit,
     ),
-    near: near_pairs(survey, largest_first, counted, min_similarity, limit),
+    near: near_pairs(survey, nests, largest_first, counted, min_similarity, limit),
   }
 }
 
@@ -227,10 +227,11 @@ fn contains(survey: Survey, other_id: FolderId, folder_id: FolderId) -> Bool {
   })
 }
 
-// Comparing every two folders would take too long, so each folder is only compared with the smaller
-// ones that hold one of its rarer contents.
+// Comparing every two folders would take too long, so each nest is only compared with those that
+// hold one of its rarer contents.
 fn near_pairs(
   survey: Survey,
+  nests: Nests,
   largest_first: [FolderId],
   counted: [Bool],
   min_similarity: Percent,
@@ -240,65 +241,164 @@ fn near_pairs(
     pair.is_near(survey, min_similarity) and pair.is_uncounted(counted)
   }
 
-  var best = List<Pair>(), is_done = copy counted
+  var best = List<Pair>()
+  var added_at: List<Int?> = List.filled(survey.contents.size, none)
   for id in largest_first {
     invariant every each in best {
       each.is_near(survey, min_similarity) and each.is_uncounted(counted)
     }
 
-    invariant is_done.size == counted.size
-      and every at, is_counted in counted { is_done[at] or not is_counted }
+    nest = nests.all[nests.by_folder[id]]
+    if counted[id] or id != nest.outermost { continue }
+    for at, level in nest.levels {
+      for content in level.added { added_at[content] = at }
+    }
 
-    if is_done[id] or survey.folders[id].is_wrapper(survey.folders) { continue }
-    is_done[id] = true
-    bytes_to_beat = best.get(limit - 1)?.shared.bytes
-    for smaller in candidates(survey, survey.folders[id], min_similarity, bytes_to_beat) {
-      if is_done[smaller] { continue }
-      shared = near_match(survey, smaller, id, min_similarity) else continue
-      pair = Pair { folder: smaller, other: id, shared }
-      place = best.partition_point(earlier => earlier.shared.bytes >= shared.bytes)
-      if place < limit and not is_a_subfolders_match(survey, pair, min_similarity) {
+    for candidate in candidates(survey, nests, nest, min_similarity, best.get(limit - 1)) {
+      smaller = nests.all[candidate]
+      if counted[smaller.innermost] or survey.rank(smaller.innermost) <= survey.rank(id) {
+        continue
+      }
+
+      for likely in likely_pairs(survey, smaller, nest, added_at, min_similarity) {
+        place = best.partition_point(earlier => earlier.comes_before(likely, survey))
+        if place == limit or counted[likely.folder] or counted[likely.other] { continue }
+        shared = near_match(survey, likely.folder, likely.other, min_similarity) else continue
+        pair = Pair { ..likely, shared }
+        if is_a_subfolders_match(survey, pair, min_similarity) { continue }
         best.insert(place, pair)
         best.truncate(limit)
       }
     }
+
+    for content in survey.folders[id].contents { added_at[content] = none }
   }
 
   best
 }
 
-// Goes through the folder's contents from the rarest, and collects their holders. A holder that's
-// met for the first time shares at most the `rest` of those, and none of its own rarer ones. It's
-// left out if that makes it too unlike the folder, or is too little to be listed.
+// The nests that may have a smaller folder that's near one of this nest's.
 fn candidates(
   survey: Survey,
-  folder: Folder,
+  nests: Nests,
+  nest: Nest,
   min_similarity: Percent,
-  bytes_to_beat: Int?,
-) -> Set<FolderId> {
-  var holders = Set<FolderId>(), rest = all_of(folder)
-  for id in folder.contents {
-    if bytes_to_beat is some(bytes) and rest.bytes <= bytes { break }
-    content = survey.contents[id]
-    for holder in content.holders {
-      fewest_between_them = folder.contents.size + holder.rarer_contents
-      if rest.contents * 100 < fewest_between_them * min_similarity { break }
-      if may_be_similar(folder, survey.folders[holder.folder], min_similarity) {
-        holders.add(holder.folder)
+  to_beat: Pair?,
+) -> Set<NestId> {
+  var found = Set<NestId>()
+  for id, most_rarer in leads(survey, nest, min_similarity, to_beat) {
+    for holder in nests.holders[id] {
+      if holder.rarer_contents > most_rarer { break }
+      if may_be_similar(survey, nest, nests.all[holder.nest], min_similarity) {
+        found.add(holder.nest)
       }
     }
-
-    rest.contents -= 1
-    rest.bytes -= content.bytes
   }
 
-  holders
+  found
 }
 
-fn may_be_similar(a: Folder, b: Folder, min_similarity: Percent) -> Bool {
-  most_shared = a.contents.size - a.fewest_missing_from(b)
-  fewest_between_them = a.contents.size + b.fewest_missing_from(a)
+// Each content that could be the rarest that a folder shares with one of this nest's, and how many
+// rarer ones that folder could have. The two then share at most the `rest` of the level's contents,
+// and that has to make them alike enough, and be enough to be listed.
+fn leads(
+  survey: Survey,
+  nest: Nest,
+  min_similarity: Percent,
+  to_beat: Pair?,
+) -> Map<ContentId, Int> {
+  var found = Map<ContentId, Int>()
+  for at, level in nest.levels {
+    folder = survey.folders[level.folder]
+
+    // After this content, the level inside has the very same match.
+    var last = level.added.last() else continue
+    if at > 0 {
+      last = max(last, survey.folders[nest.levels[at - 1].folder].contents[0])
+    }
+
+    var rest = all_of(folder)
+    for id in folder.contents {
+      most_rarer = rest.contents * 100 / min_similarity - folder.contents.size
+      if id > last or most_rarer < 0 { break }
+      if to_beat is some(pair) and pair.rank(survey) < (-rest.bytes, survey.rank(level.folder)) {
+        break
+      }
+
+      edit known = found.get_or_insert(id, 0)
+      known = max(known, most_rarer)
+      rest.contents -= 1
+      rest.bytes -= survey.contents[id].bytes
+    }
+  }
+
+  found
+}
+
+fn may_be_similar(survey: Survey, a: Nest, b: Nest, min_similarity: Percent) -> Bool {
+  (inner_a, outer_a) = (a.innermost, a.outermost)
+  (inner_b, outer_b) = (b.innermost, b.outermost)
+  folders = survey.folders
+  most_shared =
+    folders[outer_a].contents.size - folders[outer_a].fewest_missing_from(folders[outer_b])
+  only_in_a = folders[inner_a].fewest_missing_from(folders[outer_b])
+  only_in_b = folders[inner_b].fewest_missing_from(folders[outer_a])
+  fewest_between_them = only_in_a + max(most_shared + only_in_b, folders[inner_b].contents.size)
   most_shared * 100 >= fewest_between_them * min_similarity
+}
+
+// The near pairs that have their `folder` in one nest and their `other` in another, apart from
+// those that a level inside has too. `added_at` gives the level of `larger` that adds each content,
+// so one pass over `smaller` compares every level with every level.
+fn likely_pairs(
+  survey: Survey,
+  smaller: Nest,
+  larger: Nest,
+  added_at: [Int?],
+  min_similarity: Percent,
+) -> List<Pair> {
+  var pairs = List<Pair>()
+  var by_level = List.filled(larger.levels.size, Shared { contents: 0, bytes: 0 })
+  for level in smaller.levels {
+    var first_to_gain = larger.levels.size
+    for id in level.added {
+      at = added_at[id] else continue
+      by_level[at].contents += 1
+      by_level[at].bytes += survey.contents[id].bytes
+      first_to_gain = min(first_to_gain, at)
+    }
+
+    var shared = Shared { contents: 0, bytes: 0 }
+    for at, other in larger.levels {
+      shared.contents += by_level[at].contents
+      shared.bytes += by_level[at].bytes
+      is_repeat = (at < first_to_gain and shared.contents < level.inner_contents())
+        or (by_level[at].contents == 0 and shared.contents < other.inner_contents())
+      if not is_repeat
+          and are_near(level.contents, other.contents, shared.contents, min_similarity)
+          and survey.rank(other.folder) < survey.rank(level.folder) {
+        pairs.push(Pair { folder: level.folder, other: other.folder, shared })
+      }
+    }
+  }
+
+  pairs
+}
+
+fn Pair.comes_before(self, later: Pair, survey: Survey) -> Bool {
+  (own, its) = (@rank(survey), later.rank(survey))
+  if own != its { own < its } else { @tie_break(survey) < later.tie_break(survey) }
+}
+
+fn Pair.rank(self, survey: Survey) -> (Int, Rank) { (-@shared.bytes, survey.rank(@other)) }
+
+// Goes by the rarest content that they share, and then by where `folder` has it.
+fn Pair.tie_break(self, survey: Survey) -> (ContentId, Int, Int, Int) {
+  (folder, other) = (survey.folders[@folder], survey.folders[@other])
+  at = folder.contents.find_where(id => survey.contents[id].copies_in(other) > 0)
+    else panic("a pair shares something")
+  rarest = folder.contents[at]
+  (rarest, at, survey.contents[rarest].copies_below(folder)[0], -folder.depth)
 }
 
 // Two folders nearly match if neither is inside the other, each has something that the other
@@ -314,12 +414,12 @@ fn near_match(survey: Survey, a: FolderId, b: FolderId, min_similarity: Percent)
   if fewer * 100 < more * min_similarity { return none }  // This only saves time.
 
   shared = shared_by(survey, survey.folders[a], survey.folders[b])
-  between_them = fewer + more - shared.contents
-  if shared.contents < fewer and shared.contents * 100 >= between_them * min_similarity {
-    shared
-  } else {
-    none
-  }
+  if are_near(first, second, shared.contents, min_similarity) { shared } else { none }
+}
+
+// Takes the numbers of contents in two folders, and in both.
+fn are_near(first: Int, second: Int, shared: Int, min_similarity: Percent) -> Bool {
+  shared < min(first, second) and shared * 100 >= (first + second - shared) * min_similarity
 }
 
 fn shared_by(survey: Survey, a: Folder, b: Folder) -> Shared {

@@ -191,10 +191,15 @@ fn nearly_shared(files: live.Files, a: Str, b: Str, percent: Int) -> Set<Text>? 
 
 test "near pairs are those that comparing every two folders finds" (
   drawn: List<DrawnFile>,
+  deep: [DrawnDeepFile; 40],
   marked: DrawnMasters,
   percent: Percent,
 ) {
-  files = sample.drawn_files(drawn)
+  check_near_pairs(sample.drawn_files(drawn), marked, percent)
+  check_near_pairs(sample.drawn_deep_files(deep), marked, percent)
+}
+
+fn check_near_pairs(files: live.Files, marked: DrawnMasters, percent: Percent) {
   (survey, masters) = (Survey(files, ""), sample.drawn_masters(files, marked))
   found = find(survey, masters, percent, 1000)
   (folders, left) = (all_folders(files), uncounted_folders(files, survey, found))
@@ -226,8 +231,16 @@ test "near pairs are those that comparing every two folders finds" (
   expect found.near.map(pair => -pair.shared.bytes).is_sorted()
 }
 
-test "a limit keeps the largest pairs" (drawn: List<DrawnFile>, marked: DrawnMasters) {
-  files = sample.drawn_files(drawn)
+test "a limit keeps the largest pairs" (
+  drawn: List<DrawnFile>,
+  deep: [DrawnDeepFile; 40],
+  marked: DrawnMasters,
+) {
+  check_limits(sample.drawn_files(drawn), marked)
+  check_limits(sample.drawn_deep_files(deep), marked)
+}
+
+fn check_limits(files: live.Files, marked: DrawnMasters) {
   (survey, masters) = (Survey(files, ""), sample.drawn_masters(files, marked))
   whole = find(survey, masters, 20, 1000)
   for limit in 1..4 {

@@ -12,6 +12,8 @@ pub type NestId = Int
 // A folder of a nest, how many contents it has, and those that the level inside it lacks.
 pub data Level { folder: FolderId, contents: Int, added: List<ContentId> }
 
+pub fn Level.inner_contents(self) -> Int { @contents - @added.size }
+
 // The levels go outward. A wrapper isn't one, since it could only repeat its subfolder's matches.
 pub data Nest { innermost: FolderId, outermost: FolderId, levels: List<Level> }
 

@@ -24,14 +24,10 @@ pub data Folder {
   sketch: u64 = 0,                 // Each of those contents sets a bit, which others may share.
 }
 
-// A folder that has some content, and how many of its contents come before that one.
-pub data Holder { folder: FolderId, rarer_contents: Int }
-
 pub data Content {
   sha256: ProofOnly<Text>,
   bytes: Size,
-  copies: List<Int> = [],      // The numbers of the files that have it, in order.
-  holders: List<Holder> = [],  // The folders above those, but no wrapper, by `rarer_contents`.
+  copies: List<Int> = [],  // The numbers of the files that have it, in order.
 }
 
 pub type Survey {
@@ -103,7 +99,7 @@ pub fn Survey.new(files: live.Files, prefix: Str) -> Survey {
   contents.sort_by_int(content => content.copies.size)
   prove are_contents_of(contents, hashes)
   prove every content in contents { content.has_size_in(files, tree.file_paths) }
-  add_contents(edit tree.folders, edit contents, tree.file_folders)
+  add_contents(edit tree.folders, contents, tree.file_folders)
 
   proof encloses_follows_paths(tree.folders, tree.file_paths)
   Survey {
@@ -210,30 +206,26 @@ fn Tree.open_folder(edit self, path_size: Int) {
   @file_folders[file] = id
 }
 
-fn add_contents(
-  edit folders: List<Folder>,
-  edit contents: List<Content>,
-  file_folders: [FolderId?],
-) {
+fn add_contents(edit folders: List<Folder>, contents: [Content], file_folders: [FolderId?]) {
   proved require are_nested(folders) and are_empty(folders) and are_innermost(file_folders, folders)
-  claim have_same_files(folders, old folders) and have_same_copies(contents, old contents)
+  claim have_same_files(folders, old folders)
   claim every folder in folders { folder.has_just_its_contents(contents, contents.size) }
   claim are_no_larger_inside(folders)
 
   for id in 0..contents.size {
-    invariant every folder in folders { folder.has_just_its_contents(old contents, id) }
+    invariant every folder in folders { folder.has_just_its_contents(contents, id) }
 
-    contents[id].holders = add_content(edit folders, file_folders, id, contents[id])
+    add_content(edit folders, file_folders, id, contents[id])
   }
 }
 
-// Adds a content to each folder above its copies, and returns those.
+// Adds a content to each folder above its copies.
 fn add_content(
   edit folders: List<Folder>,
   file_folders: [FolderId?],
   content_id: ContentId,
   content: Content,
-) -> List<Holder> {
+) {
   proved require are_nested(folders) and are_innermost(file_folders, folders)
   proved require every folder in folders { not folder.contents.has(content_id) }
   claim have_same_files(folders, old folders)
@@ -241,7 +233,6 @@ fn add_content(
     folder.has_gained((old folders)[id], content_id, content.bytes, folder.has_any(content.copies))
   }
 
-  var holders = List<Holder>()
   for at, file in content.copies {
     invariant every id, folder in folders {
       folder.has_gained(
@@ -267,10 +258,6 @@ fn add_content(
         )
       }
 
-      if not folders[id].is_wrapper(folders) {
-        holders.push(Holder { folder: id, rarer_contents: folders[id].contents.size })
-      }
-
       edit folder = folders[id]
       folder.contents.push(content_id)
       folder.bytes += content.bytes
@@ -278,9 +265,6 @@ fn add_content(
       next = folder.parent
     }
   }
-
-  holders.sort_by_int(holder => holder.rarer_contents)
-  holders
 }
 
 fn Folder.path_in(self, file_paths: [Text]) -> Str {
@@ -297,11 +281,9 @@ pub fn Survey.path(self, id: FolderId) -> Str {
 }
 
 // Sorts the largest folder first, and a folder before all that are inside it.
-pub fn Survey.rank(
-  self,
-  id: FolderId,
-  is_preferred: Bool = false,
-) -> (Int, Int, Bool, Int, FolderId) {
+pub type Rank = (Int, Int, Bool, Int, FolderId)
+
+pub fn Survey.rank(self, id: FolderId, is_preferred: Bool = false) -> Rank {
   folder = @folders[id]
   (-folder.bytes, -folder.contents.size, not is_preferred, folder.depth, id)
 }

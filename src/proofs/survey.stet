@@ -116,12 +116,6 @@ spec fn have_same_files(folders: [Folder], before: [Folder]) -> Bool {
   }
 }
 
-spec fn have_same_copies(contents: [Content], before: [Content]) -> Bool {
-  contents.size == before.size and every id, content in contents {
-    identical(content, Content { ..before[id], holders: content.holders })
-  }
-}
-
 spec fn Folder.has_gained(self, before: Folder, id: ContentId, bytes: Int, has_copy: Bool) -> Bool {
   if has_copy {
     @contents == before.contents + [id] and @bytes == before.bytes + bytes
