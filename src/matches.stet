@@ -2,7 +2,7 @@
 part proofs/matches
 
 import ./masters { Masters, Standing }
-import ./nests { Nest, NestId, Nests }
+import ./nests { Nest, NestId, Nests, Sketch }
 import ./survey { ContentId, Folder, FolderId, Rank, Survey, total_bytes }
 
 // What two folders have in common, counting each content once.
@@ -169,9 +169,10 @@ fn contained_pairs(
 
 fn innermost_uncontained(survey: Survey, nests: Nests, nest: Nest) -> FolderId? {
   nest.levels.first_where(level => {
-    rarest = survey.folders[level.folder].contents[0]
-    not nests.holders[rarest].any(
-      holder => contains(survey, nests.all[holder.nest].outermost, level.folder)
+    folder = survey.folders[level.folder]
+    sketch = Sketch(folder)
+    nests.holders[folder.contents[0]].all(
+      holder => innermost_container(survey, nests.all[holder.nest], level.folder, sketch) is none
     )
   })?.folder
 }
@@ -188,8 +189,9 @@ fn best_container(
     is_container(survey, other, folder) and counted.get(other) == false
   }
 
+  sketch = Sketch(survey.folders[folder])
   containers = nests.holders[survey.folders[folder].contents[0]]
-    .filter_map(holder => innermost_container(survey, nests.all[holder.nest], folder))
+    .filter_map(holder => innermost_container(survey, nests.all[holder.nest], folder, sketch))
     .sorted()
 
   // Whatever is around a container only repeats its match, even one that's already been counted.
@@ -205,9 +207,10 @@ fn best_container(
     .min_by(id => (not standings[id].is_in_master, survey.folders[id].bytes, id))
 }
 
-fn innermost_container(survey: Survey, nest: Nest, folder: FolderId) -> FolderId? {
+fn innermost_container(survey: Survey, nest: Nest, folder: FolderId, sketch: Sketch) -> FolderId? {
   claim if result is some(other) { is_container(survey, other, folder) }
 
+  if sketch.fewest_missing_from(nest.outer_sketch) > 0 { return none }
   if not contains(survey, nest.outermost, folder) { return none }
   nest.levels.first_where(level => contains(survey, level.folder, folder))?.folder
 }
@@ -217,7 +220,6 @@ fn contains(survey: Survey, other_id: FolderId, folder_id: FolderId) -> Bool {
   claim if result { is_container(survey, other_id, folder_id) }
 
   (other, folder) = (survey.folders[other_id], survey.folders[folder_id])
-  if folder.fewest_missing_from(other) > 0 { return false }
   if folder.encloses(other) or other.contents.size < folder.contents.size { return false }
   is_ancestor = other.encloses(folder)
   folder.contents.all(id => {
@@ -260,7 +262,8 @@ fn near_pairs(
         continue
       }
 
-      for likely in likely_pairs(survey, smaller, nest, added_at, min_similarity) {
+      min_bytes = best.get(limit - 1)?.shared.bytes else 0
+      for likely in likely_pairs(survey, smaller, nest, added_at, min_similarity, min_bytes) {
         place = best.partition_point(earlier => earlier.comes_before(likely, survey))
         if place == limit or counted[likely.folder] or counted[likely.other] { continue }
         shared = near_match(survey, likely.folder, likely.other, min_similarity) else continue
@@ -289,9 +292,7 @@ fn candidates(
   for id, most_rarer in leads(survey, nest, min_similarity, to_beat) {
     for holder in nests.holders[id] {
       if holder.rarer_contents > most_rarer { break }
-      if may_be_similar(survey, nest, nests.all[holder.nest], min_similarity) {
-        found.add(holder.nest)
-      }
+      if may_be_similar(nest, nests.all[holder.nest], min_similarity) { found.add(holder.nest) }
     }
   }
 
@@ -335,15 +336,11 @@ fn leads(
   found
 }
 
-fn may_be_similar(survey: Survey, a: Nest, b: Nest, min_similarity: Percent) -> Bool {
-  (inner_a, outer_a) = (a.innermost, a.outermost)
-  (inner_b, outer_b) = (b.innermost, b.outermost)
-  folders = survey.folders
-  most_shared =
-    folders[outer_a].contents.size - folders[outer_a].fewest_missing_from(folders[outer_b])
-  only_in_a = folders[inner_a].fewest_missing_from(folders[outer_b])
-  only_in_b = folders[inner_b].fewest_missing_from(folders[outer_a])
-  fewest_between_them = only_in_a + max(most_shared + only_in_b, folders[inner_b].contents.size)
+fn may_be_similar(a: Nest, b: Nest, min_similarity: Percent) -> Bool {
+  most_shared = a.outer_sketch.contents - a.outer_sketch.fewest_missing_from(b.outer_sketch)
+  only_in_a = a.inner_sketch.fewest_missing_from(b.outer_sketch)
+  only_in_b = b.inner_sketch.fewest_missing_from(a.outer_sketch)
+  fewest_between_them = only_in_a + max(most_shared + only_in_b, b.inner_sketch.contents)
   most_shared * 100 >= fewest_between_them * min_similarity
 }
 
@@ -356,6 +353,7 @@ fn likely_pairs(
   larger: Nest,
   added_at: [Int?],
   min_similarity: Percent,
+  min_bytes: Int,
 ) -> List<Pair> {
   var pairs = List<Pair>()
   var by_level = List.filled(larger.levels.size, Shared { contents: 0, bytes: 0 })
@@ -372,6 +370,8 @@ fn likely_pairs(
     for at, other in larger.levels {
       shared.contents += by_level[at].contents
       shared.bytes += by_level[at].bytes
+      if shared.bytes < min_bytes { continue }
+
       is_repeat = (at < first_to_gain and shared.contents < level.inner_contents())
         or (by_level[at].contents == 0 and shared.contents < other.inner_contents())
       if not is_repeat

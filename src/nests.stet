@@ -1,6 +1,6 @@
 // Groups a survey's folders into nests, so that a search can rule out many levels at once. A nest
 // is a run of folders, each directly around the last, whose contents are much the same.
-import ./survey { ContentId, FolderId, Survey }
+import ./survey { ContentId, Folder, FolderId, Survey }
 
 // A nest's outermost folder has at most this many times the contents of its innermost. Any number
 // gives the same report, but a looser nest is harder to rule out.
@@ -9,13 +9,31 @@ const max_growth = 2
 // A position in `Nests.all`.
 pub type NestId = Int
 
+// How many contents a folder has. Each of them sets a bit, which others may share.
+pub data Sketch { contents: Int, bits: u64 }
+
+pub fn Sketch.new(folder: Folder) -> Sketch {
+  var bits: u64 = 0
+  for id in folder.contents { bits |= u64(1) << id.floor_mod(64) }
+  Sketch { contents: folder.contents.size, bits }
+}
+
+// At least this many of its contents aren't in `other`. That's much quicker than counting them.
+pub fn Sketch.fewest_missing_from(self, other: Sketch) -> Int { (@bits & ~other.bits).count_ones() }
+
 // A folder of a nest, how many contents it has, and those that the level inside it lacks.
 pub data Level { folder: FolderId, contents: Int, added: List<ContentId> }
 
 pub fn Level.inner_contents(self) -> Int { @contents - @added.size }
 
 // The levels go outward. A wrapper isn't one, since it could only repeat its subfolder's matches.
-pub data Nest { innermost: FolderId, outermost: FolderId, levels: List<Level> }
+pub data Nest {
+  innermost: FolderId,
+  outermost: FolderId,
+  inner_sketch: Sketch,
+  outer_sketch: Sketch,
+  levels: List<Level>,
+}
 
 // A nest that has some content, and how many come before that one in the level that adds it.
 pub data Holder { nest: NestId, rarer_contents: Int }
@@ -38,7 +56,8 @@ pub fn Nests.new(survey: Survey, counted: [Bool]) -> Nests {
     if folder.is_wrapper(survey.folders) {
       nests.by_folder[id] = nests.by_folder[folder.children[0]]
     } else {
-      nests.by_folder[id] = nests.nest_to_join(survey, counted, id) else nests.start_nest(id)
+      nests.by_folder[id] =
+        nests.nest_to_join(survey, counted, id) else nests.start_nest(survey, id)
       nests.add_level(survey, id)
     }
   }
@@ -59,8 +78,16 @@ fn Nests.nest_to_join(self, survey: Survey, counted: [Bool], id: FolderId) -> Ne
   @by_folder[largest]
 }
 
-fn Nests.start_nest(edit self, id: FolderId) -> NestId {
-  @all.push(Nest { innermost: id, outermost: id, levels: [] })
+fn Nests.start_nest(edit self, survey: Survey, id: FolderId) -> NestId {
+  sketch = Sketch(survey.folders[id])
+  @all.push(Nest {
+    innermost: id,
+    outermost: id,
+    inner_sketch: sketch,
+    outer_sketch: sketch,
+    levels: [],
+  })
+
   @all.size - 1
 }
 
@@ -77,4 +104,5 @@ fn Nests.add_level(edit self, survey: Survey, id: FolderId) {
 
   nest.levels.push(Level { folder: id, contents: folder.contents.size, added })
   nest.outermost = id
+  nest.outer_sketch = Sketch(folder)
 }

@@ -21,7 +21,6 @@ pub data Folder {
   end_file: Int,
   contents: List<ContentId> = [],  // The different contents anywhere below it, rarest first.
   bytes: Int = 0,                  // The size of those contents, counting each once.
-  sketch: u64 = 0,                 // Each of those contents sets a bit, which others may share.
 }
 
 pub data Content {
@@ -261,7 +260,6 @@ fn add_content(
       edit folder = folders[id]
       folder.contents.push(content_id)
       folder.bytes += content.bytes
-      folder.sketch |= u64(1) << content_id.floor_mod(64)
       next = folder.parent
     }
   }
@@ -324,11 +322,6 @@ pub fn Folder.encloses(self, inner: Folder) -> Bool {
 pub fn Folder.is_wrapper(self, folders: [Folder]) -> Bool {
   [only] = @children else return false
   folders[only].first_file == @first_file and folders[only].end_file == @end_file
-}
-
-// At least this many of its contents aren't in `other`. That's much quicker than counting them.
-pub fn Folder.fewest_missing_from(self, other: Folder) -> Int {
-  (@sketch & ~other.sketch).count_ones()
 }
 
 pub fn Survey.are_apart(self, a: FolderId, b: FolderId) -> Bool {

@@ -107,12 +107,7 @@ spec fn are_empty(folders: [Folder]) -> Bool {
 
 spec fn have_same_files(folders: [Folder], before: [Folder]) -> Bool {
   folders.size == before.size and every id, folder in folders {
-    identical(folder, Folder {
-      ..before[id],
-      contents: folder.contents,
-      bytes: folder.bytes,
-      sketch: folder.sketch,
-    })
+    identical(folder, Folder { ..before[id], contents: folder.contents, bytes: folder.bytes })
   }
 }
 
