@@ -1,7 +1,8 @@
 # Notes
 
 ## Open questions
-- Should an undo (a restore with `rescued=remove`) take a master's last copy of a content? The ticket removes every rescued copy and doesn't mention masters, but rule 10 forbids that one. For now the rule wins: the restore succeeds, and that copy stays and isn't counted in `removed`. So undoing a planned retirement usually removes nothing, unless the master is unmarked first.
+- Should an upload that repeats an `idempotency-key` run again if its file has since been retired or removed? Rule 16 suggests so, but a late retry would then bring back part of a retired folder. For now it counts as the same upload, and gets the first reply.
+- Should an undo keep the bytes of a rescued copy that was mended? For now it removes that copy, as it may any later upload, and restores the damaged original. README.md warns of that.
 
 ### Decided by the owner
 - Nothing is deleted for good. A file that was uploaded by mistake stays, and retiring a folder frees no disk space.
@@ -12,6 +13,10 @@
 - Unusable names are refused, and no upload or rescued file is renamed to make it fit.
 - A slow report at very low similarity is acceptable, as README.md describes it.
 - A batch is refused if its first path for a content won't fit, even if a later one would.
+- An undo never takes a master's last copy of a content.
+- An undo may remove a later upload with a rescued copy's path and content, or a copy that spared another retirement a rescue.
+- The same files may be in both a contained and a near pair. Folders around a near pair are listed too, if they're near and share more.
+- A `from` that isn't a `next` of that list gives the first page.
 
 ## Rules that must always hold
 1. Retiring never removes the last live copy of any content, even when several retirements are applied together or at the same moment.
@@ -41,7 +46,7 @@
 - Of identical folders, the `other` is one in or around a master if there is one, then the shallowest, and then the first in order. If both are in or around masters, one is still called a copy.
 - The container that's named is one in a master if there is one, then the one with the fewest bytes, and then the first in order.
 - Masters don't change how the report's lists are sorted, or which folder of a near pair is the `other`.
-- A match isn't repeated for the folders around it. So if `old` is identical to `loans/2019`, it isn't also listed as contained in `loans`.
+- A match isn't repeated for the folders around it, apart from the near pairs that the owner allows above. So if `old` is identical to `loans/2019`, it isn't also listed as contained in `loans`.
 - A contained or near pair may have an identical pair inside it. Both are listed, and the outer one's `shared` includes the inner one's.
 - A manager may retire any folder in favor of any other, whether or not the report pairs them. But she can't retire a master or a folder around one, and a folder inside a master can only go for a `keep` in that same master.
 - A request is refused if nothing would be left of a folder that it keeps. That covers a circle, and a chain such as a for b and b for c, where the manager should keep c for both. It's also refused if two folders to retire overlap.

@@ -92,6 +92,7 @@ test "files are listed in pages, and come back as they were sent" {
     expect first.text_at("files.0.path") == "old/a"
     rest = amina.get("/files?under=old&from={first.text_at("next")}")
     expect rest.int_at("files.size") == 1 and rest.text_at("files.0.path") == "old/b/c"
+    expect amina.get("/files?under=old&limit=1&from=old/b/c").text_at("files.0.path") == "old/a"
 
     expect amina.get("/files/old/b/c").body == "text of old/b/c"
     expect amina.get("/files/empty").status() == 200 and amina.get("/files/empty").body == ""
