@@ -1,8 +1,7 @@
 # Notes
 
 ## Open questions
-- Should an upload that repeats an `idempotency-key` run again if its file has since been retired or removed? Rule 16 suggests so, but a late retry would then bring back part of a retired folder. For now it counts as the same upload, and gets the first reply.
-- Should an undo keep the bytes of a rescued copy that was mended? For now it removes that copy, as it may any later upload, and restores the damaged original. README.md warns of that.
+- Is it acceptable that an upload now ignores its `idempotency-key`? A repeat used to get the first reply, such as 201, even if the file had since been damaged or retired, which rule 16 forbids. For now it runs like any other upload, so it usually gets 200.
 
 ### Decided by the owner
 - Nothing is deleted for good. A file that was uploaded by mistake stays, and retiring a folder frees no disk space.
@@ -67,9 +66,8 @@
 - A rescued copy is known by its path and content alone. So if it left, and the same content was later uploaded, restored or rescued to that path, an undo removes that file.
 - An undo goes by the masters that are marked when it's made. An original that it restores into a master counts as that master's copy.
 - An empty `rescued=` gets 400.
-- Once the store has 200,000 uploaded files, live or retired, a new one gets 507. Rescued copies don't count, so retiring and restoring still work, and so does sending an undamaged file again.
-- A rescued copy shares its original's stored file. Mending one of the two while the other exists counts as a new file, so it gets 507 in a full store. Mending any other file takes no new place.
-- An upload to a damaged file's path ignores its `idempotency-key`, so that a repeat mends it too.
+- Once the store has 200,000 uploaded files, live or retired, a new one gets 507. Rescued copies don't count, so retiring and restoring still work, and so does sending a file again, damaged or not.
+- A file that's sent again always replaces the stored one, since only a download can tell that it's damaged. So its `ETag` changes, and a download that's then resumed starts from the beginning.
 - Nobody signs up by themselves. Managers and admins add accounts up to their own role, and shut out those below it. Whoever adds an account knows its first password.
 - A start with `SHUT_OUT=name` shuts out that account, of any role, for good and before any request is served. The name is matched as at login, so its case and any spaces around it don't matter. An empty setting, or an account that's already shut out, changes nothing.
 - If `SHUT_OUT` names no account, or the last admin who isn't shut out, nobody is shut out and the server doesn't start. A new admin from `ADMIN_NAME` is added before that's judged, and stays even if the start then fails.

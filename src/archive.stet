@@ -25,17 +25,32 @@ pub data Retirement {
 
 pub data RetiredFile { file: File, rescued_to: Text? }
 
-// Finds a retired file by the path and the SHA-256 that it had while it was live.
-pub data Indexes { original: store.Index<(Text, Text)> }
+// Finds a retired file by its SHA-256, and the path that it had while it was live.
+// `sheltered` is as in `live.Indexes`.
+pub data Indexes { original: store.Index<(Text, Text)>, sheltered: store.Index<Text> }
 
 pub Indexes is store.Indexes<(Text, Text), RetiredFile> {
   fn add_keys(edit self, key: (Text, Text), row: RetiredFile) {
-    @original.add((key.1, row.file.sha256))
+    @original.add((row.file.sha256, key.1))
+    if tree_path.is_in_shelter(key.1) { @sheltered.add(row.file.sha256) }
+  }
+}
+
+// Finds retirements by whether their restore may have moved rescued copies out of their shelter.
+pub data RetirementIndexes { left_shelter: store.Index<Bool> }
+
+pub RetirementIndexes is store.Indexes<Text, Retirement> {
+  fn add_keys(edit self, _id: Text, retirement: Retirement) {
+    @left_shelter.add(
+      tree_path.is_in_shelter(retirement.folder)
+        and retirement.restored is some(restored)
+        and not tree_path.is_in_shelter(restored.to)
+    )
   }
 }
 
 pub data Archive {
-  retirements: store.Table<Text, Retirement> = store.Table(),
+  retirements: store.Table<Text, Retirement, store.InMemory, RetirementIndexes> = store.Table(),
   // A file's key is its retirement's id, and the path that it had while it was live.
   files: store.Table<(Text, Text), RetiredFile, store.InMemory, Indexes> = store.Table(),
 }

@@ -73,8 +73,12 @@ fn list_files(_: SignedIn<Text>, request: Request, id: Str, wanted: paging.Wante
 }
 
 fn download(_: SignedIn<Text>, edit out: http.Stream, id: Str, rest: http.Rest, request: Request) {
-  row = error.found(database.state().archive.files.get((id, rest.text)))
-  file_routes.send(request, rest.text, row.file, edit out)
+  file_routes.send(
+    request,
+    rest.text,
+    edit out,
+    () => database.state().archive.files.get((id, rest.text))?.file,
+  )
 }
 
 // What a restore does with the copies that its retirement rescued.

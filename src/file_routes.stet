@@ -1,13 +1,12 @@
 // The routes for live files, which all staff may use.
 import error
 import json { Json }
-import tasks
 import server/attachments { File }
-import server/blobs
 import server/http { Request, SignedIn }
 import server/rules
 import server/verbs { Verbs }
 import ./live
+import ./mend
 import ./paging
 import ./state { database }
 import ./tree_path { TreePath }
@@ -20,9 +19,7 @@ const quota_owner = "cooperative"
 pub fn add_routes(edit router: http.Router<Text>) {
   router.read("GET /files", list)
   router.stream("GET /files/*", download)
-
-  // Checking the largest stored file takes seconds.
-  router.with(http.Options { max_body: max_file_bytes, stream_body: true, cpu: 60s }, group => {
+  router.with(http.Options { max_body: max_file_bytes, stream_body: true }, group => {
     group.write_stream("PUT /files/*", upload)
   })
 }
@@ -36,42 +33,28 @@ fn FileView.new(path: Str, file: File) -> FileView {
 fn upload(caller: SignedIn<Text>, edit out: http.Stream, rest: http.Rest, request: Request) {
   path = TreePath.of(rest.text)
     else fail error.bad_request("a path is 1 to 32 names joined by /, in 1,024 bytes", "bad_path")
-
-  stored = database.state().files.get(path)
-  is_damaged = stored is some(file) and not is_readable(file)
-  author = rules.caller(caller)
   attachments.receive(
     request,
-    // A repeated key would get the first upload's reply, and mend nothing.
-    if is_damaged { author.ignore_idempotency_key() } else { author },
+    // A repeated key would get the first reply, whatever has happened to the file since.
+    rules.caller(caller).ignore_idempotency_key(),
     database.upload_folder(),
     max_file_bytes,
     edit out,
     database,
     (_, _) => quota_owner,
     (state, _, file) => {
-      is_new = live.add(edit state.files, path, file) catch live.PathTaken(_) {
+      if state.files.get(path)?.sha256 == file.sha256 {
+        mend.replace_stored(edit state.files, edit state.archive, path, file)
+        return http.json_of(200, FileView(path, file))
+      }
+
+      _ = live.add(edit state.files, path, file) catch live.PathTaken(_) {
         fail error.conflict("another file or folder is in the way", "path_taken")
       }
 
-      // A file that came here while the body was being sent is unchecked, so it's replaced too.
-      is_intact = not is_damaged and state.files.get(path) == stored
-      if not is_new and not is_intact { state.files.put(path, file) }
-      http.json_of(if is_new { 201 } else { 200 }, FileView(path, file))
+      http.json_of(201, FileView(path, file))
     },
   )
-}
-
-// Reads all of a stored file, with the checks that a download makes. Any failure counts against it,
-// since it's harmless to replace a good file with the same content.
-fn is_readable(file: File) -> Bool {
-  blobs.read(database.upload_folder(), file.blob, 0, file.blob.size, _ => {
-    if not tasks.yield_now() { fail error.new(503, "the upload was canceled") }
-  }) catch _ {
-    return false
-  }
-
-  true
 }
 
 data Scope is http.Query { under: TreePath? }
@@ -86,17 +69,26 @@ fn list(_: SignedIn<Text>, request: Request, scope: Scope, wanted: paging.Wanted
 }
 
 fn download(_: SignedIn<Text>, edit out: http.Stream, rest: http.Rest, request: Request) {
-  send(request, rest.text, error.found(database.state().files.get(rest.text)), edit out)
+  send(request, rest.text, edit out, () => database.state().files.get(rest.text))
 }
 
-pub fn send(request: Request, path: Str, file: File, edit out: http.Stream) {
-  name = tree_path.last_name(path)
-  attachments.send(
-    request,
-    database.upload_folder(),
-    file,
-    "application/octet-stream",
-    name,
-    edit out,
-  )
+// Sends the file that `find` returns. If an upload replaces that before it's opened, it asks again.
+pub fn send(request: Request, path: Str, edit out: http.Stream, find: fn() -> File?) {
+  (folder, name) = (database.upload_folder(), tree_path.last_name(path))
+  loop {
+    file = error.found(find())
+    attachments.send(
+      request,
+      folder,
+      file,
+      "application/octet-stream",
+      name,
+      edit out,
+    ) catch failure {
+      if out.status() == 0 and find() != file { continue }
+      fail failure
+    }
+
+    return
+  }
 }

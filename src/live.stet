@@ -4,11 +4,15 @@ import server/attachments { File }
 import server/store
 import ./tree_path { TreePath }
 
-// Two files have the same content if they have the same SHA-256.
-pub data Indexes { content: store.Index<Text> }
+// Two files have the same content if they have the same SHA-256. `sheltered` has that key too, but
+// only for files that may be rescued copies.
+pub data Indexes { content: store.Index<Text>, sheltered: store.Index<Text> }
 
 pub Indexes is store.Indexes<Text, File> {
-  fn add_keys(edit self, _path: Text, file: File) { @content.add(file.sha256) }
+  fn add_keys(edit self, path: Text, file: File) {
+    @content.add(file.sha256)
+    if tree_path.is_in_shelter(path) { @sheltered.add(file.sha256) }
+  }
 }
 
 // Each file under its path.

@@ -687,8 +687,8 @@ test "sending a damaged file again mends it" {
   })
 }
 
-// What has become of "old/a". In the last two, its stored file also serves a second path.
-type History = untouched | undone | rescued | restored
+// What has become of "old/a". In the last four, its stored file also serves a second path.
+type History = untouched | undone | rescued | restored | copy_retired | copy_moved
 
 // Returns the file's live path.
 fn History.act_out(self, manager: TestClient) -> Text {
@@ -696,6 +696,13 @@ fn History.act_out(self, manager: TestClient) -> Text {
   url = "/retirements/{retired(manager, "old", "loans")}"
   if self is :rescued { return "loans/rescued%20from%20old/a" }
   _ = removed_by(manager, if self is :undone { "{url}/{undo}" } else { "{url}/restore" })
+  if self is :copy_retired | :copy_moved {
+    id = retired(manager, "loans/rescued from old", "old")
+    if self is :copy_moved {
+      _ = removed_by(manager, "/retirements/{id}/restore?to=moved")
+    }
+  }
+
   "old/a"
 }
 
@@ -703,34 +710,31 @@ const file_sizes: List<Int> = [0, 1, 6000, 300_000]
 
 test "when an upload succeeds, its path downloads as it was sent" (
   size: u8,
-  history: History,
   harm: Damage?,
   is_full: Bool,
   has_key: Bool,
 ) {
+  history = each(History.all)
   with_room_for(if is_full { 2 } else { 3 }, () => {
     manager = log_in("amina")
-    sender = manager.with_header(
-      "idempotency-key",
-      if has_key and history is not :rescued { "a" } else { "" },
-    )
+    sender = hired("otieno", "clerk").with_header("idempotency-key", if has_key { "a" } else { "" })
     content = "x".repeat(file_sizes[Int(size) % file_sizes.size])
     stored = upload_first(sender, "old/a", content)
     upload_letters(manager, "loans:b")
     path = history.act_out(manager)
     if harm is some(how) { damage(stored, how) }
 
-    needs_room = harm is not none and history is :rescued | :restored
-    status = upload(sender, path, content).status()
-    if needs_room and is_full {
-      expect status == 507
-    } else {
-      is_replayed = has_key and history is not :rescued and harm is none
-      expect status == if is_replayed { 201 } else { 200 }
-      expect download(manager, path) == content
+    expect upload(sender, path, content).status() == 200
+    expect download(manager, path) == content
+
+    // It's mended wherever it was shared, and takes no new place in the store.
+    if history is :rescued {
+      id = manager.get("/retirements").text_at("retirements.0.id")
+      expect removed_by(manager, "/retirements/{id}/{undo}") == 1
     }
 
-    expect upload(manager, "loans/c", "c").status() == if is_full or needs_room { 507 } else { 201 }
+    expect live_paths(manager).all(live => live == "loans/b" or download(manager, live) == content)
+    expect upload(manager, "loans/c", "c").status() == if is_full { 507 } else { 201 }
   })
 }
 
@@ -741,6 +745,16 @@ test "whatever fails as a file is mended, it's whole once an upload gets 200" {
     damage(upload_first(amina, "loans/a", "ledger"), :altered(0))
     reply = simulate(() => upload(amina, "loans/a", "ledger"))
     if reply.end is not :status(200) { expect upload(amina, "loans/a", "ledger").status() == 200 }
+    expect download(amina, "loans/a") == "ledger"
+  })
+}
+
+test "whatever fails as a good file is sent again, it still downloads" {
+  set_time_limit(120s)
+  with_server(() => {
+    amina = log_in("amina")
+    upload_all(amina, "loans/a=ledger")
+    _ = simulate(() => upload(amina, "loans/a", "ledger"))
     expect download(amina, "loans/a") == "ledger"
   })
 }
@@ -757,6 +771,19 @@ test "uploads mend a damaged file that's restored to their path at the same mome
     }))
 
     expect statuses == [200, 200, 200] and download(manager, "old/a") == "ledger"
+  })
+}
+
+test "a file downloads while it's being sent again" {
+  with_server(() => {
+    amina = log_in("amina")
+    upload_all(amina, "loans/a=ledger")
+    replies = simulate(only: [], () => tasks.map_index(3, i => match i {
+      0 | 1 => upload(amina, "loans/a", "ledger")
+      else => amina.get("/files/loans/a")
+    }))
+
+    expect replies.all(reply => reply.status() == 200) and replies[2].body == "ledger"
   })
 }
 

@@ -5,6 +5,7 @@ import server/store
 import ./archive { Archive, Stamp }
 import ./live
 import ./marks { Marks }
+import ./mend
 import ./roles { Role }
 import ./tree_path
 
@@ -31,10 +32,13 @@ pub State is saved_state.Stored {
     // A new table won't compile until it's listed here.
     State { files, archive: Archive { retirements, files: retired }, marked } = after
 
-    // Mending a live file gives it a new stored copy of the same content, which isn't overwriting.
+    // Mending a file gives it a new stored copy of the same content, which isn't overwriting.
     none_overwritten = files.all_changes(before.files, (_, was, now) => {
       was is none or now is none or now?.sha256 == was?.sha256
-    }) and retired.all_changes(before.archive.files, (_, was, now) => was is none or now is none)
+    })
+      and retired.all_changes(before.archive.files, (_, was, now) => {
+        was is none or now is none or mend.is_same_record(was, now)
+      })
 
     kept_none_overwritten = tx.keeps_rule("no file is overwritten", none_overwritten)
     proved require kept_none_overwritten
@@ -47,8 +51,8 @@ pub State is saved_state.Stored {
     recoverable = files.all_changes(before.files, (path, was, now) => {
       file = was else return true
       now is not none
-        or retired.count_by(it => it.original, (path, file.sha256))
-          > before.archive.files.count_by(it => it.original, (path, file.sha256))
+        or retired.count_by(it => it.original, (file.sha256, path))
+          > before.archive.files.count_by(it => it.original, (file.sha256, path))
     })
 
     // This is only guarded, since a proof can't tell that a count has room to grow. Retiring and
@@ -58,9 +62,9 @@ pub State is saved_state.Stored {
       recoverable or removes_only_rescued_copies(before, after),
     )
 
-    stays_until_restored = retired.all_changes(before.archive.files, ((id, path), was, _) => {
+    stays_until_restored = retired.all_changes(before.archive.files, ((id, path), was, now) => {
       row = was else return true
-      after.restored_file(id, path)?.sha256 == row.file.sha256
+      now is not none or after.restored_file(id, path)?.sha256 == row.file.sha256
     })
 
     kept_until_restored =
@@ -68,7 +72,7 @@ pub State is saved_state.Stored {
     proved require kept_until_restored
 
     archive_untouched = retirements.all_changes(before.archive.retirements, (_, _, _) => false)
-      and retired.all_changes(before.archive.files, (_, _, _) => false)
+      and retired.all_changes(before.archive.files, (_, was, now) => mend.is_same_record(was, now))
     kept_for_managers = tx.keeps_rule(
       "only a manager changes the recoverable area",
       archive_untouched or tx.role >= Role.manager.rank,

@@ -56,6 +56,14 @@ test "no file is deleted" {
     == "a retired file is kept until it's restored"
 }
 
+test "a clerk can mend a retired file, but not change its record" {
+  key: (Text, Text) = ("id", "gone/a")
+  mended = RetiredFile { file: fake_file("x"), rescued_to: none }
+  expect broken_rule(:clerk, state => state.archive.files.put(key, mended)) is none
+  expect broken_rule(:clerk, state => state.archive.files.put(key, mended), "new/a")
+    == "no file is overwritten"
+}
+
 test "a clerk can't retire a file" {
   expect broken_rule(:clerk, state => move_to_archive(edit state, "old/a"))
     == "only a manager changes the recoverable area"

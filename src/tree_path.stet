@@ -81,6 +81,9 @@ pub fn common_folder(a: Str, b: Str) -> Text {
   a[..size]
 }
 
+// Whether this is, or is inside, a folder that's named like those that hold rescued files.
+pub fn is_in_shelter(path: Str) -> Bool { path.contains("/rescued from ") }
+
 pub fn last_name(path: Str) -> Str {
   claim every byte in result.bytes { byte != '/' }
 

@@ -133,7 +133,7 @@ def check_large_file(server, mebibytes):
 
     upload_and_download()
 
-    # Only reading all of the file finds this damage.
+    # Sending it again mends damage to its last byte.
     with open(max(os.scandir("data/blobs"), key=os.path.getsize), "r+b") as stored:
         stored.seek(mebibytes * MIB - 1)
         stored.write(bytes([chunk[-1] ^ 1]))
