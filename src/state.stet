@@ -92,12 +92,7 @@ pub State is saved_state.Stored {
     kept_masters_apart = tx.keeps_rule("no master is inside another", masters_apart)
     proved require kept_masters_apart
 
-    master_paths = marked.all().keys()
-    masters_whole = files.all_changes(before.files, (path, was, _) => {
-      file = was else return true
-      its_master_has(files, master_paths, path, file.sha256)
-    })
-
+    masters_whole = are_masters_whole(marked, files, before.files)
     kept_masters_whole = tx.keeps_rule("a master never loses a content", masters_whole)
     proved require kept_masters_whole
   }
@@ -123,6 +118,19 @@ fn overlaps_no_other(marked: Marks, path: Str) -> Bool {
   }
 
   marked.all().keys().all(other => other == path or not tree_path.overlap(other, path))
+}
+
+fn are_masters_whole(marked: Marks, files: live.Files, before: live.Files) -> Bool {
+  claim result or any master: Text {
+    marked.row(master) is not none and not live.keeps_contents_in(master, files, before)
+  }
+
+  master_paths = marked.all().keys()
+  prove every master in master_paths { marked.row(master) is not none }
+  files.all_changes(before, (path, was, _) => {
+    file = was else return true
+    its_master_has(files, master_paths, path, file.sha256)
+  })
 }
 
 // Whether this content is in the master that's around `path`, if there is one.
