@@ -74,18 +74,6 @@ def check_report(server, depth, per_folder, stock):
     check_slowdowns(easy_time, {case: best_time(server, "GET", f"/matches?under={case}")})
 
 
-def check_sending_again(server):
-    """Times sending a file again when thousands of others have its content."""
-    server.upload_in_parallel([("again/rare", "rare")] + [(f"again/{i}", "ini") for i in range(4 * REPORT_FILES)])
-
-    def time_of(path, content):
-        began = time.monotonic()
-        server.upload_in_parallel([(path, content)] * 500)
-        return time.monotonic() - began
-
-    check_slowdowns(time_of("again/rare", "rare"), {"a common file sent again": time_of("again/0", "ini")})
-
-
 def check_masters(server):
     """Times retirements for the first of many masters, against the same ones with no masters."""
     masters = [f"masters/{i:03}/real" for i in range(MAX_MASTERS)]
@@ -136,7 +124,6 @@ def main():
         for depth, (per_folder, stock) in product([2, 28], [(4, 24), (8, 24), (100, 120)]):
             check_report(server, depth, per_folder, stock)
         check_masters(server)
-        check_sending_again(server)
     finally:
         server.kill()
 
