@@ -1,7 +1,7 @@
 # Notes
 
 ## Open questions
-- Is it acceptable that an upload now ignores its `idempotency-key`? A repeat used to get the first reply, such as 201, even if the file had since been damaged or retired, which rule 16 forbids. For now it runs like any other upload, so it usually gets 200.
+None.
 
 ### Decided by the owner
 - Nothing is deleted for good. A file that was uploaded by mistake stays, and retiring a folder frees no disk space.
@@ -16,6 +16,8 @@
 - An undo may remove a later upload with a rescued copy's path and content, or a copy that spared another retirement a rescue.
 - The same files may be in both a contained and a near pair. Folders around a near pair are listed too, if they're near and share more.
 - A `from` that isn't a `next` of that list gives the first page.
+- An upload ignores its `idempotency-key`.
+- Sending a file again changes its `ETag`, and replaces the bytes of a retired file that shares them.
 
 ## Rules that must always hold
 1. Retiring never removes the last live copy of any content, even when several retirements are applied together or at the same moment.
