@@ -7,40 +7,17 @@ import server/scenarios {
   Reply, TestClient, anonymous, as_user, kill, power_loss, program_is_running, run_command, start,
 }
 import ./retire { Choice }
+import ./scenes/steps {
+  choices, download, hire, hired, live_paths, log_in, mark, master_paths, previewed, refusal_of,
+  removed_by, rescued_paths, retired, set_up_masters, try_log_in, undo, upload, upload_all,
+  upload_letters,
+}
 
 with scenarios
 
 const first_admin: [Str] = ["ADMIN_NAME=amina", "ADMIN_PASSWORD=amina password"]
 
 fn with_server(scene: fn()) { scenarios.run(main, settings: first_admin, scene) }
-
-fn try_log_in(name: Str) -> Reply {
-  anonymous().post("/login", "name={name}&password={name}+password", :form)
-}
-
-fn log_in(name: Str) -> TestClient { as_user(name).with_login(try_log_in(name)) }
-
-fn hire(boss: TestClient, name: Str, role: Str) -> Reply {
-  account = json.object().put("name", name).put("password", "{name} password").put("role", role)
-  boss.post("/staff", account.finish())
-}
-
-fn hired(name: Str, role: Str) -> TestClient {
-  expect hire(log_in("amina"), name, role).status() == 201
-  log_in(name)
-}
-
-fn upload(client: TestClient, path: Str, content: Str) -> Reply {
-  client.call_with_bytes("PUT", "/files/{path}", content)
-}
-
-// Takes words such as "old/a=text", each a file's path and its content.
-fn upload_all(client: TestClient, listing: Str) {
-  for word in listing.words() {
-    (path, content) = word.cut('=')
-    expect upload(client, path, content else "").status() == 201
-  }
-}
 
 test "an upload survives a crash, and sending it again changes nothing" {
   with_server(() => {
@@ -278,11 +255,6 @@ test "the report finds folders that are 80% alike, unless it's asked for another
   })
 }
 
-// Each pair is the folder to retire and the one to keep.
-fn choices(pairs: [(Str, Str)]) -> Text {
-  json.object().put("retirements", pairs.map(((retire, keep)) => Choice { retire, keep })).finish()
-}
-
 test "a preview lists what the kept folder lacks, and changes nothing" {
   with_server(() => {
     manager = hired("wanjiku", "manager")
@@ -296,11 +268,6 @@ test "a preview lists what the kept folder lacks, and changes nothing" {
       == `[{"path":"old/b","bytes":2,"live_copy":"hr/b"}]`
     expect manager.get("/files").body == before.body
   })
-}
-
-fn live_paths(client: TestClient) -> List<Text> {
-  listed = client.get("/files")
-  List.filled_by(listed.int_at("files.size"), i => listed.text_at("files.{i}.path"))
 }
 
 test "a retirement carries the unique files over, and says who made it" {
@@ -369,16 +336,6 @@ test "an upload that races a previewed retirement is never retired unseen" {
   })
 }
 
-// Previews one retirement, and returns the body that applies just what was shown.
-fn previewed(manager: TestClient, retire: Str, keep: Str) -> Text {
-  fingerprint =
-    manager.post("/retirements/preview", choices([(retire, keep)])).text_at("fingerprint")
-  json.object()
-    .put("retirements", [Choice { retire, keep }])
-    .put("fingerprint", fingerprint)
-    .finish()
-}
-
 test "if one of several retirements is refused, none is applied" {
   with_server(() => {
     manager = hired("wanjiku", "manager")
@@ -394,19 +351,6 @@ test "if one of several retirements is refused, none is applied" {
     expect manager.post("/retirements", choices([])).status() == 400
     expect live_paths(manager) == ["a/1", "b/1", "c/1"]
   })
-}
-
-// Checks that a preview and a real request get the same refusal, and that nothing changes. Returns
-// its status, code, field and file.
-fn refusal_of(manager: TestClient, pairs: [(Str, Str)]) -> (Int, Text, Text, Text?) {
-  before = ["/files", "/retirements"].map(list => manager.get(list).body)
-  preview = manager.post("/retirements/preview", choices(pairs))
-  real = manager.post("/retirements", choices(pairs))
-  expect real.status() == preview.status() and real.body == preview.body
-  expect ["/files", "/retirements"].map(list => manager.get(list).body) == before
-
-  file = json.parse(real.body).at("file").opt_text()
-  (real.status(), real.text_at("error"), real.text_at("field"), file)
 }
 
 test "a refused batch says which retirement to correct" {
@@ -476,15 +420,6 @@ test "whatever fails, retiring the last two copies at once leaves one" {
 
 fn retire_once(manager: TestClient, folder: Str) -> Reply {
   manager.with_header("idempotency-key", folder).post("/retirements", choices([(folder, "keep")]))
-}
-
-fn download(client: TestClient, path: Str) -> Text {
-  client.get("/files/{path.replace(" ", "%20")}").body
-}
-
-// Returns the retirement's id.
-fn retired(manager: TestClient, retire: Str, keep: Str) -> Text {
-  manager.post("/retirements", choices([(retire, keep)])).text_at("retirements.0.id")
 }
 
 test "a clerk can find and download a retired file after a power loss" {
@@ -787,31 +722,6 @@ test "a file downloads while it's being sent again" {
   })
 }
 
-// Takes words such as "old:ab", each a folder and its files. A file is named by one letter, and
-// holds just that letter.
-fn upload_letters(client: TestClient, listing: Str) {
-  for word in listing.words() {
-    (folder, letters) = word.cut(':')
-    for letter in (letters else "").chars { upload_all(client, "{folder}/{letter}={letter}") }
-  }
-}
-
-fn mark(client: TestClient, path: Str) -> Reply { client.put("/masters/{path}", "") }
-
-// Sets up a store with two masters and several copies, and returns a manager.
-fn set_up_masters() -> TestClient {
-  manager = hired("wanjiku", "manager")
-  upload_letters(manager, "loans/2019:abcd loans/2020:ef loans/old:emx office/members:mn")
-  upload_letters(manager, "backup/loans:abcdef backup/members:mn old:abcdy tmp:mxyz")
-  for path in ["office/members", "loans"] { expect mark(manager, path).status() == 201 }
-  manager
-}
-
-fn master_paths(client: TestClient) -> List<Text> {
-  listed = client.get("/masters")
-  List.filled_by(listed.int_at("masters.size"), i => listed.text_at("masters.{i}.path"))
-}
-
 test "a manager marks live folders that don't overlap, and the marks last" {
   with_server(() => {
     (manager, clerk) = (set_up_masters(), hired("otieno", "clerk"))
@@ -1068,7 +978,6 @@ test "an empty file doesn't keep a copy out of the plan, and is still rescued" {
   })
 }
 
-const undo = "restore?rescued=remove"
 const copy_of_y = "loans/rescued from old/2019/y"
 const copy_of_x = "loans/rescued from old/x"
 const copy_of_z = "loans/rescued from tmp/z"
@@ -1082,17 +991,6 @@ fn set_up_mistake() -> (TestClient, Text, Text) {
   expect rescued_paths(manager) == [copy_of_y, copy_of_x, copy_of_z]
   (old_id, tmp_id) = (done.text_at("retirements.0.id"), done.text_at("retirements.1.id"))
   (manager, "/retirements/{old_id}", "/retirements/{tmp_id}")
-}
-
-fn rescued_paths(client: TestClient) -> List<Text> {
-  live_paths(client).filter(path => path.contains("/rescued from "))
-}
-
-// Returns how many files this restore says that it removed.
-fn removed_by(manager: TestClient, url: Str) -> Int {
-  restored = manager.post(url, "")
-  expect restored.status() == 200
-  restored.int_at("removed")
 }
 
 test "an undo takes back its own rescued copies, and lasts" {

@@ -1,0 +1,121 @@
+// The steps that the scenes share. A scene runs the real server on a simulated network, disk and
+// clock. A step that a single file needs is at the top of that file.
+import json
+import server/scenarios { Reply, TestClient, anonymous, as_user }
+import /src/retire { Choice }
+
+// Accounts.
+
+pub fn try_log_in(name: Str) -> Reply {
+  anonymous().post("/login", "name={name}&password={name}+password", :form)
+}
+
+pub fn log_in(name: Str) -> TestClient { as_user(name).with_login(try_log_in(name)) }
+
+pub fn hire(boss: TestClient, name: Str, role: Str) -> Reply {
+  account = json.object().put("name", name).put("password", "{name} password").put("role", role)
+  boss.post("/staff", account.finish())
+}
+
+pub fn hired(name: Str, role: Str) -> TestClient {
+  expect hire(log_in("amina"), name, role).status() == 201
+  log_in(name)
+}
+
+// Files.
+
+pub fn upload(client: TestClient, path: Str, content: Str) -> Reply {
+  client.call_with_bytes("PUT", "/files/{path}", content)
+}
+
+// Takes words such as "old/a=text", each a file's path and its content.
+pub fn upload_all(client: TestClient, listing: Str) {
+  for word in listing.words() {
+    (path, content) = word.cut('=')
+    expect upload(client, path, content else "").status() == 201
+  }
+}
+
+// Takes words such as "old:ab", each a folder and its files. A file is named by one letter, and
+// holds just that letter.
+pub fn upload_letters(client: TestClient, listing: Str) {
+  for word in listing.words() {
+    (folder, letters) = word.cut(':')
+    for letter in (letters else "").chars { upload_all(client, "{folder}/{letter}={letter}") }
+  }
+}
+
+pub fn download(client: TestClient, path: Str) -> Text {
+  client.get("/files/{path.replace(" ", "%20")}").body
+}
+
+pub fn live_paths(client: TestClient) -> List<Text> {
+  listed = client.get("/files")
+  List.filled_by(listed.int_at("files.size"), i => listed.text_at("files.{i}.path"))
+}
+
+pub fn rescued_paths(client: TestClient) -> List<Text> {
+  live_paths(client).filter(path => path.contains("/rescued from "))
+}
+
+// Retirements.
+
+// Each pair is the folder to retire and the one to keep.
+pub fn choices(pairs: [(Str, Str)]) -> Text {
+  json.object().put("retirements", pairs.map(((retire, keep)) => Choice { retire, keep })).finish()
+}
+
+// Previews one retirement, and returns the body that applies just what was shown.
+pub fn previewed(manager: TestClient, retire: Str, keep: Str) -> Text {
+  fingerprint =
+    manager.post("/retirements/preview", choices([(retire, keep)])).text_at("fingerprint")
+  json.object()
+    .put("retirements", [Choice { retire, keep }])
+    .put("fingerprint", fingerprint)
+    .finish()
+}
+
+// Checks that a preview and a real request get the same refusal, and that nothing changes. Returns
+// its status, code, field and file.
+pub fn refusal_of(manager: TestClient, pairs: [(Str, Str)]) -> (Int, Text, Text, Text?) {
+  before = ["/files", "/retirements"].map(list => manager.get(list).body)
+  preview = manager.post("/retirements/preview", choices(pairs))
+  real = manager.post("/retirements", choices(pairs))
+  expect real.status() == preview.status() and real.body == preview.body
+  expect ["/files", "/retirements"].map(list => manager.get(list).body) == before
+
+  file = json.parse(real.body).at("file").opt_text()
+  (real.status(), real.text_at("error"), real.text_at("field"), file)
+}
+
+// Returns the retirement's id.
+pub fn retired(manager: TestClient, retire: Str, keep: Str) -> Text {
+  manager.post("/retirements", choices([(retire, keep)])).text_at("retirements.0.id")
+}
+
+pub const undo = "restore?rescued=remove"
+
+// Returns how many files this restore says that it removed.
+pub fn removed_by(manager: TestClient, url: Str) -> Int {
+  restored = manager.post(url, "")
+  expect restored.status() == 200
+  restored.int_at("removed")
+}
+
+// Masters.
+
+pub fn mark(client: TestClient, path: Str) -> Reply { client.put("/masters/{path}", "") }
+
+pub fn master_paths(client: TestClient) -> List<Text> {
+  listed = client.get("/masters")
+  List.filled_by(listed.int_at("masters.size"), i => listed.text_at("masters.{i}.path"))
+}
+
+// Sets up a store with two masters and several copies, and returns a manager.
+pub fn set_up_masters() -> TestClient {
+  manager = hired("wanjiku", "manager")
+  upload_letters(manager, "loans/2019:abcd loans/2020:ef loans/old:emx office/members:mn")
+  upload_letters(manager, "backup/loans:abcdef backup/members:mn old:abcdy tmp:mxyz")
+  for path in ["office/members", "loans"] { expect mark(manager, path).status() == 201 }
+  manager
+}
