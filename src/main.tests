@@ -1,222 +1,26 @@
-// These tests run the real server on a simulated network, disk and clock.
+// Starts the real server for the scenes in scenes/, and has the two tests that cover every route.
 import json
 import tasks
 import server/access_test { Customer }
 import server/request_search
-import server/scenarios {
-  Reply, TestClient, anonymous, as_user, kill, power_loss, program_is_running, run_command, start,
-}
-import ./retire { Choice }
+import server/scenarios { Reply, TestClient, anonymous, kill, power_loss, start }
+import /src/retire { Choice }
 import ./scenes/steps {
   choices, download, hire, hired, live_paths, log_in, mark, master_paths, previewed, refusal_of,
-  removed_by, rescued_paths, retired, set_up_masters, try_log_in, undo, upload, upload_all,
-  upload_letters,
+  removed_by, rescued_paths, retired, set_up_masters, undo, upload, upload_all, upload_letters,
 }
 
 with scenarios
 
 const first_admin: [Str] = ["ADMIN_NAME=amina", "ADMIN_PASSWORD=amina password"]
 
-fn with_server(scene: fn()) { scenarios.run(main, settings: first_admin, scene) }
+pub fn with_server(scene: fn()) { scenarios.run(main, settings: first_admin, scene) }
 
-test "an upload survives a crash, and sending it again changes nothing" {
-  with_server(() => {
-    amina = log_in("amina")
-    first = upload(amina, "copy%20of%20backup/50%25%20%E2%80%93%20a%5Cb%23.txt", "abc")
-    expect first.status() == 201 and first.int_at("bytes") == 3
-    expect first.text_at("path") == "copy of backup/50% – a\\b#.txt"
-    expect first.text_at("sha256").starts_with("ba7816bf8f01cfea")
-
-    kill()
-    start([])
-    again = upload(amina, "copy%20of%20backup/50%25%20%E2%80%93%20a%5Cb%23.txt", "abc")
-    expect again.status() == 200 and again.body == first.body
-  })
-}
-
-test "an upload never replaces a file or a folder" {
-  with_server(() => {
-    amina = log_in("amina")
-    expect upload(amina, "old/a", "a").status() == 201
-    for path in ["old/a", "old", "old/a/b"] {
-      expect upload(amina, path, "b").text_at("error") == "path_taken"
-    }
-
-    statuses =
-      simulate(only: [], () => tasks.map_index(2, i => upload(amina, "old/b", "{i}").status()))
-    expect statuses.sorted() == [201, 409]
-  })
-}
-
-test "an upload needs a login and a valid path" {
-  with_server(() => {
-    amina = log_in("amina")
-    expect upload(anonymous(), "old/a", "a").status() == 401
-    for path in ["old/", "old//a", "old/../a", "a/".repeat(32) + "a", "a".repeat(1025)] {
-      expect upload(amina, path, "a").status() == 400
-    }
-  })
-}
-
-test "files are listed in pages, and come back as they were sent" {
-  with_server(() => {
-    amina = log_in("amina")
-    for path in ["old/b/c", "old/a", "older/a"] { _ = upload(amina, path, "text of {path}") }
-    _ = upload(amina, "empty", "")
-
-    expect amina.get("/files").int_at("files.size") == 4
-    first = amina.get("/files?under=old&limit=1")
-    expect first.text_at("files.0.path") == "old/a"
-    rest = amina.get("/files?under=old&from={first.text_at("next")}")
-    expect rest.int_at("files.size") == 1 and rest.text_at("files.0.path") == "old/b/c"
-    expect amina.get("/files?under=old&limit=1&from=old/b/c").text_at("files.0.path") == "old/a"
-
-    expect amina.get("/files/old/b/c").body == "text of old/b/c"
-    expect amina.get("/files/empty").status() == 200 and amina.get("/files/empty").body == ""
-    expect amina.get("/files/old/b").status() == 404
-  })
-}
-
-test "staff are added and shut out only by those above them" {
-  with_server(() => {
-    (manager, clerk) = (hired("wanjiku", "manager"), hired("otieno", "clerk"))
-    expect hire(clerk, "kip", "clerk").status() == 403
-    expect hire(manager, "kip", "admin").status() == 403
-
-    staff = manager.get("/staff")
-    expect staff.int_at("staff.size") == 3 and staff.text_at("staff.2.role") == "clerk"
-    expect manager.delete("/staff/{staff.text_at("staff.0.id")}").status() == 403
-    expect manager.delete("/staff/{staff.text_at("staff.2.id")}").status() == 204
-    expect log_in("amina").delete("/staff/{staff.text_at("staff.1.id")}").status() == 204
-    expect clerk.get("/files").status() == 401 and manager.get("/files").status() == 401
-  })
-}
-
-// The names of those whom the list of staff shows as disabled.
-fn disabled_staff(manager: TestClient) -> List<Text> {
-  staff = manager.get("/staff")
-  List
-    .filled_by(staff.int_at("staff.size"), i => "staff.{i}")
-    .filter(account => staff.json_at("{account}.disabled") == "true")
-    .map(account => staff.text_at("{account}.name"))
-}
-
-// Stops the server, and checks that it won't start with these settings.
-fn expect_no_start(variables: Str, reason: Str) {
-  if program_is_running() { kill() }
-  ended = run_command(variables)
-  expect ended.exit_code == 2 and ended.stdout == ""
-  expect ended.stderr.contains("SHUT_OUT: {reason}")
-}
-
-const no_such_account = "there's no such account"
-const last_admin = "that's the last admin who isn't shut out"
-
-test "SHUT_OUT shuts out an admin for good, and her name stays on what she did" {
-  with_server(() => {
-    (amina, baraka) = (log_in("amina"), hired("baraka", "admin"))
-    upload_all(amina, "loans/a=ledger old/a=ledger")
-    _ = retired(amina, "old", "loans")
-
-    // Each of these starts has her ADMIN_NAME and password too.
-    for leaver in ["amina", "amina", ""] {
-      start(["SHUT_OUT={leaver}"])
-      expect amina.get("/files").status() == 401
-      expect try_log_in("amina").text_at("error") == "shut_out"
-      expect disabled_staff(baraka) == ["amina"]
-      expect baraka.get("/retirements").text_at("retirements.0.retired.by") == "amina"
-      power_loss()
-    }
-  })
-}
-
-test "the server won't start if SHUT_OUT names nobody, or the last admin with no successor" {
-  with_server(() => {
-    _ = hired("baraka", "admin")
-    _ = hired("wanjiku", "manager")
-    start(["SHUT_OUT=amina"])
-    expect_no_start("SHUT_OUT=baraka", last_admin)
-    expect_no_start("SHUT_OUT=nobody", no_such_account)
-
-    // Neither a name that's taken nor a password that's too short adds an admin.
-    expect_no_start("ADMIN_NAME=wanjiku SHUT_OUT=baraka", last_admin)
-    expect_no_start("ADMIN_NAME=chebet ADMIN_PASSWORD=short SHUT_OUT=baraka", last_admin)
-    start(["SHUT_OUT="])
-    expect disabled_staff(log_in("baraka")) == ["amina"]
-
-    start(["ADMIN_NAME=chebet", "ADMIN_PASSWORD=chebet password", "SHUT_OUT=baraka"])
-    expect log_in("chebet").get("/staff").text_at("staff.3.role") == "admin"
-    expect try_log_in("baraka").text_at("error") == "shut_out"
-  })
-}
-
-test "SHUT_OUT takes an account of any role" {
-  with_server(() => {
-    leaver = hired("otieno", each(Role.all).name)
-    start(["SHUT_OUT=otieno"])
-    expect leaver.get("/files").status() == 401 and disabled_staff(log_in("amina")) == ["otieno"]
-  })
-}
-
-test "SHUT_OUT takes just the spellings of a name that a login does" {
-  with_server(() => {
-    amina = log_in("amina")
-    expect hire(amina, "René M", "clerk").status() == 201
-    (name, is_same) = each(
-      ("rENÉ m", true),
-      ("Rene\u{301} M", true),
-      (" René M\t\r\n", true),
-      ("René M\u{a0}", false),
-      ("René  M", false),
-      ("Rene M", false),
-      (" ", false),
-    )
-
-    login = json.object().put("name", name).put("password", "René M password").finish()
-    expect (anonymous().post("/login", login).status() == 200) == is_same
-    if is_same {
-      start(["SHUT_OUT={name}"])
-      expect disabled_staff(amina) == ["René M"]
-    } else {
-      expect_no_start("SHUT_OUT='{name}'", no_such_account)
-    }
-  })
-}
-
-test "whatever fails as the only admin is replaced, she's never served again" {
-  set_time_limit(120s)
-  with_server(() => {
-    amina = log_in("amina")
-    simulate(() => {
-      start(["ADMIN_NAME=chebet", "ADMIN_PASSWORD=chebet password", "SHUT_OUT=amina"])
-      expect amina.get("/files").end is not :status(200)
-    })
-
-    expect amina.get("/files").status() == 401 and disabled_staff(log_in("chebet")) == ["amina"]
-  })
-}
-
-test "admins can't shut out each other or themselves, even at the same moment" {
-  with_server(() => {
-    admins = [log_in("amina"), hired("baraka", "admin")]
-    staff = admins[0].get("/staff")
-    statuses = simulate(only: [], () => tasks.map_index(4, i => {
-      admins[i / 2].delete("/staff/{staff.text_at("staff.{i % 2}.id")}").status()
-    }))
-
-    expect statuses == [403, 403, 403, 403] and disabled_staff(admins[0]).is_empty()
-  })
-}
-
-test "a clerk replaces the password that they were given" {
-  with_server(() => {
-    change = `{"old_password":"otieno password","new_password":"known only to me"}`
-    clerk = as_user("otieno").with_login(hired("otieno", "clerk").put("/password", change))
-    expect anonymous().post("/login", "name=otieno&password=otieno+password", :form).status() == 401
-    expect clerk.get("/files").status() == 200
-    expect clerk.post("/logout", "").status() == 204
-    expect clerk.get("/files").status() == 401
-  })
+pub fn with_room_for(max_files: Int, scene: fn()) {
+  scenarios.run(() => {
+    serve(max_files)
+    0
+  }, settings: first_admin, scene)
 }
 
 test "the report describes the largest identical pairs" {
@@ -527,198 +331,6 @@ test "a restore takes just the folders that an upload does, and its files can be
         expect manager.get("/retirements/{id}/files/old/a").body == "ledger"
       }
     }
-  })
-}
-
-fn with_room_for(max_files: Int, scene: fn()) {
-  scenarios.run(() => {
-    serve(max_files)
-    0
-  }, settings: first_admin, scene)
-}
-
-// slow/full_size.sh does this at the real limit.
-test "a full store refuses new files, and still retires and restores" {
-  with_room_for(4, () => {
-    (manager, clerk) = (log_in("amina"), hired("otieno", "clerk"))
-    upload_all(manager, "loans/a=ledger old/a=ledger")
-    upload_all(clerk, "old/b=deed old/c=cv")
-    expect_full(clerk)
-    expect upload(clerk, "old/b", "deed").status() == 200
-
-    id = retired(manager, "old", "loans")
-    expect live_paths(clerk) == ["loans/a", "loans/rescued from old/b", "loans/rescued from old/c"]
-    expect_full(clerk)
-    kill()
-    start([])
-    expect_full(clerk)
-
-    expect manager.post("/retirements/{id}/restore", "").status() == 200
-    expect live_paths(clerk).map(path => download(clerk, path))
-      == ["ledger", "deed", "cv", "ledger", "deed", "cv"]
-    expect_full(manager)
-  })
-}
-
-fn expect_full(client: TestClient) {
-  refused = upload(client, "new/a", "minutes")
-  expect refused.status() == 507 and refused.text_at("error") == "too_many_files"
-  expect client.get("/files/new/a").status() == 404
-}
-
-test "of the uploads that race for the last place in the store, one gets it" {
-  with_room_for(2, () => {
-    amina = log_in("amina")
-    upload_all(amina, "old/a=ledger")
-    statuses =
-      simulate(only: [], () => tasks.map_index(3, i => upload(amina, "old/{i}", "{i}").status()))
-    expect statuses.sorted() == [201, 507, 507] and live_paths(amina).size == 2
-  })
-}
-
-type Damage = cut_short(at: u32) | altered(at: u32) | lengthened | deleted
-
-// Uploads a store's first file, and returns where it is on the server's disk.
-fn upload_first(client: TestClient, path: Str, content: Str) -> Text {
-  expect upload(client, path, content).status() == 201
-  on_disk = scenarios.main_host().edit_disk(disk => disk.files.keys())
-  [stored] = on_disk.filter(name => name.starts_with("data/blobs/") and name != "data/blobs/-kit")
-    else panic("it's the only upload")
-  stored
-}
-
-// Stops the server, damages a file on its disk, and starts it again.
-fn damage(path: Str, how: Damage) {
-  kill()
-  scenarios.main_host().edit_disk(disk => {
-    size = disk.files[path].size
-    match how {
-      :cut_short(at) => disk.files[path].truncate(Int(at) % size)
-      :altered(at) => disk.files[path][Int(at) % size] ^= 1
-      :lengthened => disk.files[path].push(0)
-      :deleted => _ = disk.files.swap_remove(path)
-    }
-  })
-
-  start([])
-}
-
-const ledger = "ledger".repeat(1000)
-
-test "sending a damaged file again mends it" {
-  with_server(() => {
-    clerk = hired("otieno", "clerk")
-    stored = upload_first(clerk, "loans/a", ledger)
-    if each(false, true) { expect mark(log_in("amina"), "loans").status() == 201 }
-    damage(stored, each(Damage.cut_short(3000), :altered(3000), :deleted))
-    expect clerk.get("/files/loans/a").status() == 503
-
-    expect upload(clerk, "loans/a", "minutes").status() == 409
-    expect upload(clerk, "loans/a", ledger).status() == 200
-    expect download(clerk, "loans/a") == ledger
-    power_loss()
-    start([])
-    expect download(clerk, "loans/a") == ledger
-  })
-}
-
-// What has become of "old/a". In the last four, its stored file also serves a second path.
-type History = untouched | undone | rescued | restored | copy_retired | copy_moved
-
-// Returns the file's live path.
-fn History.act_out(self, manager: TestClient) -> Text {
-  if self is :untouched { return "old/a" }
-  url = "/retirements/{retired(manager, "old", "loans")}"
-  if self is :rescued { return "loans/rescued%20from%20old/a" }
-  _ = removed_by(manager, if self is :undone { "{url}/{undo}" } else { "{url}/restore" })
-  if self is :copy_retired | :copy_moved {
-    id = retired(manager, "loans/rescued from old", "old")
-    if self is :copy_moved {
-      _ = removed_by(manager, "/retirements/{id}/restore?to=moved")
-    }
-  }
-
-  "old/a"
-}
-
-const file_sizes: List<Int> = [0, 1, 6000, 300_000]
-
-test "when an upload succeeds, its path downloads as it was sent" (
-  size: u8,
-  harm: Damage?,
-  is_full: Bool,
-  has_key: Bool,
-) {
-  history = each(History.all)
-  with_room_for(if is_full { 2 } else { 3 }, () => {
-    manager = log_in("amina")
-    sender = hired("otieno", "clerk").with_header("idempotency-key", if has_key { "a" } else { "" })
-    content = "x".repeat(file_sizes[Int(size) % file_sizes.size])
-    stored = upload_first(sender, "old/a", content)
-    upload_letters(manager, "loans:b")
-    path = history.act_out(manager)
-    if harm is some(how) { damage(stored, how) }
-
-    expect upload(sender, path, content).status() == 200
-    expect download(manager, path) == content
-
-    // It's mended wherever it was shared, and takes no new place in the store.
-    if history is :rescued {
-      id = manager.get("/retirements").text_at("retirements.0.id")
-      expect removed_by(manager, "/retirements/{id}/{undo}") == 1
-    }
-
-    expect live_paths(manager).all(live => live == "loans/b" or download(manager, live) == content)
-    expect upload(manager, "loans/c", "c").status() == if is_full { 507 } else { 201 }
-  })
-}
-
-test "whatever fails as a file is mended, it's whole once an upload gets 200" {
-  set_time_limit(120s)
-  with_server(() => {
-    amina = log_in("amina")
-    damage(upload_first(amina, "loans/a", "ledger"), :altered(0))
-    reply = simulate(() => upload(amina, "loans/a", "ledger"))
-    if reply.end is not :status(200) { expect upload(amina, "loans/a", "ledger").status() == 200 }
-    expect download(amina, "loans/a") == "ledger"
-  })
-}
-
-test "whatever fails as a good file is sent again, it still downloads" {
-  set_time_limit(120s)
-  with_server(() => {
-    amina = log_in("amina")
-    upload_all(amina, "loans/a=ledger")
-    _ = simulate(() => upload(amina, "loans/a", "ledger"))
-    expect download(amina, "loans/a") == "ledger"
-  })
-}
-
-test "uploads mend a damaged file that's restored to their path at the same moment" {
-  with_server(() => {
-    manager = log_in("amina")
-    damage(upload_first(manager, "old/a", "ledger"), :deleted)
-    upload_letters(manager, "loans:b")
-    restore = "/retirements/{retired(manager, "old", "loans")}/restore"
-    statuses = simulate(only: [], () => tasks.map_index(3, i => match i {
-      0 | 1 => upload(manager.with_slow_body(1s), "old/a", "ledger").status()
-      else => manager.post(restore, "").status()
-    }))
-
-    expect statuses == [200, 200, 200] and download(manager, "old/a") == "ledger"
-  })
-}
-
-test "a file downloads while it's being sent again" {
-  with_server(() => {
-    amina = log_in("amina")
-    upload_all(amina, "loans/a=ledger")
-    replies = simulate(only: [], () => tasks.map_index(3, i => match i {
-      0 | 1 => upload(amina, "loans/a", "ledger")
-      else => amina.get("/files/loans/a")
-    }))
-
-    expect replies.all(reply => reply.status() == 200) and replies[2].body == "ledger"
   })
 }
 
