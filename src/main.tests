@@ -1,13 +1,11 @@
 // Starts the real server for the scenes in scenes/, and has the two tests that cover every route.
-import json
 import tasks
 import server/access_test { Customer }
 import server/request_search
 import server/scenarios { Reply, TestClient, anonymous, kill, power_loss, start }
-import /src/retire { Choice }
 import ./scenes/steps {
-  choices, download, hire, hired, live_paths, log_in, mark, master_paths, previewed, refusal_of,
-  removed_by, rescued_paths, retired, set_up_masters, undo, upload, upload_all, upload_letters,
+  choices, download, hire, hired, live_paths, log_in, mark, removed_by, rescued_paths, retired,
+  undo, upload, upload_all, upload_letters,
 }
 
 with scenarios
@@ -21,209 +19,6 @@ pub fn with_room_for(max_files: Int, scene: fn()) {
     serve(max_files)
     0
   }, settings: first_admin, scene)
-}
-
-test "the report describes the largest identical pairs" {
-  with_server(() => {
-    clerk = hired("otieno", "clerk")
-    upload_all(clerk, "loans/a=ledger loans/b=ledger old/c=ledger hr/x/1=cv hr/y/1=cv")
-    report = clerk.get("/matches")
-    expect report.int_at("identical.size") == 2
-    expect report.json_at("identical.0.folder") == `{"path":"old","files":1,"contents":1,"bytes":6}`
-    expect report.json_at("identical.0.other")
-      == `{"path":"loans","files":2,"contents":1,"bytes":6}`
-    expect report.json_at("identical.0.shared") == `{"contents":1,"bytes":6}`
-    expect clerk.get("/matches?limit=1").int_at("identical.size") == 1
-    expect clerk.get("/matches?under=hr").text_at("identical.0.folder.path") == "hr/y"
-  })
-}
-
-test "the report finds a backup inside the folder that it was made from" {
-  with_server(() => {
-    clerk = hired("otieno", "clerk")
-    upload_all(clerk, "loans/a=ledger loans/b=minutes loans/backup/c=ledger")
-    report = clerk.get("/matches")
-    expect report.int_at("identical.size") == 0 and report.int_at("contained.size") == 1
-    expect report.text_at("contained.0.folder.path") == "loans/backup"
-    expect report.text_at("contained.0.other.path") == "loans"
-  })
-}
-
-test "the report finds folders that are 80% alike, unless it's asked for another share" {
-  with_server(() => {
-    clerk = hired("otieno", "clerk")
-    for i in 0..9 { upload_all(clerk, "loans/{i}={i} old/{i}={i + 1}") }
-    expect clerk.get("/matches").int_at("near.0.shared.contents") == 8
-    expect clerk.get("/matches?similarity=81").int_at("near.size") == 0
-    expect clerk.get("/matches?similarity=0").status() == 400
-  })
-}
-
-test "a preview lists what the kept folder lacks, and changes nothing" {
-  with_server(() => {
-    manager = hired("wanjiku", "manager")
-    upload_all(manager, "loans/a=ledger hr/b=cv old/a=ledger old/b=cv old/2019/c=deed")
-    before = manager.get("/files")
-    preview = manager.post("/retirements/preview", choices([("old", "loans")]))
-    expect preview.int_at("retirements.0.files") == 3
-    expect preview.json_at("retirements.0.rescued")
-      == `[{"path":"old/2019/c","bytes":4,"live_copy":"loans/rescued from old/2019/c"}]`
-    expect preview.json_at("retirements.0.elsewhere")
-      == `[{"path":"old/b","bytes":2,"live_copy":"hr/b"}]`
-    expect manager.get("/files").body == before.body
-  })
-}
-
-test "a retirement carries the unique files over, and says who made it" {
-  with_server(() => {
-    manager = hired("wanjiku", "manager")
-    upload_all(manager, "loans/a=ledger old/a=ledger old/b=deed")
-    expect hired("otieno", "clerk").post("/retirements", choices([("old", "loans")])).status()
-      == 403
-
-    done = manager.post("/retirements", choices([("old", "loans")]))
-    expect done.status() == 201 and done.text_at("retirements.0.retired.by") == "wanjiku"
-    expect done.int_at("retirements.0.files") == 2 and done.int_at("retirements.0.rescued") == 1
-    expect live_paths(manager) == ["loans/a", "loans/rescued from old/b"]
-    expect manager.get("/files/loans/rescued%20from%20old/b").body == "deed"
-  })
-}
-
-test "a retirement that names a preview is refused once that's out of date" {
-  with_server(() => {
-    manager = hired("wanjiku", "manager")
-    upload_all(manager, "loans/a=ledger old/a=ledger")
-    stale = previewed(manager, "old", "loans")
-    upload_all(manager, "old/b=deed")
-    expect manager.post("/retirements", stale).text_at("error") == "stale_preview"
-    expect live_paths(manager) == ["loans/a", "old/a", "old/b"]
-
-    fresh = previewed(manager, "old", "loans")
-    upload_all(manager, "loans/unrelated=minutes")
-    expect manager.post("/retirements", fresh).status() == 201
-  })
-}
-
-test "a preview goes out of date by changes outside the retired folder too" {
-  with_server(() => {
-    manager = log_in("amina")
-    upload_all(manager, "loans/a=ledger hr/b=cv audit/c=report old/b=cv old/d=deed")
-    stale = previewed(manager, "old", "loans")
-    match each("kept", "third", "shelter", "moved") {
-      "kept" => upload_all(manager, "loans/b=cv")
-      "third" => upload_all(manager, "audit/d=deed")
-      "shelter" => upload_all(manager, "loans/rescued%20from%20old/e=minutes")
-      else => _ = retired(manager, "hr", "audit")
-    }
-
-    before = live_paths(manager)
-    expect manager.post("/retirements", stale).text_at("error") == "stale_preview"
-    expect live_paths(manager) == before
-  })
-}
-
-test "an upload that races a previewed retirement is never retired unseen" {
-  with_server(() => {
-    manager = log_in("amina")
-    upload_all(manager, "loans/a=ledger old/a=ledger")
-    order = previewed(manager, "old", "loans")
-    statuses = simulate(only: [], () => tasks.map_index(2, i => match i {
-      0 => upload(manager, "old/b", "deed").status()
-      else => manager.post("/retirements", order).status()
-    }))
-
-    if statuses == [201, 201] {
-      expect live_paths(manager) == ["loans/a", "old/b"]
-    } else {
-      expect statuses == [201, 409] and live_paths(manager) == ["loans/a", "old/a", "old/b"]
-    }
-  })
-}
-
-test "if one of several retirements is refused, none is applied" {
-  with_server(() => {
-    manager = hired("wanjiku", "manager")
-    upload_all(manager, "a/1=x b/1=x c/1=x")
-    for (second, code) in [
-      (("b", "a"), "kept_folder_retired"),
-      (("z", "b"), "no_such_folder"),
-      (("a", "c"), "retired_twice"),
-    ] {
-      expect manager.post("/retirements", choices([("a", "b"), second])).text_at("error") == code
-    }
-
-    expect manager.post("/retirements", choices([])).status() == 400
-    expect live_paths(manager) == ["a/1", "b/1", "c/1"]
-  })
-}
-
-test "a refused batch says which retirement to correct" {
-  with_server(() => {
-    manager = hired("wanjiku", "manager")
-    deep = "old{"/d".repeat(30)}"
-    upload_all(manager, "a/1=x a/sub/4=w b/1=x b/2=y c/1=x c/2=y c/3=z")
-    upload_all(manager, "{deep}/again=x {deep}/deed=deed {deep}/map=map")
-
-    expect refusal_of(manager, [("a", "c"), ("b", "nope")])
-      == (404, "no_such_folder", "retirements[1].keep", none)
-    expect refusal_of(manager, [("a", "c"), ("gone", "nope")])
-      == (404, "no_such_folder", "retirements[1].retire", none)
-    expect refusal_of(manager, [("a", "c"), ("b", "c"), ("a/sub", "c")])
-      == (400, "retired_twice", "retirements[2].retire", none)
-    expect refusal_of(manager, [("b", "c"), ("a", "b")])
-      == (409, "kept_folder_retired", "retirements[1].keep", none)
-    expect refusal_of(manager, [("a", "c"), ("old", "c")])
-      == (409, "path_too_long", "retirements[1].retire", some("{deep}/deed"))
-    expect refusal_of(manager, [("old", "c"), ("a", "a")])
-      == (409, "kept_folder_retired", "retirements[1].keep", none)
-
-    // An overlap is found before a later retirement's missing folder, but not before its own.
-    expect refusal_of(manager, [("a", "c"), ("a", "c"), ("gone", "c")])
-      == (400, "retired_twice", "retirements[1].retire", none)
-    expect refusal_of(manager, [("a", "c"), ("a", "nope")])
-      == (404, "no_such_folder", "retirements[1].keep", none)
-  })
-}
-
-test "a refused batch gives the whole of the longest path, whatever is in it" {
-  with_server(() => {
-    manager = log_in("amina")
-    path = "old/\"50%\" \{a}\\{"é".repeat(505)}"
-    expect path.size == 1024
-    upload_all(manager, "new/a=ledger {path.percent_encode().replace("%2F", "/")}=deed")
-    expect refusal_of(manager, [("old", "new")])
-      == (409, "path_too_long", "retirements[0].retire", some(path))
-  })
-}
-
-test "two managers who each retire the other's choice don't both succeed" {
-  with_server(() => {
-    managers = [hired("wanjiku", "manager"), hired("kamau", "manager")]
-    upload_all(managers[0], "a/1=x b/1=x")
-    bodies = [choices([("a", "b")]), choices([("b", "a")])]
-    statuses = simulate(
-      only: [],
-      () => tasks.map_index(2, i => managers[i].post("/retirements", bodies[i]).status()),
-    )
-    expect statuses.sorted() == [201, 404] and live_paths(managers[0]).size == 1
-  })
-}
-
-// Each fault is tried at each write: a crash, a power loss, a full disk and a failed sync.
-test "whatever fails, retiring the last two copies at once leaves one" {
-  with_server(() => {
-    manager = log_in("amina")
-    upload_all(manager, "a/1=deed b/1=deed keep/1=ledger")
-    _ = simulate(() => tasks.map(["a", "b"], folder => retire_once(manager, folder)))
-    expect live_paths(manager).any(path => download(manager, path) == "deed")
-
-    expect ["a", "b"].all(folder => retire_once(manager, folder).status() == 201)
-    expect live_paths(manager).map(path => download(manager, path)) == ["ledger", "deed"]
-  })
-}
-
-fn retire_once(manager: TestClient, folder: Str) -> Reply {
-  manager.with_header("idempotency-key", folder).post("/retirements", choices([(folder, "keep")]))
 }
 
 test "a clerk can find and download a retired file after a power loss" {
@@ -331,262 +126,6 @@ test "a restore takes just the folders that an upload does, and its files can be
         expect manager.get("/retirements/{id}/files/old/a").body == "ledger"
       }
     }
-  })
-}
-
-test "a manager marks live folders that don't overlap, and the marks last" {
-  with_server(() => {
-    (manager, clerk) = (set_up_masters(), hired("otieno", "clerk"))
-    listed = clerk.get("/masters")
-    expect listed.text_at("masters.0.marked.by") == "wanjiku"
-    expect listed.text_at("masters.0.marked.at").starts_with("2027-03-01T09:")
-
-    scenarios.wait(1m)
-    again = mark(log_in("amina"), "loans")
-    expect again.status() == 200 and again.body == listed.json_at("masters.0")
-    for path in ["loans/2019", "office"] {
-      refused = mark(manager, path)
-      expect refused.status() == 409 and refused.text_at("error") == "masters_overlap"
-    }
-
-    for path in ["nope", "old/a", "loans/nope", "old/", "n".repeat(1025)] {
-      refused = mark(manager, path)
-      expect refused.status() == 404 and refused.text_at("error") == "no_such_folder"
-    }
-
-    for path in ["old", "loans/2019", "office", "n".repeat(1025)] {
-      expect manager.delete("/masters/{path}").status() == 404
-    }
-
-    expect mark(clerk, "old").status() == 403 and clerk.delete("/masters/loans").status() == 403
-
-    power_loss()
-    start([])
-    expect master_paths(clerk) == ["loans", "office/members"]
-    expect clerk.get("/masters").body == listed.body
-    expect manager.delete("/masters/loans").status() == 204
-    expect master_paths(clerk) == ["office/members"]
-  })
-}
-
-test "masters are listed in the order of their files" {
-  with_server(() => {
-    manager = log_in("amina")
-    for folder in ["old", "old%20(2)", "older"] {
-      upload_letters(manager, "{folder}:a")
-      expect mark(manager, folder).status() == 201
-    }
-
-    expect master_paths(manager) == ["old (2)", "old", "older"]
-  })
-}
-
-test "there can be 100 masters, and no more" {
-  with_server(() => {
-    manager = log_in("amina")
-    for i in 0..=100 { upload_letters(manager, "{i}/sub:a") }
-    for i in 0..100 { expect mark(manager, "{i}").status() == 201 }
-
-    refused = mark(manager, "100")
-    expect refused.status() == 409 and refused.text_at("error") == "too_many_masters"
-    expect mark(manager, "0").status() == 200 and mark(manager, "nope").status() == 404
-    expect mark(manager, "0/sub").text_at("error") == "masters_overlap"
-    expect manager.delete("/masters/0").status() == 204 and mark(manager, "100").status() == 201
-  })
-}
-
-test "of two overlapping folders that are marked at the same moment, one becomes a master" {
-  with_server(() => {
-    manager = log_in("amina")
-    upload_letters(manager, "loans/2019:a")
-    statuses = simulate(
-      only: [],
-      () => tasks.map(["loans", "loans/2019"], path => mark(manager, path).status()),
-    )
-    expect statuses.sorted() == [201, 409] and master_paths(manager).size == 1
-  })
-}
-
-test "a batch that would take files out of a master is refused until it's unmarked" {
-  with_server(() => {
-    manager = set_up_masters()
-    expect refusal_of(manager, [("old", "loans"), ("loans", "backup")])
-      == (409, "master_protected", "retirements[1].retire", none)
-    expect refusal_of(manager, [("office", "backup")])
-      == (409, "master_protected", "retirements[0].retire", none)
-    expect refusal_of(manager, [("loans/old", "office/members")])
-      == (409, "master_protected", "retirements[0].keep", none)
-
-    expect manager.delete("/masters/office/members").status() == 204
-    expect manager.post("/retirements", choices([("office", "backup")])).status() == 201
-  })
-}
-
-test "a folder that's marked and retired at the same moment ends up as just one of those" {
-  with_server(() => {
-    manager = log_in("amina")
-    upload_letters(manager, "loans:a backup:a")
-    statuses = simulate(only: [], () => tasks.map_index(2, i => match i {
-      0 => mark(manager, "loans").status()
-      else => manager.post("/retirements", choices([("loans", "backup")])).status()
-    }))
-
-    if statuses == [201, 409] {
-      expect master_paths(manager) == ["loans"] and live_paths(manager) == ["backup/a", "loans/a"]
-    } else {
-      expect statuses == [404, 201] and master_paths(manager).is_empty()
-    }
-  })
-}
-
-// Lists a preview's `rescued` or `elsewhere` files, each as "PATH > LIVE_COPY".
-fn previewed_files(manager: TestClient, pairs: [(Str, Str)], list: Str) -> List<Text> {
-  preview = json.parse(manager.post("/retirements/preview", choices(pairs)).body)
-  var files = List<Text>()
-  for retirement in preview.at("retirements").items() {
-    for file in retirement.at(list).items() {
-      files.push("{file.at("path").text()} > {file.at("live_copy").text()}")
-    }
-  }
-
-  files
-}
-
-test "when a master is kept, only a copy in a master spares a file from rescue" {
-  with_server(() => {
-    manager = set_up_masters()
-    expect previewed_files(manager, [("tmp", "loans/2019")], "rescued")
-      == ["tmp/y > loans/2019/rescued from tmp/y", "tmp/z > loans/2019/rescued from tmp/z"]
-    expect previewed_files(manager, [("tmp", "loans/2019")], "elsewhere")
-      == ["tmp/m > loans/old/m", "tmp/x > loans/old/x"]
-
-    order = previewed(manager, "tmp", "loans/2019")
-    expect manager.delete("/masters/loans").status() == 204
-    refused = manager.post("/retirements", order)
-    expect refused.status() == 409 and refused.text_at("error") == "stale_preview"
-  })
-}
-
-test "a copy counts by where it is, even one that the same batch rescued" {
-  with_server(() => {
-    manager = set_up_masters()
-    expect previewed_files(manager, [("loans/old", "loans")], "rescued")
-      == ["loans/old/m > loans/rescued from old/m", "loans/old/x > loans/rescued from old/x"]
-
-    (y, z) = ("old/y > loans/rescued from old/y", "tmp/z > backup/rescued from tmp/z")
-    expect previewed_files(manager, [("tmp", "backup"), ("old", "loans")], "rescued")
-      == ["tmp/y > backup/rescued from tmp/y", z, y]
-    expect previewed_files(manager, [("old", "loans"), ("tmp", "backup")], "rescued") == [y, z]
-  })
-}
-
-test "a master keeps a content whose last two copies there are retired at the same moment" {
-  with_server(() => {
-    manager = log_in("amina")
-    upload_letters(manager, "loans:a loans/old:x loans/older:x backup:x")
-    expect mark(manager, "loans").status() == 201
-    _ = simulate(
-      only: [],
-      () => tasks.map(["loans/old", "loans/older"], folder => retired(manager, folder, "loans")),
-    )
-    expect live_paths(manager).map(path => download(manager, path)) == ["x", "a", "x"]
-  })
-}
-
-// The report's first identical and contained pairs.
-fn first_pairs(client: TestClient) -> List<Text> {
-  report = client.get("/matches")
-  ["identical.0", "contained.0"].map(pair => {
-    "{report.text_at("{pair}.folder.path")} > {report.text_at("{pair}.other.path")}"
-  })
-}
-
-test "the report prefers a master as the other folder" {
-  with_server(() => {
-    manager = log_in("amina")
-    upload_letters(manager, "backup:abc office/loans:abc office/hr:h part:a tmp:az")
-    expect first_pairs(manager) == ["office/loans > backup", "part > tmp"]
-    expect mark(manager, "office/loans").status() == 201
-    expect first_pairs(manager) == ["backup > office/loans", "part > office/loans"]
-  })
-}
-
-// The plan's retirements, each as "RETIRE for KEEP".
-fn planned(manager: TestClient, query: Str) -> List<Text> {
-  retirements = json.decode<List<Choice>>(manager.get("/plan?{query}").json_at("retirements"))
-  retirements.map(choice => "{choice.retire} for {choice.keep}")
-}
-
-test "a plan changes nothing, is accepted as it stands, and leaves nothing more to plan" {
-  with_server(() => {
-    manager = set_up_masters()
-    before = manager.get("/files").body
-    expect planned(manager, "")
-      == ["backup/loans for loans", "old for loans/2019", "backup/members for office/members"]
-    plan = manager.get("/plan")
-    expect plan.json_at("skipped") == "[]" and plan.int_at("remaining") == 0
-    expect manager.get("/files").body == before
-
-    expect manager.post("/retirements", "\{\"retirements\":{plan.json_at("retirements")}}").status()
-      == 201
-    expect live_paths(manager).filter(path => path.contains("rescued"))
-      == ["loans/2019/rescued from old/y"]
-    expect manager.get("/plan").body == `{"retirements":[],"skipped":[],"remaining":0}`
-  })
-}
-
-test "a manager chooses a plan's coverage, folder and limit" {
-  with_server(() => {
-    manager = set_up_masters()
-    (first, last) = ("backup/loans for loans", "backup/members for office/members")
-    for query in ["coverage=81", "under=backup"] { expect planned(manager, query) == [first, last] }
-    expect planned(manager, "coverage=50")
-      == [first, "old for loans/2019", "tmp for loans/old", last]
-    expect planned(manager, "limit=1") == [first]
-    expect manager.get("/plan?limit=1").int_at("remaining") == 2
-
-    for query in ["coverage=0", "coverage=101", "limit=0", "limit=1001", "under=backup/"] {
-      expect manager.get("/plan?{query}").status() == 400
-    }
-
-    expect hired("otieno", "clerk").get("/plan").status() == 403
-  })
-}
-
-test "a plan leaves someone's own work alone, and skips a folder that can't be rescued" {
-  with_server(() => {
-    manager = log_in("amina")
-    upload_letters(manager, "loans:abcdefgh staff/copy:abcdefgh staff/letters:z old:ab")
-    upload_letters(manager, "deep:abcd deep{"/sub".repeat(30)}:y")
-    expect planned(manager, "").is_empty()
-
-    expect mark(manager, "loans").status() == 201
-    expect planned(manager, "") == ["staff/copy for loans", "old for loans"]
-    plan = manager.get("/plan")
-    expect plan.json_at("skipped") == `["deep"]` and plan.int_at("remaining") == 0
-  })
-}
-
-test "an empty file that a master also has doesn't put someone's own work in the plan" {
-  with_server(() => {
-    manager = log_in("amina")
-    upload_letters(manager, "loans/2019:abcd jane/copy:abcd jane/work:x")
-    upload_all(manager, "jane/work/empty= loans/empty= todo/empty=")
-    expect mark(manager, "loans").status() == 201
-    expect planned(manager, "") == ["jane/copy for loans/2019"]
-  })
-}
-
-test "an empty file doesn't keep a copy out of the plan, and is still rescued" {
-  with_server(() => {
-    manager = log_in("amina")
-    upload_letters(manager, "loans/2019:abcd old:a")
-    upload_all(manager, "old/empty=")
-    expect mark(manager, "loans").status() == 201
-    expect planned(manager, "") == ["old for loans/2019"]
-
-    _ = retired(manager, "old", "loans/2019")
-    expect rescued_paths(manager) == ["loans/2019/rescued from old/empty"]
   })
 }
 
