@@ -111,6 +111,8 @@ pub fn master_paths(client: TestClient) -> List<Text> {
   List.filled_by(listed.int_at("masters.size"), i => listed.text_at("masters.{i}.path"))
 }
 
+// Stores that several files start from.
+
 // Sets up a store with two masters and several copies, and returns a manager.
 pub fn set_up_masters() -> TestClient {
   manager = hired("wanjiku", "manager")
@@ -118,4 +120,19 @@ pub fn set_up_masters() -> TestClient {
   upload_letters(manager, "backup/loans:abcdef backup/members:mn old:abcdy tmp:mxyz")
   for path in ["office/members", "loans"] { expect mark(manager, path).status() == 201 }
   manager
+}
+
+pub const copy_of_y = "loans/rescued from old/2019/y"
+pub const copy_of_x = "loans/rescued from old/x"
+pub const copy_of_z = "loans/rescued from tmp/z"
+
+// Retires "old" and "tmp" together, which rescues those three copies. Returns a manager, and the
+// two retirements' URLs.
+pub fn set_up_mistake() -> (TestClient, Text, Text) {
+  manager = hired("wanjiku", "manager")
+  upload_letters(manager, "loans:ab old/2019:y old:ax tmp:xz")
+  done = manager.post("/retirements", choices([("old", "loans"), ("tmp", "loans")]))
+  expect rescued_paths(manager) == [copy_of_y, copy_of_x, copy_of_z]
+  (old_id, tmp_id) = (done.text_at("retirements.0.id"), done.text_at("retirements.1.id"))
+  (manager, "/retirements/{old_id}", "/retirements/{tmp_id}")
 }
