@@ -15,14 +15,15 @@ fn expect_full(client: TestClient) {
 test "an upload survives a crash, and sending it again changes nothing" {
   with_server(() => {
     amina = log_in("amina")
-    first = upload(amina, "copy%20of%20backup/50%25%20%E2%80%93%20a%5Cb%23.txt", "abc")
+    path = "copy of backup/50% – a\\b#.txt"
+    first = upload(amina, path, "abc")
     expect first.status() == 201 and first.int_at("bytes") == 3
-    expect first.text_at("path") == "copy of backup/50% – a\\b#.txt"
+    expect first.text_at("path") == path
     expect first.text_at("sha256").starts_with("ba7816bf8f01cfea")
 
     kill()
     start([])
-    again = upload(amina, "copy%20of%20backup/50%25%20%E2%80%93%20a%5Cb%23.txt", "abc")
+    again = upload(amina, path, "abc")
     expect again.status() == 200 and again.body == first.body
   })
 }

@@ -5,7 +5,7 @@ import server/scenarios { TestClient, power_loss, start }
 import /src/main { with_server }
 import ./steps {
   choices, download, hired, live_paths, log_in, mark, master_paths, previewed, refusal_of, retired,
-  set_up_masters, upload_letters,
+  set_up_masters, upload_letters, upload_new,
 }
 
 with scenarios
@@ -61,8 +61,8 @@ test "a manager marks live folders that don't overlap, and the marks last" {
 test "masters are listed in the order of their files" {
   with_server(() => {
     manager = log_in("amina")
-    for folder in ["old", "old%20(2)", "older"] {
-      upload_letters(manager, "{folder}:a")
+    for folder in ["old", "old (2)", "older"] {
+      upload_new(manager, "{folder}/a", "a")
       expect mark(manager, folder).status() == 201
     }
 

@@ -4,7 +4,7 @@ import server/scenarios { TestClient, kill, power_loss, start }
 import /src/main { with_room_for, with_server }
 import ./steps {
   download, hired, live_paths, log_in, mark, removed_by, retired, undo, upload, upload_all,
-  upload_letters,
+  upload_letters, upload_new,
 }
 
 with scenarios
@@ -13,7 +13,7 @@ type Damage = cut_short(at: u32) | altered(at: u32) | lengthened | deleted
 
 // Uploads a store's first file, and returns where it is on the server's disk.
 fn upload_first(client: TestClient, path: Str, content: Str) -> Text {
-  expect upload(client, path, content).status() == 201
+  upload_new(client, path, content)
   on_disk = scenarios.main_host().edit_disk(disk => disk.files.keys())
   [stored] = on_disk.filter(name => name.starts_with("data/blobs/") and name != "data/blobs/-kit")
     else panic("it's the only upload")
@@ -45,7 +45,7 @@ type History = untouched | undone | rescued | restored | copy_retired | copy_mov
 fn History.act_out(self, manager: TestClient) -> Text {
   if self is :untouched { return "old/a" }
   url = "/retirements/{retired(manager, "old", "loans")}"
-  if self is :rescued { return "loans/rescued%20from%20old/a" }
+  if self is :rescued { return "loans/rescued from old/a" }
   _ = removed_by(manager, if self is :undone { "{url}/{undo}" } else { "{url}/restore" })
   if self is :copy_retired | :copy_moved {
     id = retired(manager, "loans/rescued from old", "old")

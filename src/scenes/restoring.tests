@@ -116,11 +116,10 @@ test "a restore takes just the folders that an upload does, and its files can be
     for at, name in names {
       upload_all(manager, "old/a=ledger")
       id = retired(manager, "old", "loans")
-      to = "{at}/{spell(name)}".percent_encode()
-      in_path = to.replace("%2F", "/")
-      restored = manager.post("/retirements/{id}/restore?to={to}", "")
-      if upload(manager, "{in_path}/b", "minutes").status() == 201 {
-        expect restored.status() == 200 and download(manager, "{in_path}/a") == "ledger"
+      to = "{at}/{spell(name)}"
+      restored = manager.post("/retirements/{id}/restore?to={to.percent_encode()}", "")
+      if upload(manager, "{to}/b", "minutes").status() == 201 {
+        expect restored.status() == 200 and download(manager, "{to}/a") == "ledger"
       } else {
         expect restored.status() == 400
         expect manager.get("/retirements/{id}/files/old/a").body == "ledger"

@@ -4,6 +4,7 @@ import server/scenarios { Reply, TestClient }
 import /src/main { with_server }
 import ./steps {
   choices, download, hired, live_paths, log_in, previewed, refusal_of, retired, upload, upload_all,
+  upload_new,
 }
 
 with scenarios
@@ -38,7 +39,7 @@ test "a retirement carries the unique files over, and says who made it" {
     expect done.status() == 201 and done.text_at("retirements.0.retired.by") == "wanjiku"
     expect done.int_at("retirements.0.files") == 2 and done.int_at("retirements.0.rescued") == 1
     expect live_paths(manager) == ["loans/a", "loans/rescued from old/b"]
-    expect manager.get("/files/loans/rescued%20from%20old/b").body == "deed"
+    expect download(manager, "loans/rescued from old/b") == "deed"
   })
 }
 
@@ -65,7 +66,7 @@ test "a preview goes out of date by changes outside the retired folder too" {
     match each("kept", "third", "shelter", "moved") {
       "kept" => upload_all(manager, "loans/b=cv")
       "third" => upload_all(manager, "audit/d=deed")
-      "shelter" => upload_all(manager, "loans/rescued%20from%20old/e=minutes")
+      "shelter" => upload_new(manager, "loans/rescued from old/e", "minutes")
       else => _ = retired(manager, "hr", "audit")
     }
 
@@ -143,7 +144,8 @@ test "a refused batch gives the whole of the longest path, whatever is in it" {
     manager = log_in("amina")
     path = "old/\"50%\" \{a}\\{"é".repeat(505)}"
     expect path.size == 1024
-    upload_all(manager, "new/a=ledger {path.percent_encode().replace("%2F", "/")}=deed")
+    upload_all(manager, "new/a=ledger")
+    upload_new(manager, path, "deed")
     expect refusal_of(manager, [("old", "new")])
       == (409, "path_too_long", "retirements[0].retire", some(path))
   })

@@ -22,17 +22,22 @@ pub fn hired(name: Str, role: Str) -> TestClient {
   log_in(name)
 }
 
-// Files.
+// Every step takes a plain path, and escapes it with this.
+pub fn in_url(path: Str) -> Text { path.percent_encode().replace("%2F", "/") }
 
 pub fn upload(client: TestClient, path: Str, content: Str) -> Reply {
-  client.call_with_bytes("PUT", "/files/{path}", content)
+  client.call_with_bytes("PUT", "/files/{in_url(path)}", content)
+}
+
+pub fn upload_new(client: TestClient, path: Str, content: Str) {
+  expect upload(client, path, content).status() == 201
 }
 
 // Takes words such as "old/a=text", each a file's path and its content.
 pub fn upload_all(client: TestClient, listing: Str) {
   for word in listing.words() {
     (path, content) = word.cut('=')
-    expect upload(client, path, content else "").status() == 201
+    upload_new(client, path, content else "")
   }
 }
 
@@ -41,13 +46,11 @@ pub fn upload_all(client: TestClient, listing: Str) {
 pub fn upload_letters(client: TestClient, listing: Str) {
   for word in listing.words() {
     (folder, letters) = word.cut(':')
-    for letter in (letters else "").chars { upload_all(client, "{folder}/{letter}={letter}") }
+    for letter in (letters else "").chars { upload_new(client, "{folder}/{letter}", "{letter}") }
   }
 }
 
-pub fn download(client: TestClient, path: Str) -> Text {
-  client.get("/files/{path.replace(" ", "%20")}").body
-}
+pub fn download(client: TestClient, path: Str) -> Text { client.get("/files/{in_url(path)}").body }
 
 pub fn live_paths(client: TestClient) -> List<Text> {
   listed = client.get("/files")
@@ -104,7 +107,7 @@ pub fn removed_by(manager: TestClient, url: Str) -> Int {
 
 // Masters.
 
-pub fn mark(client: TestClient, path: Str) -> Reply { client.put("/masters/{path}", "") }
+pub fn mark(client: TestClient, path: Str) -> Reply { client.put("/masters/{in_url(path)}", "") }
 
 pub fn master_paths(client: TestClient) -> List<Text> {
   listed = client.get("/masters")

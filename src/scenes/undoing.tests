@@ -3,8 +3,8 @@ import tasks
 import server/scenarios { kill, start }
 import /src/main { with_server }
 import ./steps {
-  choices, copy_of_x, copy_of_y, copy_of_z, download, hired, live_paths, log_in, mark, removed_by,
-  rescued_paths, retired, set_up_mistake, undo, upload_all, upload_letters,
+  choices, copy_of_x, copy_of_y, copy_of_z, download, hired, in_url, live_paths, log_in, mark,
+  removed_by, rescued_paths, retired, set_up_mistake, undo, upload_all, upload_letters, upload_new,
 }
 
 with scenarios
@@ -67,7 +67,8 @@ test "an undo needs a manager and the exact word, and can go to another folder" 
 test "an undo leaves the files that were added beside its copies" {
   with_server(() => {
     (manager, old_url, _) = set_up_mistake()
-    upload_letters(manager, "loans/rescued%20from%20old:n loans/rescued%20from%20old/more:x")
+    upload_new(manager, "loans/rescued from old/n", "n")
+    upload_new(manager, "loans/rescued from old/more/x", "x")
     expect removed_by(manager, "{old_url}/{undo}") == 2
     expect rescued_paths(manager)
       == ["loans/rescued from old/more/x", "loans/rescued from old/n", copy_of_z]
@@ -100,12 +101,12 @@ test "an undo doesn't follow a copy that was rescued again, or take a file that 
   with_server(() => {
     (manager, old_url, _) = set_up_mistake()
     id = retired(manager, "loans/rescued from old/2019", "loans")
-    (is_replaced, in_url) = (each(false, true), copy_of_y.replace(" ", "%20"))
-    if is_replaced { upload_all(manager, "{in_url}=q") }
+    is_replaced = each(false, true)
+    if is_replaced { upload_new(manager, copy_of_y, "q") }
 
     expect removed_by(manager, "{old_url}/{undo}") == 1
     expect download(manager, "loans/rescued from 2019/y") == "y"
-    expect manager.get("/retirements/{id}/files/{in_url}").body == "y"
+    expect manager.get("/retirements/{id}/files/{in_url(copy_of_y)}").body == "y"
     if is_replaced { expect download(manager, copy_of_y) == "q" }
   })
 }
@@ -122,8 +123,9 @@ test "an undo never removes a file that it has just restored" {
 test "an undo leaves a master's last copy of a content, even if another master has one" {
   with_server(() => {
     (manager, old_url, _) = set_up_mistake()
-    master = each("loans", "loans/rescued%20from%20old")
-    upload_letters(manager, "{master}/spare:x hr:y")
+    master = each("loans", "loans/rescued from old")
+    upload_new(manager, "{master}/spare/x", "x")
+    upload_letters(manager, "hr:y")
     for path in [master, "hr"] { expect mark(manager, path).status() == 201 }
 
     expect removed_by(manager, "{old_url}/{undo}") == 1
