@@ -3,8 +3,8 @@ import tasks
 import server/scenarios { Reply, anonymous, kill, power_loss, start }
 import /src/main { with_server }
 import ./steps {
-  download, hired, live_paths, log_in, removed_by, retired, set_up_mistake, upload, upload_all,
-  upload_letters,
+  download, expect_no_change, hired, live_paths, log_in, removed_by, retired, set_up_mistake,
+  upload, upload_all, upload_letters,
 }
 
 with scenarios
@@ -158,22 +158,21 @@ test "a restore with anything but its own options is refused, and changes nothin
     clerk = hired("otieno", "clerk")
     queries: List<Text> = ["", "to=", "rescued=remove", "&%74o=a%26b%3Dc&&rescued=keep&"]
     query = queries[Int(spelling) % queries.size]
-    lists: List<Text> = ["/files", "/retirements", "{old_url}/files"]
-    before = lists.map(list => manager.get(list).body)
-    for extra in extras {
-      sent: (Text, Text) = match extra {
-        :parameter(name) => ("{spell(name).percent_encode()}_=1&{query}", "")
-        :misspelled(at) => ("{query}&{misspellings[Int(at) % misspellings.size]}", "")
-        :body(text) => (query, spell(text))
-        :huge_body => (query, " ".repeat(70_000))
+    expect_no_change(manager, () => {
+      for extra in extras {
+        sent: (Text, Text) = match extra {
+          :parameter(name) => ("{spell(name).percent_encode()}_=1&{query}", "")
+          :misspelled(at) => ("{query}&{misspellings[Int(at) % misspellings.size]}", "")
+          :body(text) => (query, spell(text))
+          :huge_body => (query, " ".repeat(70_000))
+        }
+
+        (url, body) = ("{old_url}/restore?{sent.0}", sent.1)
+        expect_options_refused(manager.post(url, body))
+        expect clerk.post(url, body).status() == 403 and anonymous().post(url, body).status() == 401
       }
+    })
 
-      (url, body) = ("{old_url}/restore?{sent.0}", sent.1)
-      expect_options_refused(manager.post(url, body))
-      expect clerk.post(url, body).status() == 403 and anonymous().post(url, body).status() == 401
-    }
-
-    expect lists.map(list => manager.get(list).body) == before
     expect manager.post("{old_url}/restore?{query}", "").status() == 200
   })
 }

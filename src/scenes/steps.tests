@@ -52,13 +52,39 @@ pub fn upload_letters(client: TestClient, listing: Str) {
 
 pub fn download(client: TestClient, path: Str) -> Text { client.get("/files/{in_url(path)}").body }
 
-pub fn live_paths(client: TestClient) -> List<Text> {
-  listed = client.get("/files")
-  List.filled_by(listed.int_at("files.size"), i => listed.text_at("files.{i}.path"))
+// Lists.
+
+fn listed_paths(client: TestClient, list: Str) -> List<Text> {
+  listed = client.get("/{list}")
+  List.filled_by(listed.int_at("{list}.size"), i => listed.text_at("{list}.{i}.path"))
 }
+
+pub fn live_paths(client: TestClient) -> List<Text> { listed_paths(client, "files") }
+
+pub fn master_paths(client: TestClient) -> List<Text> { listed_paths(client, "masters") }
 
 pub fn rescued_paths(client: TestClient) -> List<Text> {
   live_paths(client).filter(path => path.contains("/rescued from "))
+}
+
+// The lists of live files, of retirements, and of each retirement's files.
+fn all_lists(client: TestClient) -> List<Text> {
+  retirements = client.get("/retirements")
+  var lists: List<Text> = [client.get("/files").body, retirements.body]
+  for i in 0..retirements.int_at("retirements.size") {
+    id = retirements.text_at("retirements.{i}.id")
+    lists.push(client.get("/retirements/{id}/files").body)
+  }
+
+  lists
+}
+
+// Checks that these requests change none of those lists, and returns their result.
+pub fn expect_no_change<T>(client: TestClient, requests: fn() -> T) -> T {
+  before = all_lists(client)
+  replies = requests()
+  expect all_lists(client) == before
+  replies
 }
 
 // Retirements.
@@ -81,12 +107,12 @@ pub fn previewed(manager: TestClient, retire: Str, keep: Str) -> Text {
 // Checks that a preview and a real request get the same refusal, and that nothing changes. Returns
 // its status, code, field and file.
 pub fn refusal_of(manager: TestClient, pairs: [(Str, Str)]) -> (Int, Text, Text, Text?) {
-  before = ["/files", "/retirements"].map(list => manager.get(list).body)
-  preview = manager.post("/retirements/preview", choices(pairs))
-  real = manager.post("/retirements", choices(pairs))
-  expect real.status() == preview.status() and real.body == preview.body
-  expect ["/files", "/retirements"].map(list => manager.get(list).body) == before
+  (preview, real) = expect_no_change(manager, () => {
+    body = choices(pairs)
+    (manager.post("/retirements/preview", body), manager.post("/retirements", body))
+  })
 
+  expect real.status() == preview.status() and real.body == preview.body
   file = json.parse(real.body).at("file").opt_text()
   (real.status(), real.text_at("error"), real.text_at("field"), file)
 }
@@ -108,11 +134,6 @@ pub fn removed_by(manager: TestClient, url: Str) -> Int {
 // Masters.
 
 pub fn mark(client: TestClient, path: Str) -> Reply { client.put("/masters/{in_url(path)}", "") }
-
-pub fn master_paths(client: TestClient) -> List<Text> {
-  listed = client.get("/masters")
-  List.filled_by(listed.int_at("masters.size"), i => listed.text_at("masters.{i}.path"))
-}
 
 // Stores that several files start from.
 

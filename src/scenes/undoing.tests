@@ -3,8 +3,9 @@ import tasks
 import server/scenarios { kill, start }
 import /src/main { with_server }
 import ./steps {
-  choices, copy_of_x, copy_of_y, copy_of_z, download, hired, in_url, live_paths, log_in, mark,
-  removed_by, rescued_paths, retired, set_up_mistake, undo, upload_all, upload_letters, upload_new,
+  choices, copy_of_x, copy_of_y, copy_of_z, download, expect_no_change, hired, in_url, live_paths,
+  log_in, mark, removed_by, rescued_paths, retired, set_up_mistake, undo, upload_all,
+  upload_letters, upload_new,
 }
 
 with scenarios
@@ -79,20 +80,20 @@ test "an undo is refused just as a restore is, and then changes nothing" {
   with_server(() => {
     (manager, old_url, _) = set_up_mistake()
     upload_all(manager, "old/x=q")
-    lists: List<Text> = ["/files", "/retirements", "{old_url}/files"]
-    before = lists.map(list => manager.get(list).body)
-    for (to, code) in [
-      ("", "path_taken"),
-      ("&to=loans/rescued%20from%20old/x", "path_taken"),  // Only its own copy is in the way.
-      ("&to={"n".repeat(1023)}", "path_too_long"),
-    ] {
-      refused = manager.post("{old_url}/{undo}{to}", "")
-      expect refused.status() == 409 and refused.text_at("error") == code
-      expect refused.body == manager.post("{old_url}/restore?rescued=keep{to}", "").body
-    }
+    expect_no_change(manager, () => {
+      for (to, code) in [
+        ("", "path_taken"),
+        ("&to=loans/rescued%20from%20old/x", "path_taken"),  // Only its own copy is in the way.
+        ("&to={"n".repeat(1023)}", "path_too_long"),
+      ] {
+        refused = manager.post("{old_url}/{undo}{to}", "")
+        expect refused.status() == 409 and refused.text_at("error") == code
+        expect refused.body == manager.post("{old_url}/restore?rescued=keep{to}", "").body
+      }
 
-    expect manager.post("/retirements/nope/{undo}", "").status() == 404
-    expect lists.map(list => manager.get(list).body) == before
+      expect manager.post("/retirements/nope/{undo}", "").status() == 404
+    })
+
     expect manager.get("{old_url}/files").int_at("files.size") == 3
   })
 }
