@@ -1,7 +1,5 @@
 import ./retire { Choice }
-import ./sample { DrawnChoice, DrawnFile, DrawnFolder }
-
-const stamp = Stamp { by: "wanjiku", at: Moment.epoch() }
+import ./sample { DrawnChoice, DrawnFile, DrawnFolder, stamp }
 
 test "restoring undoes retirements in any order, apart from the rescued copies" (
   drawn: List<DrawnFile>,

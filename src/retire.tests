@@ -1,5 +1,5 @@
 import server/attachments { fake_file }
-import ./sample { DrawnChoice, DrawnFile, DrawnFolder, DrawnMasters, Stretch }
+import ./sample { DrawnChoice, DrawnFile, DrawnFolder, DrawnMasters, Stretch, hashes, is_within }
 
 // Each pair is the folder to retire and the one to keep. Returns the paths that are then live.
 fn after(listing: Str, pairs: [(Str, Str)], masters: Str = "") -> List<Text> {
@@ -10,6 +10,15 @@ fn after(listing: Str, pairs: [(Str, Str)], masters: Str = "") -> List<Text> {
     pairs.map(((retire, keep)) => Choice { retire, keep }),
   )
   files.all().keys()
+}
+
+// What becomes of a batch: its refusal, or each retired file's path, fate and live copy.
+type Verdict = refused(Refusal) | accepted(List<(Text, Fate, Text)>)
+
+fn verdict_of(take files: live.Files, masters: Masters, choices: [Choice]) -> Verdict {
+  outcomes = apply(edit files, masters, choices) catch refusal { return :refused(refusal) }
+  departures = outcomes.flat_map(outcome => outcome.departures)
+  :accepted(departures.map(gone => (copy gone.path, gone.fate, copy gone.live_copy)))
 }
 
 test "only the files that are found nowhere else are rescued" {
@@ -138,10 +147,6 @@ test "a file is blamed if just the number of its new folder makes its path too l
   ) == :refused(:rescue_path_too_long(1, "b/old/{name}"))
 }
 
-fn contents(files: live.Files, prefix: Str = "") -> Set<Text> {
-  Set.of(files.all().with_prefix(prefix).values().map(file => copy file.sha256))
-}
-
 test "any retirements keep every content, and add only last copies" (
   drawn: List<DrawnFile>,
   first: (DrawnFolder, DrawnFolder),
@@ -169,10 +174,10 @@ test "any retirements keep every content, and add only last copies" (
     return
   }
 
-  expect is_allowed and contents(files) == contents(before)
+  expect is_allowed and hashes(files) == hashes(before)
   expect staying.all(((path, file)) => files.get(path)?.sha256 == file.sha256)
   safe = Set.of(staying.map(((_, file)) => copy file.sha256))
-  expect files.size() == staying.size + contents(before).difference(safe).size
+  expect files.size() == staying.size + hashes(before).difference(safe).size
 
   departures = outcomes.flat_map(outcome => outcome.departures)
   expect departures.size == before.size() - staying.size
@@ -195,25 +200,20 @@ fn model_refusal(files: live.Files, masters: [Text], choices: [Choice]) -> Refus
     }
 
     for master in masters {
-      if is_in(master, choice.retire) { return :master_protected(at, :retire) }
-      if is_in(choice.retire, master) and not is_in(choice.keep, master) {
+      if is_within(master, choice.retire) { return :master_protected(at, :retire) }
+      if is_within(choice.retire, master) and not is_within(choice.keep, master) {
         return :master_protected(at, :keep)
       }
     }
   }
 
-  staying = paths.filter(path => not choices.any(choice => is_in(path, choice.retire)))
+  staying = paths.filter(path => not choices.any(choice => is_within(path, choice.retire)))
   for at, choice in choices {
-    if not staying.any(path => is_in(path, choice.keep)) { return :kept_folder_retired(at) }
+    if not staying.any(path => is_within(path, choice.keep)) { return :kept_folder_retired(at) }
   }
 
   none
 }
-
-fn is_in(path: Str, folder: Str) -> Bool { "{path}/".starts_with("{folder}/") }
-
-// What becomes of a batch: its refusal, or each retired file's path, fate and live copy.
-type Verdict = refused(Refusal) | accepted(List<(Text, Fate, Text)>)
 
 // A plain model of a whole batch, for files that have no folder of rescued ones yet.
 fn model_verdict(files: live.Files, masters: [Text], choices: [Choice]) -> Verdict {
@@ -221,7 +221,7 @@ fn model_verdict(files: live.Files, masters: [Text], choices: [Choice]) -> Verdi
 
   var staying = files.all()
     .to_list()
-    .filter(((path, _)) => not choices.any(choice => is_in(path, choice.retire)))
+    .filter(((path, _)) => not choices.any(choice => is_within(path, choice.retire)))
   var fates = List<(Text, Fate, Text)>(), shelters = List<Text>()
   for at, choice in choices {
     plain = "{choice.keep}/rescued from {choice.retire.split('/').last() else ""}"
@@ -230,7 +230,7 @@ fn model_verdict(files: live.Files, masters: [Text], choices: [Choice]) -> Verdi
     count_before = staying.size
     for (path, file) in files.all().with_prefix("{choice.retire}/").to_list() {
       copies = staying.filter(row => row.1.sha256 == file.sha256).map(row => copy row.0).sorted()
-      if copies.first_where(twin => is_in(twin, choice.keep)) is some(twin) {
+      if copies.first_where(twin => is_within(twin, choice.keep)) is some(twin) {
         fates.push((path, :in_kept_folder, twin))
       } else if copies.first_where(other => model_counts(other, masters, choice)) is some(other) {
         fates.push((path, :elsewhere, other))
@@ -252,11 +252,11 @@ fn model_verdict(files: live.Files, masters: [Text], choices: [Choice]) -> Verdi
 }
 
 fn model_counts(path: Str, masters: [Text], choice: Choice) -> Bool {
-  masters.filter(master => is_in(choice.keep, master)).all(master => {
-    if is_in(choice.retire, master) {
-      is_in(path, master)
+  masters.filter(master => is_within(choice.keep, master)).all(master => {
+    if is_within(choice.retire, master) {
+      is_within(path, master)
     } else {
-      masters.any(other => is_in(path, other))
+      masters.any(other => is_within(path, other))
     }
   })
 }
@@ -312,13 +312,5 @@ test "the batches that are accepted go as in the model, and no master loses a co
 
   var files = copy before
   _ = apply(edit files, masters, choices)
-  for master in masters.paths {
-    expect contents(files, "{master}/").has_all(contents(before, "{master}/"))
-  }
-}
-
-fn verdict_of(take files: live.Files, masters: Masters, choices: [Choice]) -> Verdict {
-  outcomes = apply(edit files, masters, choices) catch refusal { return :refused(refusal) }
-  departures = outcomes.flat_map(outcome => outcome.departures)
-  :accepted(departures.map(gone => (copy gone.path, gone.fate, copy gone.live_copy)))
+  for master in masters.paths { expect hashes(files, master).has_all(hashes(before, master)) }
 }

@@ -18,7 +18,7 @@ pub fn files(listing: Str) -> live.Files {
   all
 }
 
-const stamp = Stamp { by: "wanjiku", at: Moment.epoch() }
+pub const stamp = Stamp { by: "wanjiku", at: Moment.epoch() }
 
 // Takes their paths as words.
 pub fn masters(listing: Str) -> Masters {
@@ -128,8 +128,10 @@ pub fn is_within(path: Str, folder: Str) -> Bool { "{path}/".starts_with("{folde
 
 pub fn are_unrelated(a: Str, b: Str) -> Bool { not is_within(a, b) and not is_within(b, a) }
 
-pub fn hashes(files: live.Files, folder: Str) -> Set<Text> {
-  Set.of(files.all().with_prefix("{folder}/").values().map(file => copy file.sha256))
+// The contents of a folder, or of the whole store.
+pub fn hashes(files: live.Files, folder: Str? = none) -> Set<Text> {
+  prefix = folder.map(path => "{path}/") else ""
+  Set.of(files.all().with_prefix(prefix).values().map(file => copy file.sha256))
 }
 
 pub fn bytes_of(files: live.Files, wanted: Set<Text>) -> Int {

@@ -2,9 +2,7 @@
 // would notice if a rule were weakened or removed.
 import server/attachments { fake_file }
 import ./archive { Restoration, RetiredFile, Retirement }
-import ./sample
-
-const stamp = Stamp { by: "wanjiku", at: Moment.epoch() }
+import ./sample { stamp }
 
 // Returns the name of the rule that this edit breaks, if any. `rescued_to` is that of "gone/a".
 fn broken_rule(role: Role, make_edit: fn(edit State), rescued_to: Text? = none) -> Text? {
