@@ -103,3 +103,20 @@ test "of the uploads that race for the last place in the store, one gets it" {
     expect statuses.sorted() == [201, 507, 507] and live_paths(amina).size == 2
   })
 }
+
+test "a stranger can ask whether the server is up" {
+  with_server(() => { expect anonymous().get("/healthz").status() == 200 })
+}
+
+test "a compressed upload is refused" {
+  with_server(() => {
+    amina = log_in("amina")
+    gzipped_a: List<u8> = [
+      0x1f, 0x8b, 0x08, 0x00, 0x00, 0x00, 0x00, 0x00, 0x02, 0x03, 0x4b, 0x04, 0x00, 0x43, 0xbe,
+      0xb7, 0xe8, 0x01, 0x00, 0x00, 0x00,
+    ]
+    sender = amina.with_header("content-encoding", "gzip")
+    expect sender.call_with_bytes("PUT", "/files/loans/a", gzipped_a).status() == 415
+    expect live_paths(amina).is_empty()
+  })
+}

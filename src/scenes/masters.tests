@@ -143,6 +143,16 @@ test "when a master is kept, only a copy in a master spares a file from rescue" 
   })
 }
 
+test "marking doesn't put a preview out of date if the batch would still do the same" {
+  with_server(() => {
+    manager = log_in("amina")
+    upload_letters(manager, "loans:a old:ax hr:h")
+    order = previewed(manager, "old", "loans")
+    for path in ["hr", "loans"] { expect mark(manager, path).status() == 201 }
+    expect manager.post("/retirements", order).status() == 201
+  })
+}
+
 test "a copy counts by where it is, even one that the same batch rescued" {
   with_server(() => {
     manager = set_up_masters()

@@ -11,12 +11,19 @@ with scenarios
 
 type Damage = cut_short(at: u32) | altered(at: u32) | lengthened | deleted
 
+// Where the files that hold this content are on the server's disk.
+fn stored_files(content: Str) -> List<Text> {
+  scenarios.main_host().edit_disk(disk => disk.files.keys().filter(name => {
+    name.starts_with("data/blobs/")
+      and name != "data/blobs/-kit"
+      and disk.files[name].starts_with(content)
+  }))
+}
+
 // Uploads a store's first file, and returns where it is on the server's disk.
 fn upload_first(client: TestClient, path: Str, content: Str) -> Text {
   upload_new(client, path, content)
-  on_disk = scenarios.main_host().edit_disk(disk => disk.files.keys())
-  [stored] = on_disk.filter(name => name.starts_with("data/blobs/") and name != "data/blobs/-kit")
-    else panic("it's the only upload")
+  [stored] = stored_files(content) else panic("it's the only upload")
   stored
 }
 
@@ -152,5 +159,36 @@ test "a file downloads while it's being sent again" {
     }))
 
     expect replies.all(reply => reply.status() == 200) and replies[2].body == "ledger"
+  })
+}
+
+test "mending a rescued copy mends its retired original, but not a separate upload" {
+  with_server(() => {
+    manager = log_in("amina")
+    upload_all(manager, "loans/a=a old/deed={ledger}")
+    id = retired(manager, "old", "loans")
+    upload_new(manager, "hr/deed", ledger)
+    both = stored_files(ledger)
+    expect both.size == 2
+    for stored in both { damage(stored, :deleted) }
+
+    expect upload(manager, "loans/rescued from old/deed", ledger).status() == 200
+    expect manager.get("/retirements/{id}/files/old/deed").body == ledger
+    expect manager.get("/files/hr/deed").status() == 503
+  })
+}
+
+test "a download that's resumed starts from the beginning if the file was sent again" {
+  with_server(() => {
+    amina = log_in("amina")
+    upload_new(amina, "loans/ledger", "abcdef")
+    etag = amina.get("/files/loans/ledger").header("etag")
+    resumer = amina.with_header("range", "bytes=2-").with_header("if-range", etag)
+    rest = resumer.get("/files/loans/ledger")
+    expect rest.status() == 206 and rest.body == "cdef"
+
+    expect upload(amina, "loans/ledger", "abcdef").status() == 200
+    whole = resumer.get("/files/loans/ledger")
+    expect whole.status() == 200 and whole.body == "abcdef"
   })
 }

@@ -88,3 +88,14 @@ test "an empty file doesn't keep a copy out of the plan, and is still rescued" {
     expect rescued_paths(manager) == ["loans/2019/rescued from old/empty"]
   })
 }
+
+// README.md warns of this.
+test "a desktop.ini that a master also has puts someone's own work in the plan" {
+  with_server(() => {
+    manager = log_in("amina")
+    upload_letters(manager, "loans/2019:abcd jane/copy:abcd jane/work:x")
+    upload_all(manager, "loans/desktop.ini=ini jane/work/desktop.ini=ini")
+    expect mark(manager, "loans").status() == 201
+    expect planned(manager, "") == ["jane for loans"]
+  })
+}

@@ -1,16 +1,21 @@
 // The report of matching folders.
-import server/scenarios { TestClient }
+import server/scenarios { Reply, TestClient }
 import /src/main { with_server }
 import ./steps { hired, log_in, mark, upload_all, upload_letters }
 
 with scenarios
 
+// The pairs of one kind, each as "FOLDER > OTHER".
+fn pairs(report: Reply, kind: Str) -> List<Text> {
+  List.filled_by(report.int_at("{kind}.size"), i => {
+    "{report.text_at("{kind}.{i}.folder.path")} > {report.text_at("{kind}.{i}.other.path")}"
+  })
+}
+
 // The report's first identical and contained pairs.
 fn first_pairs(client: TestClient) -> List<Text> {
   report = client.get("/matches")
-  ["identical.0", "contained.0"].map(pair => {
-    "{report.text_at("{pair}.folder.path")} > {report.text_at("{pair}.other.path")}"
-  })
+  [pairs(report, "identical")[0], pairs(report, "contained")[0]]
 }
 
 test "the report describes the largest identical pairs" {
@@ -56,5 +61,22 @@ test "the report prefers a master as the other folder" {
     expect first_pairs(manager) == ["office/loans > backup", "part > tmp"]
     expect mark(manager, "office/loans").status() == 201
     expect first_pairs(manager) == ["backup > office/loans", "part > office/loans"]
+  })
+}
+
+test "names that differ only in case are two folders" {
+  with_server(() => {
+    amina = log_in("amina")
+    upload_letters(amina, "Old:a old:a")
+    expect pairs(amina.get("/matches"), "identical") == ["old > Old"]
+  })
+}
+
+test "near pairs that tie are in the same order, whatever the limit" {
+  with_server(() => {
+    amina = log_in("amina")
+    upload_letters(amina, "p:abcd q:cdx r:aby")
+    expect pairs(amina.get("/matches?similarity=40"), "near") == ["r > p", "q > p"]
+    expect pairs(amina.get("/matches?similarity=40&limit=1"), "near") == ["r > p"]
   })
 }

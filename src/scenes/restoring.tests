@@ -1,6 +1,7 @@
 // Looking in the recoverable area, and restoring from it.
+import json
 import tasks
-import server/scenarios { Reply, anonymous, kill, power_loss, start }
+import server/scenarios { Reply, TestClient, anonymous, kill, power_loss, start }
 import /src/main { with_server }
 import ./steps {
   download, expect_no_change, hired, live_paths, log_in, removed_by, retired, set_up_mistake,
@@ -39,6 +40,17 @@ type Extra = parameter(DrawnName) | misspelled(u8) | body(DrawnName) | huge_body
 
 const misspellings: List<Text> = ["To=back", "rescued%20=remove", "to[]=back", "remove", "=back"]
 
+// Follows a list's `next` until there's none. Returns each page as this field of its items.
+fn pages(client: TestClient, url: Str, list: Str, field: Str) -> List<Text> {
+  var found = List<Text>(), page = client.get(url)
+  loop {
+    items = List.filled_by(page.int_at("{list}.size"), i => page.text_at("{list}.{i}.{field}"))
+    found.push(items.join(" "))
+    next = json.parse(page.body).at("next").opt_text() else return found
+    page = client.get("{url}&from={next}")
+  }
+}
+
 test "a clerk can find and download a retired file after a power loss" {
   with_server(() => {
     (manager, clerk) = (hired("wanjiku", "manager"), hired("otieno", "clerk"))
@@ -58,6 +70,18 @@ test "a clerk can find and download a retired file after a power loss" {
     for path in ["/files/old/a", "/retirements/{other_id}/files/old/a", "/retirements/z/files"] {
       expect clerk.get(path).status() == 404
     }
+  })
+}
+
+test "retirements and their files are listed in pages" {
+  with_server(() => {
+    manager = log_in("amina")
+    upload_letters(manager, "loans:a tmp:a old:abc")
+    id = retired(manager, "old", "loans")
+    _ = retired(manager, "tmp", "loans")
+    expect pages(manager, "/retirements?limit=1", "retirements", "folder") == ["tmp", "old"]
+    expect pages(manager, "/retirements/{id}/files?limit=2", "files", "path")
+      == ["old/a old/b", "old/c"]
   })
 }
 
