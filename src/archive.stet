@@ -5,6 +5,7 @@ import server/store
 import ./live
 import ./masters { Masters }
 import ./retire { Outcome }
+import ./shelters
 import ./tree_path { TreePath }
 
 // Who did something, by name, and when.
@@ -26,26 +27,22 @@ pub data Retirement {
 pub data RetiredFile { file: File, rescued_to: Text? }
 
 // Finds a retired file by its SHA-256, and the path that it had while it was live.
-// `sheltered` is as in `live.Indexes`.
+// `sheltered` is for `shelters.may_be_shared`.
 pub data Indexes { original: store.Index<(Text, Text)>, sheltered: store.Index<Text> }
 
 pub Indexes is store.Indexes<(Text, Text), RetiredFile> {
   fn add_keys(edit self, key: (Text, Text), row: RetiredFile) {
     @original.add((row.file.sha256, key.1))
-    if tree_path.is_in_shelter(key.1) { @sheltered.add(row.file.sha256) }
+    if shelters.is_sheltered(key.1) { @sheltered.add(row.file.sha256) }
   }
 }
 
-// Finds retirements by whether their restore may have moved rescued copies out of their shelter.
+// This is for `shelters.may_be_shared` too.
 pub data RetirementIndexes { left_shelter: store.Index<Bool> }
 
 pub RetirementIndexes is store.Indexes<Text, Retirement> {
   fn add_keys(edit self, _id: Text, retirement: Retirement) {
-    @left_shelter.add(
-      tree_path.is_in_shelter(retirement.folder)
-        and retirement.restored is some(restored)
-        and not tree_path.is_in_shelter(restored.to)
-    )
+    @left_shelter.add(shelters.has_left_shelter(retirement))
   }
 }
 

@@ -2,16 +2,17 @@
 // for as long as a live file is inside it.
 import server/attachments { File }
 import server/store
+import ./shelters
 import ./tree_path { TreePath }
 
-// Two files have the same content if they have the same SHA-256. `sheltered` has that key too, but
-// only for files that may be rescued copies.
+// Two files have the same content if they have the same SHA-256. `sheltered` is for
+// `shelters.may_be_shared`.
 pub data Indexes { content: store.Index<Text>, sheltered: store.Index<Text> }
 
 pub Indexes is store.Indexes<Text, File> {
   fn add_keys(edit self, path: Text, file: File) {
     @content.add(file.sha256)
-    if tree_path.is_in_shelter(path) { @sheltered.add(file.sha256) }
+    if shelters.is_sheltered(path) { @sheltered.add(file.sha256) }
   }
 }
 

@@ -3,6 +3,7 @@
 import server/attachments { File }
 import ./archive { Archive, RetiredFile }
 import ./live
+import ./shelters
 
 // A rescued copy shares its original's stored file. Replacing it in every row frees it, so this
 // works even in a full store.
@@ -18,7 +19,7 @@ pub fn replace_stored(edit files: live.Files, edit archive: Archive, path: Str, 
   claim identical(archive.retirements, (old archive).retirements)
 
   stored = files.get(path) else panic("the path has a file")
-  is_shared = may_be_shared(files, archive, stored)
+  is_shared = shelters.may_be_shared(files, archive, stored)
   files.put(path, sent)
   if not is_shared { return }  // This only saves going through every copy of a common content.
 
@@ -36,16 +37,6 @@ pub fn replace_stored(edit files: live.Files, edit archive: Archive, path: Str, 
       archive.files.put(key, RetiredFile { ..row, file: sent })
     }
   }
-}
-
-// Of the rows that share a stored file, all but one began as rescued copies.
-fn may_be_shared(files: live.Files, archive: Archive, stored: File) -> Bool {
-  archive.retirements.count_by(it => it.left_shelter, true) > 0
-    or files.all_with_key(it => it.sheltered, stored.sha256).values().has(stored)
-    or archive.files
-      .all_with_key(it => it.sheltered, stored.sha256)
-      .values()
-      .any(row => row.file == stored)
 }
 
 // Whether two rows of the recoverable area differ in nothing but where their bytes are stored.

@@ -8,6 +8,7 @@ import sha256
 import server/attachments { File }
 import ./live
 import ./masters { Masters }
+import ./shelters
 import ./tree_path { TreePath }
 
 pub data Choice { retire: TreePath, keep: TreePath }
@@ -97,7 +98,7 @@ pub fn apply(edit files: live.Files, masters: Masters, choices: [Choice]) -> Lis
     if not live.is_folder(files, choice.keep) { fail Refusal.kept_folder_retired(at) }
   }
 
-  var outcomes = List<Outcome>(), numbers: ShelterNumbers = Map(), copies: MasterCopies = Map()
+  var outcomes = List<Outcome>(), numbers: shelters.Numbers = Map(), copies: MasterCopies = Map()
   for at, choice in choices {
     // The only contents that aren't live are those of folders that are still to be rescued.
     invariant every path: Text {
@@ -120,7 +121,7 @@ pub fn apply(edit files: live.Files, masters: Masters, choices: [Choice]) -> Lis
 
     invariant are_in_masters(copies, files, masters)
 
-    shelter = new_shelter(edit numbers, files, before, choice)
+    shelter = shelters.new_name(edit numbers, files, before, choice)
     spec so_far = files
     outcome = rescue_folder(
       edit files,
@@ -178,7 +179,8 @@ fn rescue_folder(
   choice: Choice,
   shelter: Str,
 ) -> Outcome {
-  proved require is_subfolder(shelter, choice.keep) and not live.has_folder(before, shelter)
+  proved require tree_path.is_subfolder(shelter, choice.keep)
+    and not live.has_folder(before, shelter)
   proved require are_in_masters(copies, files, masters)
 
   // The noted copies stay live even if these rescues are undone.
@@ -254,30 +256,6 @@ fn rescue_folder(
   }
 
   Outcome { choice, departures }
-}
-
-// The number that each shelter's plain name has reached. The lower ones are taken, so folders of
-// the same name needn't each try them all.
-type ShelterNumbers = Map<Text, Int>
-
-// Names the folder for rescued files. It's always a new one, so they can't clash with anything, or
-// bring back a folder that's being retired.
-fn new_shelter(
-  edit numbers: ShelterNumbers,
-  files: live.Files,
-  before: live.Files,
-  choice: Choice,
-) -> Text {
-  claim is_subfolder(result, choice.keep) and not live.has_folder(before, result)
-  claim not live.has_folder(files, result)
-
-  plain = "{choice.keep}/rescued from {tree_path.last_name(choice.retire)}"
-  edit number = numbers.get_or_insert(plain, 1)
-  loop {
-    shelter = if number == 1 { copy plain } else { "{plain} ({number})" }
-    if live.is_vacant(files, shelter) and live.is_vacant(before, shelter) { return shelter }
-    number += 1
-  }
 }
 
 fn rescue_unless_safe(
@@ -366,7 +344,7 @@ pub type Rehearsal {
   before: live.Files,
   files: live.Files,
   masters: Masters,
-  numbers: ShelterNumbers = Map(),
+  numbers: shelters.Numbers = Map(),
   copies: MasterCopies = Map(),
 }
   claim are_in_masters(@copies, @files, @masters)
@@ -377,7 +355,7 @@ pub fn Rehearsal.new(files: live.Files, masters: Masters) -> Rehearsal {
 
 // Returns false, and leaves the choice out, if a rescued file's path would be too long or deep.
 pub fn Rehearsal.add_if_it_fits(edit self, choice: Choice) -> Bool {
-  shelter = new_shelter(edit @numbers, @files, @before, choice)
+  shelter = shelters.new_name(edit @numbers, @files, @before, choice)
   _ = rescue_folder(
     edit @files,
     edit @copies,

@@ -37,6 +37,11 @@ pub fn is_within(folder: Str, outer: Str) -> Bool {
   folder == outer or is_inside(folder, outer)
 }
 
+// Whether `path` is directly inside `parent`.
+pub spec fn is_subfolder(path: Text, parent: Text) -> Bool {
+  path.starts_with("{parent}/") and every at in parent.size + 1..path.size { path[at] != '/' }
+}
+
 pub fn overlap(a: Str, b: Str) -> Bool {
   claim result == ("{a}/".starts_with("{b}/") or "{b}/".starts_with("{a}/"))
 
@@ -80,9 +85,6 @@ pub fn common_folder(a: Str, b: Str) -> Text {
 
   a[..size]
 }
-
-// Whether this is, or is inside, a folder that's named like those that hold rescued files.
-pub fn is_in_shelter(path: Str) -> Bool { path.contains("/rescued from ") }
 
 pub fn last_name(path: Str) -> Str {
   claim every byte in result.bytes { byte != '/' }

@@ -39,13 +39,9 @@ spec fn is_in_new_folder(path: Text, before: live.Files, keep: Text) -> Bool {
 // A folder around `path` is the shelter, inside it or around it. The first two didn't exist, and
 // the last is `keep` or an ancestor.
 proof fn is_new_below(path: Text, shelter: Text, before: live.Files, keep: Text) {
-  require path.starts_with("{shelter}/") and is_subfolder(shelter, keep)
+  require path.starts_with("{shelter}/") and tree_path.is_subfolder(shelter, keep)
   require not live.has_folder(before, shelter)
   claim is_in_new_folder(path, before, keep)
-}
-
-spec fn is_subfolder(path: Text, parent: Text) -> Bool {
-  path.starts_with("{parent}/") and every at in parent.size + 1..path.size { path[at] != '/' }
 }
 
 // Each retired file has a live copy that counts. If it leaves a master, that's one in the same
