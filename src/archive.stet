@@ -161,8 +161,8 @@ pub fn Archive.restore(
     }
 
     path = tree_path.moved(key.1, retirement.folder, folder) else fail Refusal.path_too_long
-    _ = live.add(edit live_files, path, row.file) catch live.PathTaken(_) {
-      fail Refusal.path_taken
+    if not live.has_at(live_files, path, row.file.sha256) {
+      live.add(edit live_files, path, row.file) catch live.PathTaken(_) { fail Refusal.path_taken }
     }
 
     @files.remove(key)
@@ -269,7 +269,7 @@ pub fn Archive.undo(
     }
 
     path = row.rescued_to else continue
-    if live_files.get(path)?.sha256 != row.file.sha256 { continue }
+    if not live.has_at(live_files, path, row.file.sha256) { continue }
 
     is_restored_file = path.strip_prefix(folder) is some(rest)
       and before.files.has((id, "{retirement.folder}{rest}"))

@@ -1,3 +1,4 @@
+import ./mend
 import ./retire { Choice }
 import ./sample { DrawnChoice, DrawnFile, DrawnFolder, stamp }
 
@@ -96,10 +97,16 @@ fn Model.has_room(self, path: Str, hash: Str) -> Bool {
 
 fn upload(edit real: Real, edit model: Model, path: Str, file: File) {
   if model.has_room(path, file.sha256) {
-    expect live.add(edit real.files, path, file) == not model.live.has(path)
+    expect mend.add_or_replace(edit real.files, edit real.archive, path, file)
+      == not model.live.has(path)
     model.live[path] = file.sha256
   } else {
-    expect live.add(edit real.files, path, file) fails live.PathTaken {}
+    expect mend.add_or_replace(
+      edit real.files,
+      edit real.archive,
+      path,
+      file,
+    ) fails live.PathTaken {}
   }
 }
 

@@ -43,16 +43,16 @@ fn upload(caller: SignedIn<Text>, edit out: http.Stream, rest: http.Rest, reques
     database,
     (_, _) => quota_owner,
     (state, _, file) => {
-      if state.files.get(path)?.sha256 == file.sha256 {
-        mend.replace_stored(edit state.files, edit state.archive, path, file)
-        return http.json_of(200, FileView(path, file))
-      }
-
-      _ = live.add(edit state.files, path, file) catch live.PathTaken(_) {
+      is_new = mend.add_or_replace(
+        edit state.files,
+        edit state.archive,
+        path,
+        file,
+      ) catch live.PathTaken(_) {
         fail error.conflict("another file or folder is in the way", "path_taken")
       }
 
-      http.json_of(201, FileView(path, file))
+      http.json_of(if is_new { 201 } else { 200 }, FileView(path, file))
     },
   )
 }

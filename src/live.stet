@@ -163,15 +163,15 @@ fn next_copy(files: Files, sha256: Str, start: Str) -> Text? {
   files.all_with_key(it => it.content, sha256).from(start).limit(1).keys().first()
 }
 
-// Returns false, and changes nothing, if the path already has this content.
-pub fn add(edit files: Files, path: TreePath, file: File) -> Bool {
+pub fn has_at(files: Files, path: Str, sha256: Str) -> Bool { files.get(path)?.sha256 == sha256 }
+
+// Fails if anything is in the way, even a file with the same content.
+pub fn add(edit files: Files, path: TreePath, file: File) {
   claim keeps_all(files, old files) and files.differs_only_at(old files, path)
   claim if succeeds {
     files.row(path) is some(saved) and saved.sha256 == file.sha256
   }
 
-  if files.get(path) is some(there) and there.sha256 == file.sha256 { return false }
   if not is_vacant(files, path) { fail PathTaken {} }
   files.insert(path, file)
-  true
 }

@@ -4,10 +4,27 @@ import server/attachments { File }
 import ./archive { Archive, RetiredFile }
 import ./live
 import ./shelters
+import ./tree_path { TreePath }
+
+// Saves an upload. Returns false if the path had this content already, and so has been mended.
+pub fn add_or_replace(
+  edit files: live.Files,
+  edit archive: Archive,
+  path: TreePath,
+  sent: File,
+) -> Bool {
+  if live.has_at(files, path, sent.sha256) {
+    replace_stored(edit files, edit archive, path, sent)
+    return false
+  }
+
+  live.add(edit files, path, sent)
+  true
+}
 
 // A rescued copy shares its original's stored file. Replacing it in every row frees it, so this
 // works even in a full store.
-pub fn replace_stored(edit files: live.Files, edit archive: Archive, path: Str, sent: File) {
+fn replace_stored(edit files: live.Files, edit archive: Archive, path: Str, sent: File) {
   proved require files.row(path)?.sha256 == sent.sha256
 
   // No file comes, goes or changes its content.

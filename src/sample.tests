@@ -12,7 +12,7 @@ pub fn files(listing: Str) -> live.Files {
   var all: live.Files = store.Table()
   for word in listing.words() {
     (path, content) = word.cut('=')
-    _ = live.add(edit all, path, fake_file(content else "")) catch _ { panic("two paths clash") }
+    live.add(edit all, path, fake_file(content else "")) catch _ { panic("two paths clash") }
   }
 
   all
