@@ -10,6 +10,7 @@ import ./file_routes
 import ./masters { Masters }
 import ./paging
 import ./roles { Manager }
+import ./route_limits
 import ./state { database, stamp_of }
 import ./tree_path { ReachablePath }
 
@@ -19,7 +20,7 @@ pub fn add_routes(edit router: http.Router<Text>) {
   router.stream("GET /retirements/:id/files/*", download)
 
   // Like a retirement, this is one change however large the folder is.
-  router.with(http.Options { time_limit: 2m, memory: 4 << 30, cpu: 60s }, group => {
+  router.with(route_limits.whole_store, group => {
     group.write("POST /retirements/:id/restore", restore)
   })
 }

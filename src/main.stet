@@ -32,8 +32,7 @@ fn store_options(max_files: Int) -> saved_state.Options {
 }
 
 fn add_routes(edit router: http.Router<Text>) {
-  // Freeing a request's data is one step that can't be paused, and for gigabytes it takes longer
-  // than the usual limit on CPU time. So a route that may use more memory needs more of that too.
+  // A route with more memory has the CPU time to free it, as `route_limits.whole_store` explains.
   claim before http.Router.with(_, options, _) { options.memory is none or options.cpu == 60s }
 
   accounts.add_routes(edit router)

@@ -7,14 +7,13 @@ import server/verbs { Verbs }
 import ./live
 import ./masters { Masters }
 import ./matches { Pair }
+import ./route_limits
 import ./state { database }
 import ./survey { FolderId, Survey }
 import ./tree_path { TreePath }
 
 pub fn add_routes(edit router: http.Router<Text>) {
-  router.with(http.Options { time_limit: 2m, memory: 4 << 30, cpu: 60s }, group => {
-    group.read("GET /matches", report)
-  })
+  router.with(route_limits.whole_store, group => { group.read("GET /matches", report) })
 }
 
 data FolderView is Json { path: Text, files: Int, contents: Int, bytes: Int }

@@ -7,15 +7,14 @@ import ./masters { Masters }
 import ./matches
 import ./retire { Choice }
 import ./roles { Manager }
+import ./route_limits
 import ./spares
 import ./state { database }
 import ./survey { Survey }
 import ./tree_path { TreePath }
 
 pub fn add_routes(edit router: http.Router<Text>) {
-  router.with(http.Options { time_limit: 2m, memory: 4 << 30, cpu: 60s }, group => {
-    group.read("GET /plan", propose)
-  })
+  router.with(route_limits.whole_store, group => { group.read("GET /plan", propose) })
 }
 
 data Wanted is http.Query {

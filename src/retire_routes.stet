@@ -11,12 +11,13 @@ import ./live
 import ./masters { Masters }
 import ./retire { Choice, Fate, Outcome, Side }
 import ./roles { Manager }
+import ./route_limits
 import ./state { State, database, stamp_of }
 
 pub fn add_routes(edit router: http.Router<Text>) {
   // However large the folders are, they go in one change, so that none is ever half retired.
   router.with(
-    http.Options { time_limit: 2m, memory: 4 << 30, cpu: 60s, max_body: 4 << 20 },
+    http.Options { ..route_limits.whole_store, max_body: 4 << 20 },
     large => large.with_errors(send_refusal, group => {
       group.read("POST /retirements/preview", preview)
       group.write("POST /retirements", apply)
