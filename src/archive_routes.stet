@@ -120,18 +120,12 @@ fn has_unknown_option(request: Request) -> Bool {
   url.parse_query(query).any(option => option.name != "to" and option.name != "rescued")
 }
 
-fn misplaced_option() -> error.Error {
+pub fn misplaced_option() -> error.Error {
   error.bad_request("a restore takes just `to` and `rescued`, in the query, and no body")
 }
 
-// The server refuses a body that's over its limit before `restore` can, and with the wrong reason.
-pub fn reworded(request: Request, failure: error.Error) -> error.Error {
-  is_restore = request.route() == "/retirements/:id/restore"
-  if is_restore and failure.status == 413 and request.has_body() {
-    misplaced_option()
-  } else {
-    failure
-  }
+pub fn is_oversized_restore(request: Request, failure: error.Error) -> Bool {
+  request.route() == "/retirements/:id/restore" and failure.status == 413 and request.has_body()
 }
 
 fn error_for(refusal: archive.Refusal) -> error.Error {

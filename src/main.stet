@@ -2,6 +2,7 @@
 // NOTES.md lists the rules that must always hold, and README.md says what checks each.
 
 import cores
+import error
 import settings
 import system
 import server/attachments
@@ -49,6 +50,16 @@ fn sign_in(request: http.SignInRequest) -> auth.SignIn<Text> {
   members.identify_caller(request, database.members())
 }
 
+// One failure is reworded. A restore takes no body at all, but the server refuses one that's over
+// the size limit before the route can, and so gives the wrong reason.
+fn error_reply(request: http.Request, failure: error.Error) -> http.Response {
+  if archive_routes.is_oversized_restore(request, failure) {
+    return http.coded_errors(request, archive_routes.misplaced_option())
+  }
+
+  http.coded_errors(request, failure)
+}
+
 fn main() { serve(max_files: 200_000) }
 
 fn serve(max_files: Int) {
@@ -73,7 +84,7 @@ fn serve(max_files: Int) {
         port,
         http_config,
         sign_in,
-        (request, failure) => http.coded_errors(request, archive_routes.reworded(request, failure)),
+        error_reply,
         add_routes,
         store: database.upkeep(),
       )
