@@ -1,4 +1,6 @@
 // The recoverable area, which holds every file of each retired folder.
+part proofs/archive
+
 import json { Json }
 import server/attachments { File }
 import server/store
@@ -102,32 +104,36 @@ pub fn Archive.add(edit self, id: Str, outcome: Outcome, stamp: Stamp) -> Retire
 
 pub type Refusal = no_such_retirement | already_restored | path_taken | path_too_long
 
-// Makes a retired folder live again, where it was or else as `to`. The files that were rescued from
-// it stay where they are. If it fails, what it has changed so far has to be discarded.
+// What a restore does with the copies that its retirement rescued. Removing them makes it an undo.
+pub type RescuedCopies = keep | remove
+
+// `removed` counts the rescued copies that were taken out of the live files.
+pub data Restored { retirement: Retirement, removed: Int }
+
+// Makes a retired folder live again, where it was or else as `to`. If it fails, what it has changed
+// so far has to be discarded.
 pub fn Archive.restore(
   edit self,
   edit live_files: live.Files,
+  masters: Masters,
   id: Str,
   to: TreePath?,
+  rescued: RescuedCopies,
   stamp: Stamp,
-) -> Retirement {
-  claim live.keeps_all(live_files, old live_files)
-
+) -> Restored {
   // It's only restored once, and the record says where to.
   claim if succeeds {
     (old @retirements).row(id) is some(was)
       and was.restored is none
-      and result.folder == was.folder
-      and result.restored?.to == (to else was.folder)
-      and @retirements.row(id) == result
+      and result.retirement.folder == was.folder
+      and result.retirement.restored?.to == (to else was.folder)
+      and @retirements.row(id) == result.retirement
   }
 
   // Every one of its files is live again in that place, and no other file is new.
-  claim if succeeds { (old self).is_back(id, result, live_files) }
+  claim if succeeds { (old self).is_back(id, result.retirement, live_files) }
   claim if succeeds {
-    every new: Text {
-      if live.is_new(new, live_files, old live_files) { (old self).restores_to(id, result, new) }
-    }
+    (old self).adds_only_its_files(id, result.retirement, live_files, old live_files)
   }
 
   // Those files leave the archive, and no others do.
@@ -141,52 +147,14 @@ pub fn Archive.restore(
 
   claim @retirements.differs_only_at(old @retirements, id)
 
-  var retirement = @retirements.get(id) else fail Refusal.no_such_retirement
-  if retirement.restored is not none { fail Refusal.already_restored }
+  // No content loses its last live copy, and no master loses a content.
+  claim if succeeds { live.keeps_contents(live_files, old live_files) }
+  claim if succeeds { masters.lose_nothing(live_files, old live_files) }
 
-  folder: Text = to else retirement.folder
-  rows = @files.all().under(id).to_list()
-  for at, (key, row) in rows {
-    invariant every (done, its_row) in rows[..at] {
-      any new: Text {
-        tree_path.is_moved(done.1, retirement.folder, folder, new)
-          and live_files.row(new)?.sha256 == its_row.file.sha256
-      }
-    }
+  // The rest is where an undo differs. A plain restore changes no file that was live.
+  claim if rescued is :keep { live.keeps_all(live_files, old live_files) }
 
-    invariant every new: Text {
-      if live.is_new(new, live_files, old live_files) {
-        any (done, _) in rows { tree_path.is_moved(done.1, retirement.folder, folder, new) }
-      }
-    }
-
-    path = tree_path.moved(key.1, retirement.folder, folder) else fail Refusal.path_too_long
-    if not live.has_at(live_files, path, row.file.sha256) {
-      live.add(edit live_files, path, row.file) catch live.PathTaken(_) { fail Refusal.path_taken }
-    }
-
-    @files.remove(key)
-  }
-
-  retirement.restored = Restoration { to: folder, by: stamp.by, at: stamp.at }
-  @retirements.put(id, retirement)
-  retirement
-}
-
-// `removed` counts the rescued copies that were taken out of the live files.
-pub data Restored { retirement: Retirement, removed: Int }
-
-// Restores a folder, and then removes its rescued copies, apart from any that's now a restored file
-// or is a master's last copy of its content. If it fails, its changes have to be discarded.
-pub fn Archive.undo(
-  edit self,
-  edit live_files: live.Files,
-  masters: Masters,
-  id: Str,
-  to: TreePath?,
-  stamp: Stamp,
-) -> Restored {
-  // It only removes this retirement's rescued copies, and changes no other file.
+  // An undo only removes this retirement's rescued copies, and changes no other file.
   claim every path: Text {
     if (old live_files).row(path) is some(file) {
       identical(live_files.row(path), some(file))
@@ -194,76 +162,86 @@ pub fn Archive.undo(
     }
   }
 
-  // No content loses its last live copy, and no master loses a content.
-  claim if succeeds { live.keeps_contents(live_files, old live_files) }
-  claim if succeeds { masters.lose_nothing(live_files, old live_files) }
-
-  // It's only restored once, and the record says where to.
-  claim if succeeds {
-    (old @retirements).row(id) is some(was)
-      and was.restored is none
-      and result.retirement.folder == was.folder
-      and result.retirement.restored?.to == (to else was.folder)
-      and @retirements.row(id) == result.retirement
+  // It only leaves a rescued copy that's now a restored file, or that a master needs.
+  claim if succeeds and rescued is :remove {
+    (old self).leaves_only_needed_copies(id, result.retirement, masters, live_files)
   }
 
-  // Every one of its files is live again in that place, and no other file is new.
-  claim if succeeds { (old self).is_back(id, result.retirement, live_files) }
-  claim if succeeds {
-    every new: Text {
-      if live.is_new(new, live_files, old live_files) {
-        (old self).restores_to(id, result.retirement, new)
-      }
-    }
-  }
-
-  // A rescued copy only stays if it's now a restored file, or a master needs it.
-  claim if succeeds {
-    every path: Text {
-      if live_files.row(path) is some(file) and (old self).has_rescued(id, path, file.sha256) {
-        (old self).restores_to(id, result.retirement, path)
-          or masters.have_only_at(live_files, path, file.sha256)
-      }
-    }
-  }
-
-  // Its files leave the archive, and no others do.
-  claim every key: (Text, Text) {
-    if key.0 != id {
-      identical(@files.row(key), (old @files).row(key))
-    } else {
-      fails or @files.row(key) is none
-    }
-  }
-
-  claim @retirements.differs_only_at(old @retirements, id)
-
-  before = copy self
-  retirement = @restore(edit live_files, id, to, stamp)
-  spec restored = live_files
+  var retirement = @retirements.get(id) else fail Refusal.no_such_retirement
+  if retirement.restored is not none { fail Refusal.already_restored }
 
   folder: Text = to else retirement.folder
+  retirement.restored = Restoration { to: folder, by: stamp.by, at: stamp.at }
+  @put_back(edit live_files, id, retirement)
+  removed = match rescued {
+    :keep => 0
+    :remove => @remove_rescued_copies(edit live_files, masters, id, retirement)
+  }
+
+  _ = @files.remove_range(:under(id))
+  @retirements.put(id, retirement)
+  Restored { retirement, removed }
+}
+
+// Makes each of a retirement's files live, in the place that it records. A live file that has the
+// same path and content stands for it.
+fn Archive.put_back(self, edit live_files: live.Files, id: Str, retirement: Retirement) {
+  claim live.keeps_all(live_files, old live_files)
+  claim if succeeds {
+    @is_back(id, retirement, live_files)
+      and @adds_only_its_files(id, retirement, live_files, old live_files)
+  }
+
+  from = retirement.folder
+  to = retirement.restored?.to else panic("the restore has been recorded")
+  rows = @files.all().under(id).to_list()
+  for at, (key, row) in rows {
+    invariant every (done, its_row) in rows[..at] {
+      any new: Text {
+        tree_path.is_moved(done.1, from, to, new)
+          and live_files.row(new)?.sha256 == its_row.file.sha256
+      }
+    }
+
+    invariant every new: Text {
+      if live.is_new(new, live_files, old live_files) {
+        any (done, _) in rows { tree_path.is_moved(done.1, from, to, new) }
+      }
+    }
+
+    path = tree_path.moved(key.1, from, to) else fail Refusal.path_too_long
+    if live.has_at(live_files, path, row.file.sha256) { continue }
+    live.add(edit live_files, path, row.file) catch live.PathTaken(_) { fail Refusal.path_taken }
+  }
+}
+
+// Leaves any that's now a restored file, or is a master's last copy of its content. Returns how
+// many it removed.
+fn Archive.remove_rescued_copies(
+  self,
+  edit live_files: live.Files,
+  masters: Masters,
+  id: Str,
+  retirement: Retirement,
+) -> Int {
+  claim @takes_only_spare_copies(id, retirement, live_files, old live_files)
+  claim masters.lose_nothing(live_files, old live_files)
+  claim @leaves_only_needed_copies(id, retirement, masters, live_files)
+
   var removed = 0
-  rows = before.files.all().under(id).to_list()
+  rows = @files.all().under(id).to_list()
   prove every original: Text {
-    if before.files.row((id, original)) is some(row) {
+    if @files.row((id, original)) is some(row) {
       any (_, listed) in rows { identical(listed, row) }
     }
   }
 
   for at, (key, row) in rows {
-    invariant every path: Text {
-      identical(live_files.row(path), restored.row(path))
-        or (live_files.row(path) is none
-          and restored.row(path) is some(file)
-          and before.has_rescued(id, path, file.sha256)
-          and not before.restores_to(id, retirement, path))
-    }
-
-    invariant masters.lose_nothing(live_files, restored)
+    invariant @takes_only_spare_copies(id, retirement, live_files, old live_files)
+    invariant masters.lose_nothing(live_files, old live_files)
     invariant every (_, done) in rows[..at] {
       if done.rescued_to is some(path) and live_files.row(path)?.sha256 == done.file.sha256 {
-        before.restores_to(id, retirement, path)
+        @restores_to(id, retirement, path)
           or masters.have_only_at(live_files, path, done.file.sha256)
       }
     }
@@ -271,21 +249,24 @@ pub fn Archive.undo(
     path = row.rescued_to else continue
     if not live.has_at(live_files, path, row.file.sha256) { continue }
 
-    is_restored_file = path.strip_prefix(folder) is some(rest)
-      and before.files.has((id, "{retirement.folder}{rest}"))
-    prove is_restored_file == before.restores_to(id, retirement, path)
+    is_restored_file = retirement.restored is some(restored)
+      and path.strip_prefix(restored.to) is some(rest)
+      and @files.has((id, "{retirement.folder}{rest}"))
+    prove is_restored_file == @restores_to(id, retirement, path)
     if is_restored_file or masters.need(live_files, path, row.file.sha256) { continue }
 
-    prove identical(before.files.row((id, key.1)), some(row))
-    prove before.has_rescued(id, path, row.file.sha256)
+    prove identical(@files.row((id, key.1)), some(row))
+    prove @has_rescued(id, path, row.file.sha256)
     spec so_far = live_files
     live_files.remove(path)
-    proof masters.can_spare(path, restored, so_far, live_files)
+    proof masters.can_spare(path, old live_files, so_far, live_files)
     removed += 1
   }
 
-  Restored { retirement, removed }
+  removed
 }
+
+// The terms of `restore`'s claims.
 
 // Whether restoring this retirement moved the file that was at `path` to `new`.
 pub spec fn Retirement.puts_back(self, path: Str, new: Text) -> Bool {
@@ -318,6 +299,34 @@ pub spec fn Archive.is_back(
       any new: Text {
         retirement.puts_back(path, new) and live_files.row(new)?.sha256 == row.file.sha256
       }
+    }
+  }
+}
+
+// Whether each new live file is one of this retirement's, where it was restored to.
+pub spec fn Archive.adds_only_its_files(
+  self,
+  id: Text,
+  retirement: Retirement,
+  live_files: live.Files,
+  before: live.Files,
+) -> Bool {
+  every new: Text {
+    if live.is_new(new, live_files, before) { @restores_to(id, retirement, new) }
+  }
+}
+
+// Whether each of its rescued copies that's still live is a restored file, or a master's last copy.
+pub spec fn Archive.leaves_only_needed_copies(
+  self,
+  id: Text,
+  retirement: Retirement,
+  masters: Masters,
+  live_files: live.Files,
+) -> Bool {
+  every path: Text {
+    if live_files.row(path) is some(file) and @has_rescued(id, path, file.sha256) {
+      @restores_to(id, retirement, path) or masters.have_only_at(live_files, path, file.sha256)
     }
   }
 }

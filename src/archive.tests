@@ -1,6 +1,6 @@
 import ./mend
 import ./retire { Choice }
-import ./sample { DrawnChoice, DrawnFile, DrawnFolder, stamp }
+import ./sample { DrawnChoice, DrawnFile, DrawnFolder, no_masters, stamp }
 
 test "restoring undoes retirements in any order, apart from the rescued copies" (
   drawn: List<DrawnFile>,
@@ -13,14 +13,15 @@ test "restoring undoes retirements in any order, apart from the rescued copies" 
 
   var files = copy before, archive = Archive {}
   for folder in ["a/b", "a"] {
-    outcomes =
-      retire.apply(edit files, sample.no_masters(), [Choice { retire: folder, keep: "keep" }])
+    outcomes = retire.apply(edit files, no_masters(), [Choice { retire: folder, keep: "keep" }])
     _ = archive.add(folder, outcomes[0], stamp)
   }
 
   var ids = archive.retirements.all().keys()
   if not is_latest_first { ids.reverse() }
-  for id in ids { _ = archive.restore(edit files, id, none, stamp) }
+  for id in ids {
+    _ = archive.restore(edit files, no_masters(), id, none, :keep, stamp)
+  }
 
   _ = files.remove_range(:prefix("keep/rescued from "))
   expect files.all().to_list() == before.all().to_list() and archive.files.size() == 0
@@ -37,13 +38,13 @@ test "undoing every retirement of a batch, in either order, leaves just the file
 
   var files = copy before, archive = Archive {}, ids = ["a", "b"]
   choices = [Choice { retire: "a", keep: "keep" }, Choice { retire: "b", keep: "keep" }]
-  for at, outcome in retire.apply(edit files, sample.no_masters(), choices) {
+  for at, outcome in retire.apply(edit files, no_masters(), choices) {
     _ = archive.add(ids[at], outcome, stamp)
   }
 
   if is_latest_first { ids.reverse() }
   for id in ids {
-    done = archive.undo(edit files, sample.no_masters(), id, none, stamp)
+    done = archive.restore(edit files, no_masters(), id, none, :remove, stamp)
     expect done.removed == done.retirement.rescued
   }
 
@@ -53,12 +54,19 @@ test "undoing every retirement of a batch, in either order, leaves just the file
 test "a restore is refused if any one path would be too long or deep" {
   (inner, longest) = each(("n".repeat(1000), "n".repeat(23)), ("n/".repeat(29) + "n", "n/n"))
   var files = sample.files("old/a=x old/{inner}=y keep/a=x keep/b=y"), archive = Archive {}
-  outcomes = retire.apply(edit files, sample.no_masters(), [Choice { retire: "old", keep: "keep" }])
+  outcomes = retire.apply(edit files, no_masters(), [Choice { retire: "old", keep: "keep" }])
   _ = archive.add("id", outcomes[0], stamp)
   if each(true, false) {
-    expect archive.restore(edit files, "id", longest, stamp) succeeds
+    expect archive.restore(edit files, no_masters(), "id", longest, :keep, stamp) succeeds
   } else {
-    expect archive.restore(edit files, "id", "{longest}/n", stamp) fails :path_too_long
+    expect archive.restore(
+      edit files,
+      no_masters(),
+      "id",
+      "{longest}/n",
+      :keep,
+      stamp,
+    ) fails :path_too_long
   }
 }
 
@@ -75,7 +83,7 @@ type Step =
   | restore_to_file(DrawnRestore, DrawnFile)
   | restore_among_rescued(DrawnRestore, u8)
 
-data DrawnRestore { pick: u8, is_undo: Bool, masters: sample.DrawnMasters }
+data DrawnRestore { pick: u8, rescued: RescuedCopies, masters: sample.DrawnMasters }
 
 // Each file's path, and its hash.
 type Listing = Map<Text, Text>
@@ -113,11 +121,7 @@ fn upload(edit real: Real, edit model: Model, path: Str, file: File) {
 // Which retirements are accepted, and what they rescue, is tested beside that code.
 fn retire_one(edit real: Real, edit model: Model, drawn: DrawnChoice) {
   var files = copy real.files
-  outcomes = retire.apply(
-    edit files,
-    sample.no_masters(),
-    sample.drawn_choices(files, [drawn]),
-  ) catch _ {
+  outcomes = retire.apply(edit files, no_masters(), sample.drawn_choices(files, [drawn])) catch _ {
     return
   }
 
@@ -183,29 +187,29 @@ fn Model.remove_rescued(edit self, was: ModelRetirement, to: TreePath?, masters:
   size - @live.size
 }
 
-fn Real.restore(edit self, id: Str, to: TreePath?, is_undo: Bool, masters: Masters) -> Int {
-  if is_undo {
-    return @archive.undo(edit @files, masters, id, to, stamp).removed
-  }
-
-  _ = @archive.restore(edit @files, id, to, stamp)
-  0
-}
-
 fn restore(edit real: Real, edit model: Model, drawn: DrawnRestore, to: TreePath?) {
   at = Int(drawn.pick) % (model.retired.size + 1)
   masters = sample.drawn_masters(real.files, drawn.masters)
   retired = copy model.retired
   expected = model.restore(at, to)
   var draft = copy real  // The store discards a change that fails.
-  removed = draft.restore("{at}", to, drawn.is_undo, masters) catch refusal {
+  done = draft.archive.restore(
+    edit draft.files,
+    masters,
+    "{at}",
+    to,
+    drawn.rescued,
+    stamp,
+  ) catch refusal {
     expect expected == refusal
     return
   }
 
   expect expected is none
-  if drawn.is_undo {
-    expect removed == model.remove_rescued(retired[at], to, masters)
+  if drawn.rescued is :remove {
+    expect done.removed == model.remove_rescued(retired[at], to, masters)
+  } else {
+    expect done.removed == 0
   }
 
   real = draft

@@ -5,7 +5,7 @@ import json { Json }
 import url
 import server/http { Request, Response, SignedIn }
 import server/verbs { Verbs }
-import ./archive { Restoration, Restored, Retirement, Stamp }
+import ./archive { RescuedCopies, Restoration, Restored, Retirement, Stamp }
 import ./file_routes
 import ./masters { Masters }
 import ./paging
@@ -82,9 +82,6 @@ fn download(_: SignedIn<Text>, edit out: http.Stream, id: Str, rest: http.Rest, 
   )
 }
 
-// What a restore does with the copies that its retirement rescued.
-type RescuedCopies = keep | remove
-
 data RestoreOptions is http.Query { to: ReachablePath?, rescued: RescuedCopies = :keep }
 data RestoredView is Json { retirement: format.Flat<RetirementView>, removed: Int }
 
@@ -99,14 +96,14 @@ fn restore(
   if not body.bytes.is_empty() or has_unknown_option(request) { fail misplaced_option() }
 
   database.write(request, caller, (state, tx) => {
-    (to, stamp) = (options.to, stamp_of(tx))
-    Restored { retirement, removed } = match options.rescued {
-      :keep => Restored {
-        retirement: state.archive.restore(edit state.files, id, to, stamp),
-        removed: 0,
-      }
-      :remove => state.archive.undo(edit state.files, Masters(state.marked), id, to, stamp)
-    } catch refusal {
+    Restored { retirement, removed } = state.archive.restore(
+      edit state.files,
+      Masters(state.marked),
+      id,
+      options.to,
+      options.rescued,
+      stamp_of(tx),
+    ) catch refusal {
       fail error_for(refusal)
     }
 

@@ -14,8 +14,8 @@ fn Tables.after(take self, step: Step) -> Tables {
       _ = @archive.add("{count}", outcomes[0], stamp)
     }
     :restore(pick, to) => {
-      id = "{Int(pick) % (count + 1)}"
-      _ = @archive.restore(edit @files, id, to.map(folder => folder.path()), stamp)
+      (id, path) = ("{Int(pick) % (count + 1)}", to.map(folder => folder.path()))
+      _ = @archive.restore(edit @files, sample.no_masters(), id, path, :keep, stamp)
     }
   }
 

@@ -56,7 +56,7 @@ pub State is saved_state.Stored {
     })
 
     // This is only guarded, since a proof can't tell that a count has room to grow. Retiring and
-    // undoing have claims of their own.
+    // restoring have claims of their own.
     tx.guard_rule(
       "a live file only leaves for the recoverable area, or as a restored file's rescued copy",
       recoverable or removes_only_rescued_copies(before, after),
