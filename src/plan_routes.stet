@@ -39,7 +39,7 @@ fn Plan.new(files: live.Files, masters: Masters, wanted: Wanted) -> Plan {
 
   choices = spares.find(files, masters, wanted.under, wanted.coverage)
   var plan = Plan { retirements: [], skipped: [], remaining: choices.size }
-  var rehearsal = retire.Rehearsal(files, masters)
+  var rescuer = retire.Rescuer(files, masters)
   for at, choice in choices {
     invariant every planned in plan.retirements { choices[..at].has(planned) }
 
@@ -47,7 +47,7 @@ fn Plan.new(files: live.Files, masters: Masters, wanted: Wanted) -> Plan {
     plan.remaining -= 1
 
     // allow(lost-edit): a plan is a dry run
-    if rehearsal.add_if_it_fits(choice) {
+    if rescuer.rescue_if_it_fits(choice) {
       plan.retirements.push(choice)
     } else {
       plan.skipped.push(choice.retire)

@@ -1,6 +1,6 @@
 // Takes folders out of the live files, and rescues what would be lost with them. A preview runs the
 // same code on a copy of the files.
-part proofs/retire
+part retire/rescue, proofs/retire
 
 import codec
 import json { Json }
@@ -33,7 +33,7 @@ pub type Refusal =
   | kept_folder_retired(at: Int)
   | rescue_path_too_long(at: Int, path: Text)
 
-// Applies the choices together. If it fails, `files` may be half changed and has to be discarded.
+// Applies the choices together.
 pub fn apply(edit files: live.Files, masters: Masters, choices: [Choice]) -> List<Outcome> {
   // No content loses its last live copy.
   claim if succeeds { live.keeps_contents(files, old files) }
@@ -88,57 +88,61 @@ pub fn apply(edit files: live.Files, masters: Masters, choices: [Choice]) -> Lis
   claim if fails Refusal(refusal) { refusal.is_true(choices, old files, masters) }
 
   check_choices(files, masters, choices)
-  before = copy files
+  var rescuer = Rescuer(files, masters)
 
   // Every folder goes before anything is rescued. That way no file counts as safe because of a copy
   // that's leaving too, whether in a subfolder or in another of the choices.
-  for choice in choices { _ = files.remove_range(:prefix("{choice.retire}/")) }
-  prove every path: Text { files.row(path) is none or not is_retired(path, choices) }
-  for at, choice in choices {
-    if not live.is_folder(files, choice.keep) { fail Refusal.kept_folder_retired(at) }
+  for choice in choices { _ = rescuer.files.remove_range(:prefix("{choice.retire}/")) }
+  prove every path: Text {
+    rescuer.files.row(path) is none or not is_retired(path, choices)
   }
 
-  var outcomes = List<Outcome>(), numbers: shelters.Numbers = Map(), copies: MasterCopies = Map()
+  for at, choice in choices {
+    if not live.is_folder(rescuer.files, choice.keep) { fail Refusal.kept_folder_retired(at) }
+  }
+
+  var outcomes = List<Outcome>()
   for at, choice in choices {
     // The only contents that aren't live are those of folders that are still to be rescued.
     invariant every path: Text {
-      if before.row(path) is some(file) {
-        is_retired(path, choices[at..]) or live.has_content(files, file.sha256)
+      if files.row(path) is some(file) {
+        is_retired(path, choices[at..]) or live.has_content(rescuer.files, file.sha256)
       }
     }
 
     invariant outcomes.size == at and every done, outcome in outcomes {
       outcome.choice == choices[done]
-        and outcome.lists_folder(before)
-        and outcome.is_true_of(masters, before, files)
+        and outcome.lists_folder(files)
+        and outcome.is_true_of(masters, files, rescuer.files)
     }
 
     // A rescue brings back no retired folder, and adds just the files that its outcome names.
-    invariant every path: Text { files.row(path) is none or not is_retired(path, choices) }
     invariant every path: Text {
-      live.is_new(path, files, before) == any outcome in outcomes { outcome.rescues_to(path) }
+      rescuer.files.row(path) is none or not is_retired(path, choices)
     }
 
-    invariant are_in_masters(copies, files, masters)
+    invariant every path: Text {
+      live.is_new(path, rescuer.files, files)
+        == any outcome in outcomes { outcome.rescues_to(path) }
+    }
 
-    shelter = shelters.new_name(edit numbers, files, before, choice)
-    spec so_far = files
-    outcome = rescue_folder(
-      edit files,
-      edit copies,
-      before,
-      masters,
-      choice,
-      shelter,
-    ) catch WontFit(file) {
-      proof refused_file_needs_rescue(masters, choices, outcomes, before, so_far, file.path)
+    spec so_far = rescuer.files
+    outcome = rescuer.rescue_folder(choice) catch WontFit(file) {
+      proof refused_file_needs_rescue(masters, choices, outcomes, files, so_far, file.path)
       fail Refusal.rescue_path_too_long(at, file.path)
     }
 
+    // These two only make the first invariant's proof quicker.
+    prove every hash: Text {
+      if live.has_content(so_far, hash) { live.has_content(rescuer.files, hash) }
+    }
+
+    prove every gone in outcome.departures { live.has_content(rescuer.files, gone.file.sha256) }
     outcomes.push(outcome)
   }
 
-  proof masters_have_the_live_copies(masters, choices, outcomes, before, files)
+  proof masters_have_the_live_copies(masters, choices, outcomes, files, rescuer.files)
+  files = take rescuer.files
   outcomes
 }
 
@@ -166,210 +170,6 @@ fn check_choices(files: live.Files, masters: Masters, choices: [Choice]) {
       fail Refusal.master_protected(at, :keep)
     }
   }
-}
-
-// A file, by its present path, whose new one would be too long or deep.
-data WontFit { path: Text }
-
-fn rescue_folder(
-  edit files: live.Files,
-  edit copies: MasterCopies,
-  before: live.Files,
-  masters: Masters,
-  choice: Choice,
-  shelter: Str,
-) -> Outcome {
-  proved require tree_path.is_subfolder(shelter, choice.keep)
-    and not live.has_folder(before, shelter)
-  proved require are_in_masters(copies, files, masters)
-
-  // The noted copies stay live even if these rescues are undone.
-  claim are_in_masters(copies, old files, masters)
-
-  claim if fails WontFit(long) {
-    long.path.starts_with("{choice.retire}/")
-      and before.row(long.path) is some(file)
-      and choice.has_no_safe_copy(file.sha256, old files, masters)
-  }
-
-  claim live.keeps_all(files, old files)
-  claim adds_only_missing_contents(files, old files, masters)
-  claim if succeeds {
-    every path: Text {
-      live.is_new(path, files, old files) == result.rescues_to(path)
-    }
-  }
-
-  claim if succeeds {
-    every gone in result.departures {
-      if gone.fate is :rescued { is_in_new_folder(gone.live_copy, before, choice.keep) }
-    }
-  }
-
-  claim if succeeds {
-    result.choice == choice
-      and result.lists_folder(before)
-      and result.is_true_of(masters, before, files)
-  }
-
-  var departures = List<Departure>()
-  rows = before.all().with_prefix("{choice.retire}/").to_list()
-  prove every path: Text {
-    if path.starts_with("{choice.retire}/") and before.row(path) is not none {
-      any row in rows { row.0 == path }
-    }
-  }
-
-  for at, (path, file) in rows {
-    invariant live.keeps_all(files, old files)
-      and adds_only_missing_contents(files, old files, masters)
-    invariant are_in_masters(copies, old files, masters)
-    invariant departures.size == at
-    invariant every new: Text {
-      live.is_new(new, files, old files)
-        == any gone in departures { gone.fate is :rescued and gone.live_copy == new }
-    }
-
-    invariant every gone in departures {
-      if gone.fate is :rescued { gone.live_copy.starts_with("{shelter}/") }
-    }
-
-    invariant every row in rows[..at] {
-      any gone in departures { gone.path == row.0 }
-    }
-
-    invariant every done, gone in departures {
-      gone.path == rows[done].0 and identical(gone.file, rows[done].1)
-    }
-
-    invariant every gone in departures { gone.is_true_of(choice, masters, before, files) }
-
-    departures.push(
-      rescue_unless_safe(edit files, edit copies, masters, choice, shelter, path, file)
-    )
-  }
-
-  prove every gone in departures {
-    if gone.fate is :rescued { is_in_new_folder(gone.live_copy, before, choice.keep) }
-  } by {
-    is_new_below(gone.live_copy, shelter, before, choice.keep)
-  }
-
-  Outcome { choice, departures }
-}
-
-fn rescue_unless_safe(
-  edit files: live.Files,
-  edit copies: MasterCopies,
-  masters: Masters,
-  choice: Choice,
-  shelter: Str,
-  path: Str,
-  file: File,
-) -> Departure {
-  proved require are_in_masters(copies, files, masters)
-  proved require shelter.starts_with("{choice.keep}/") and path.starts_with("{choice.retire}/")
-
-  claim if fails WontFit(long) {
-    long.path == path and choice.has_no_safe_copy(file.sha256, old files, masters)
-  }
-
-  claim are_in_masters(copies, files, masters)
-  claim every hash, noted in copies {
-    (old copies).get(hash) == noted or not noted.starts_with("{choice.keep}/")
-  }
-
-  claim if succeeds and result.fate is :rescued { result.live_copy.starts_with("{shelter}/") }
-  claim if succeeds {
-    every new: Text {
-      live.is_new(new, files, old files) == (result.fate is :rescued and result.live_copy == new)
-    }
-  }
-
-  claim live.keeps_all(files, old files)
-  claim adds_only_missing_contents(files, old files, masters)
-  claim if succeeds {
-    result.path == path
-      and identical(result.file, file)
-      and result.is_true_of(choice, masters, files, files)
-  }
-
-  if live.first_copy(files, file.sha256, "{choice.keep}/") is some(live_copy) {
-    return Departure { path, file, fate: :in_kept_folder, live_copy }
-  }
-
-  if first_safe_copy(edit copies, files, masters, choice, file.sha256) is some(live_copy) {
-    return Departure { path, file, fate: :elsewhere, live_copy }
-  }
-
-  new_path = tree_path.moved(path, choice.retire, shelter) else fail WontFit { path }
-  files.insert(new_path, file)
-  _ = copies.swap_remove(file.sha256)  // The new copy may come before the one that's noted.
-  Departure { path, file, fate: :rescued, live_copy: new_path }
-}
-
-// The first path in any master, by SHA-256. Finding one may take a lookup for each master.
-type MasterCopies = Map<Text, Text>
-
-// The first copy of a content that spares this choice's files from rescue.
-fn first_safe_copy(
-  edit copies: MasterCopies,
-  files: live.Files,
-  masters: Masters,
-  choice: Choice,
-  hash: Str,
-) -> Text? {
-  proved require are_in_masters(copies, files, masters)
-  claim are_in_masters(copies, files, masters)
-  claim every key, noted in copies { (old copies).get(key) == noted or result == noted }
-  claim if result is some(path) {
-    files.row(path)?.sha256 == hash and choice.counts(path, masters)
-  }
-
-  claim if result is none { choice.has_no_safe_copy(hash, files, masters) }
-
-  master = masters.holding(choice.keep) else return live.first_copy(files, hash, "")
-  if tree_path.is_within(choice.retire, master) { return live.first_copy(files, hash, "{master}/") }
-  if not copies.has(hash) {
-    copies[hash] = try live.first_copy_among(files, hash, masters.prefixes)
-  }
-
-  copies[hash]
-}
-
-// The rescues of a batch that grows by one choice at a time. Each choice has to retire a folder
-// that's apart from the masters, and keep one that's in a master. Only copies in masters then
-// count, and none of those leaves, so a later choice can't change what an earlier one rescues.
-pub type Rehearsal {
-  before: live.Files,
-  files: live.Files,
-  masters: Masters,
-  numbers: shelters.Numbers = Map(),
-  copies: MasterCopies = Map(),
-}
-  claim are_in_masters(@copies, @files, @masters)
-
-pub fn Rehearsal.new(files: live.Files, masters: Masters) -> Rehearsal {
-  Rehearsal { before: copy files, files: copy files, masters }
-}
-
-// Returns false, and leaves the choice out, if a rescued file's path would be too long or deep.
-pub fn Rehearsal.add_if_it_fits(edit self, choice: Choice) -> Bool {
-  shelter = shelters.new_name(edit @numbers, @files, @before, choice)
-  _ = rescue_folder(
-    edit @files,
-    edit @copies,
-    @before,
-    @masters,
-    choice,
-    shelter,
-  ) catch WontFit(_) {
-    // Undoing it is much faster than trying it on a copy, which would copy every earlier rescue.
-    _ = @files.remove_range(:prefix("{shelter}/"))
-    return false
-  }
-
-  true
 }
 
 // Changes if any retired file, or what becomes of it, does.
