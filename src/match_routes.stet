@@ -7,6 +7,7 @@ import server/verbs { Verbs }
 import ./live
 import ./masters { Masters }
 import ./matches { Pair }
+import ./ranges { Limit, Percent }
 import ./route_limits
 import ./state { database }
 import ./survey { FolderId, Survey }
@@ -40,11 +41,7 @@ fn views(survey: Survey, pairs: [Pair]) -> List<PairView> {
   })
 }
 
-data Wanted is http.Query {
-  under: TreePath?,
-  similarity: matches.Percent = 80,
-  limit: matches.Limit = 50,
-}
+data Wanted is http.Query { under: TreePath?, similarity: Percent = 80, limit: Limit = 50 }
 
 data Report is Json { identical: List<PairView>, contained: List<PairView>, near: List<PairView> }
 

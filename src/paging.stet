@@ -1,8 +1,7 @@
 // The query that picks a page of a list.
 import server/http
-
-pub type PageSize = Int where 1 <= it <= 1000
+import ./ranges { Limit }
 
 // `from` is the `next` of the page before.
-pub data Wanted { from: Text = "", limit: PageSize = 100 }
+pub data Wanted { from: Text = "", limit: Limit = 100 }
 pub Wanted is http.Query

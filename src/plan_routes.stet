@@ -4,7 +4,7 @@ import server/http { Request }
 import server/verbs { Verbs }
 import ./live
 import ./masters { Masters }
-import ./matches
+import ./ranges { Limit, Percent }
 import ./retire { Choice }
 import ./roles { Manager }
 import ./route_limits
@@ -17,11 +17,7 @@ pub fn add_routes(edit router: http.Router<Text>) {
   router.with(route_limits.whole_store, group => { group.read("GET /plan", propose) })
 }
 
-data Wanted is http.Query {
-  under: TreePath?,
-  coverage: matches.Percent = 80,
-  limit: matches.Limit = 1000,
-}
+data Wanted is http.Query { under: TreePath?, coverage: Percent = 80, limit: Limit = 1000 }
 
 data Plan is Json { retirements: List<Choice>, skipped: List<Text>, remaining: Int }
 

@@ -1,7 +1,7 @@
 import server/attachments { fake_file }
 import ./sample { DrawnFile, DrawnMasters, Stretch }
 
-fn plan_for(listing: Str, limit: matches.Limit = 1000) -> Plan {
+fn plan_for(listing: Str, limit: Limit = 1000) -> Plan {
   Plan(sample.files(listing), sample.masters("m"), Wanted { under: none, coverage: 1, limit })
 }
 
@@ -58,7 +58,7 @@ fn is_too_long(take files: live.Files, masters: Masters, choices: [Choice]) -> B
 test "a plan is the model's, is accepted, and leaves all that it retires in a master" (
   drawn: [(DrawnFile, Stretch?); 24],
   marked: DrawnMasters,
-  percent: matches.Percent,
+  percent: Percent,
 ) {
   // Some of the contents are rare, or few files would need rescuing.
   var files = sample.files("")

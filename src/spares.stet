@@ -4,7 +4,7 @@ part proofs/spares
 
 import ./live
 import ./masters { Masters, Standing }
-import ./matches { Percent }
+import ./ranges { Percent }
 import ./retire { Choice }
 import ./survey { ContentId, Folder, FolderId, Survey }
 import ./tree_path { TreePath }
