@@ -28,24 +28,13 @@ pub fn find(survey: Survey, masters: Masters, min_similarity: Percent, limit: Li
     }) and every pair in result.contained + result.near { pair.is_outside(twin.folder, survey) }
   }
 
-  largest_first = survey.largest_first()
-  Identical { pairs, counted } = if masters.paths.is_empty() {
-    identical_pairs(survey, largest_first)  // This only saves sorting the folders again.
-  } else {
-    identical_pairs_preferring_masters(survey, masters)
-  }
-
+  (largest_first, standings) = (survey.largest_first(), masters.standings(survey))
+  Identical { pairs, counted } =
+    identical_pairs(survey, masters_first(survey, largest_first, standings))
   nests = Nests(survey, counted)
   Matches {
     identical: pairs.first_items(limit),
-    contained: contained_pairs(
-      survey,
-      nests,
-      masters.standings(survey),
-      largest_first,
-      counted,
-      limit,
-    ),
+    contained: contained_pairs(survey, nests, standings, largest_first, counted, limit),
     near: near_pairs(survey, nests, largest_first, counted, min_similarity, limit),
   }
 }

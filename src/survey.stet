@@ -279,38 +279,24 @@ pub fn Survey.path(self, id: FolderId) -> Str {
 }
 
 // Sorts the largest folder first, and a folder before all that are inside it.
-pub type Rank = (Int, Int, Bool, Int, FolderId)
+pub type Rank = (Int, Int, Int, FolderId)
 
-pub fn Survey.rank(self, id: FolderId, is_preferred: Bool = false) -> Rank {
+pub fn Survey.rank(self, id: FolderId) -> Rank {
   folder = @folders[id]
-  (-folder.bytes, -folder.contents.size, not is_preferred, folder.depth, id)
+  (-folder.bytes, -folder.contents.size, folder.depth, id)
 }
 
 pub fn Survey.largest_first(self) -> List<FolderId> {
   claim @is_outermost_first(result)
 
-  @largest_first_preferring(List.filled(@folders.size, false))
-}
-
-// Of folders that are equally large, the preferred ones come first.
-pub fn Survey.largest_first_preferring(self, is_preferred: [Bool]) -> List<FolderId> {
-  // Each folder that's around a preferred one has to be preferred too.
-  proved require is_preferred.size == @folders.size and every id, inner in @folders {
-    every outer_id, outer in @folders {
-      if is_preferred[id] and inner.is_within(outer) { is_preferred[outer_id] }
-    }
-  }
-
-  claim @is_outermost_first(result)
-
-  ranks = List.filled_by(@folders.size, id => @rank(id, is_preferred[id])).sorted()
+  ranks = List.filled_by(@folders.size, id => @rank(id)).sorted()
 
   // A rank ends with its folder's id, so no two tie.
   prove every later, rank in ranks {
     every earlier in 0..later { ranks[earlier] != rank }
   }
 
-  ranks.map(rank => rank.4)
+  ranks.map(rank => rank.3)
 }
 
 // Whether `inner` is this folder or one of its descendants.

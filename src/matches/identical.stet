@@ -5,39 +5,46 @@ part of matches
 // its descendants are `counted`, and appear in no further pair.
 data Identical { pairs: List<Pair>, counted: List<Bool> }
 
-// Masters decide which folder is the `other`, but not how the pairs are sorted.
-fn identical_pairs_preferring_masters(survey: Survey, masters: Masters) -> Identical {
-  claim result.is_true(survey)
+// Moves the folders that are in or around a master to the front, so that they're preferred.
+fn masters_first(survey: Survey, order: [FolderId], standings: [Standing]) -> List<FolderId> {
+  proved require survey.is_outermost_first(order)
 
-  is_preferred = masters.standings(survey).map(standing => standing is not :apart)
-  var found = identical_pairs(survey, survey.largest_first_preferring(is_preferred))
-  found.pairs.sort_by(pair => survey.rank(pair.folder))
-  found
+  // Whatever is inside a folder that's apart from the masters is apart too.
+  proved require standings.size == survey.folders.size and every id, inner in survey.folders {
+    every outer_id, outer in survey.folders {
+      if standings[outer_id] is :apart and inner.is_within(outer) { standings[id] is :apart }
+    }
+  }
+
+  claim survey.is_outermost_first(result)
+
+  order.filter(id => standings[id] is not :apart) + order.filter(id => standings[id] is :apart)
 }
 
-// Of identical folders, the one that comes first is the `other`.
-fn identical_pairs(survey: Survey, largest_first: [FolderId]) -> Identical {
-  proved require survey.is_outermost_first(largest_first)
+// Of identical folders, the one that comes first in `order` is the `other`. The pairs are sorted
+// largest first, whatever that order is.
+fn identical_pairs(survey: Survey, order: [FolderId]) -> Identical {
+  proved require survey.is_outermost_first(order)
   claim result.is_true(survey)
 
   var pairs = List<Pair>(), counted = List.filled(survey.folders.size, false)
   var originals = Map<List<ContentId>, List<FolderId>>()
-  for at, id in largest_first {
+  for at, id in order {
     invariant counted.size == survey.folders.size
     invariant every pair in pairs {
       pair.is_identical(survey)
-        and largest_first[..at].has(pair.folder)
-        and largest_first[..at].has(pair.other)
+        and order[..at].has(pair.folder)
+        and order[..at].has(pair.other)
         and not counted[pair.other]
     }
 
-    invariant every coming in largest_first[at..] { not counted[coming] }
+    invariant every coming in order[at..] { not counted[coming] }
     invariant every _, alike in originals {
-      every other in alike { largest_first[..at].has(other) and not counted[other] }
+      every other in alike { order[..at].has(other) and not counted[other] }
     }
 
     invariant every pair in pairs {
-      every done in largest_first[..at] {
+      every done in order[..at] {
         if lies_within(done, pair.folder, survey) { counted[done] }
       }
     }
@@ -54,10 +61,10 @@ fn identical_pairs(survey: Survey, largest_first: [FolderId]) -> Identical {
     }
 
     prove every pair in pairs { not lies_within(id, pair.folder, survey) } by {
-      parent_is_done(survey, largest_first, at, pair.folder)
+      parent_is_done(survey, order, at, pair.folder)
     }
 
-    prove every done in largest_first[..at] { not lies_within(done, id, survey) }
+    prove every done in order[..at] { not lies_within(done, id, survey) }
     edit alike = originals.get_or_insert(folder.contents, [])
     if alike.first_where(other => survey.are_apart(id, other)) is some(original) {
       proof survey.same_contents_are_spare(id, original)
@@ -68,5 +75,6 @@ fn identical_pairs(survey: Survey, largest_first: [FolderId]) -> Identical {
     }
   }
 
+  pairs.sort_by(pair => survey.rank(pair.folder))
   Identical { pairs, counted }
 }
