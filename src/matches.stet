@@ -1,5 +1,5 @@
 // Finds the largest pairs of folders whose contents match.
-part matches/identical, matches/contained, matches/near, proofs/matches
+part matches/identical, matches/contained, matches/near, matches/shortlist, proofs/matches
 
 import ./masters { Masters, Standing }
 import ./nests { Nest, NestId, Nests, Sketch }
