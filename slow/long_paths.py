@@ -1,4 +1,4 @@
-#!/usr/bin/env python3
+#!/usr/bin/env -S python3 -B
 """Asks for reports and plans on the store that has the most folders: a full one of long paths, twice over.
 
 Run it in an empty folder, with PROGRAM and PORT set.
@@ -6,16 +6,13 @@ Run it in an empty folder, with PROGRAM and PORT set.
 import sys
 from pathlib import Path
 
-sys.dont_write_bytecode = True
 sys.path.append(str(Path(__file__).resolve().parent.parent / "test"))
-from real_server import MAX_MASTERS, Server, deep
+from support.server import MAX_MASTERS, running_server
+from support.stores import deep
 
 
 def main():
-    server = Server()
-    server.start()
-    try:
-        server.log_in()
+    with running_server() as server:
         server.upload_in_parallel([("keep/a", "a"), *deep(199_800)])
         server.call("PUT", "/masters/keep")
         [done] = server.call("POST", "/retirements", {"retirements": [{"retire": "old", "keep": "keep"}]})["retirements"]
@@ -26,8 +23,6 @@ def main():
         for _ in range(8):
             server.call("GET", "/matches")
             server.call("GET", "/plan?under=old")
-    finally:
-        server.kill()
 
 
 main()

@@ -1,4 +1,4 @@
-#!/usr/bin/env python3
+#!/usr/bin/env -S python3 -B
 """Times the default report on large stores, before and after each level gets a desktop.ini.
 
 Run it in an empty folder, with PROGRAM and PORT set.
@@ -8,10 +8,9 @@ import shutil
 import sys
 from pathlib import Path
 
-sys.dont_write_bytecode = True
 sys.path.append(str(Path(__file__).resolve().parent.parent / "test"))
-from real_server import Server
-from scaling import best_time
+from support.server import running_server
+from support.timing import best_time
 
 MAX_SLOWDOWN = 4
 DEPTH = 10
@@ -27,10 +26,7 @@ def daily_copies(days):
 
 
 def check(folders, small_file, near_pairs):
-    server = Server()
-    server.start()
-    try:
-        server.log_in()
+    with running_server() as server:
         server.upload_in_parallel(
             [(f"{i}/{'sub/' * DEPTH}{name}", text) for i, files in enumerate(folders) for name, text in files.items()]
         )
@@ -43,9 +39,7 @@ def check(folders, small_file, near_pairs):
 
         report = server.call("GET", "/matches")
         assert [len(report[kind]) for kind in ("identical", "contained", "near")] == [0, 0, near_pairs]
-    finally:
-        server.kill()
-        shutil.rmtree("data")
+    shutil.rmtree("data")
 
 
 check(forms(500, stock=120), lambda path: path, near_pairs=50)

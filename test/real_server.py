@@ -1,55 +1,21 @@
-#!/usr/bin/env python3
+#!/usr/bin/env -S python3 -B
 """Fills the built server, and then reports, retires, kills it, restores, undoes, plans and replaces its admin.
 
 Usage: real_server.py [SHAPE [FILES [full]]], in an empty folder, with PROGRAM and PORT set.
 With "full", it tops the store up to its limit first.
 """
 import hashlib
-import http.client
 import json
 import os
 import subprocess
 import sys
-import time
-from concurrent.futures import ThreadPoolExecutor
 
-LOGIN = {"name": "amina", "password": "a long password"}
-UPLOADERS = 16
+from support.server import LOGIN, MAX_FILES, MAX_MASTERS, running_server
+from support.stores import deep, forms, letters, snapshots
+
 MIB = 1 << 20
-MAX_FILES = 200_000
-MAX_MASTERS = 100
 LONGEST_PATH = "long/".ljust(1024, "n")
 DESKS = [f"desks/{i}" for i in range(MAX_MASTERS)]
-
-
-def forms(count):
-    """Members' folders that all nearly match, since each has nine blank forms, and a backup."""
-    for top in ("old", "backup"):
-        for i in range(count // 2):
-            member, form = divmod(i, 10)
-            yield f"{top}/{member}/{form}", f"form {form}" if form else f"member {member}"
-
-
-def letters(count):
-    """Members' folders that all just miss matching, since each has four letters and its own file."""
-    for i in range(count):
-        member, letter = divmod(i, 5)
-        yield f"old/{member}/{letter}", f"letter {letter}" if letter else f"member {member}"
-
-
-def snapshots(count):
-    """Daily copies of 200 files, of which one changes each day."""
-    for i in range(count):
-        day, name = divmod(i, 200)
-        yield f"old/{day}/{name}", f"version {day + name}"
-
-
-def deep(count):
-    """Unique files, each at the end of its own chain of folders, as long as can be rescued."""
-    chain = "/".join(["n" * 33] * 28)
-    for i in range(count):
-        yield f"old/{i}/{chain}/file", f"file {i}"
-
 
 # Each shape, with how many identical, contained and near pairs the report should list.
 SHAPES = {
@@ -58,65 +24,6 @@ SHAPES = {
     "snapshots": (snapshots, [0, 50, 50]),
     "deep": (deep, [0, 0, 0]),
 }
-
-
-class Server:
-    def __init__(self):
-        self.headers = {"content-type": "application/json"}
-
-    def start(self, **settings):
-        env = dict(os.environ, ADMIN_NAME=LOGIN["name"], ADMIN_PASSWORD=LOGIN["password"]) | settings
-        with open("server.log", "a") as log:
-            self.process = subprocess.Popen([env["PROGRAM"]], env=env, stdout=subprocess.PIPE, stderr=log)
-        assert self.process.stdout.readline(), "the server didn't start"
-
-    def kill(self):
-        self.process.kill()
-        self.process.wait()
-
-    def connect(self):
-        return http.client.HTTPConnection("127.0.0.1", int(os.environ["PORT"]), timeout=300)
-
-    def send(self, method, path, body=None, connection=None):
-        connection = connection or self.connect()
-        connection.request(method, path, body, self.headers)
-        reply = connection.getresponse()
-        assert reply.status < 300, (method, path, reply.status, reply.read())
-        return reply
-
-    def call(self, method, path, body=None):
-        began = time.monotonic()
-        text = self.send(method, path, body and json.dumps(body)).read()
-        print(f"{time.monotonic() - began:6.2f} s  {method} {path}", flush=True)
-        return json.loads(text)
-
-    def refusal(self, method, path, body=None):
-        began, connection = time.monotonic(), self.connect()
-        connection.request(method, path, body, self.headers)
-        reply = connection.getresponse()
-        print(f"{time.monotonic() - began:6.2f} s  {method} {path}: {reply.status}", flush=True)
-        refusal = json.load(reply)
-        return reply.status, *(refusal[key] for key in ("error", "field", "file") if key in refusal)
-
-    def log_in(self, name=LOGIN["name"]):
-        self.headers["authorization"] = "Bearer " + self.call("POST", "/login", dict(LOGIN, name=name))["token"]
-
-    def upload(self, files):
-        connection = self.connect()
-        for path, content in files:
-            self.send("PUT", f"/files/{path}", content, connection).read()
-
-    def upload_in_parallel(self, files):
-        with ThreadPoolExecutor(UPLOADERS) as pool:
-            list(pool.map(self.upload, [files[i::UPLOADERS] for i in range(UPLOADERS)]))
-
-    def hashes_under(self, folder):
-        hashes, cursor = {}, ""
-        while cursor is not None:
-            page = json.load(self.send("GET", f"/files?under={folder}&limit=1000&from={cursor}"))
-            hashes.update((file["path"], file["sha256"]) for file in page["files"])
-            cursor = page.get("next")
-        return hashes
 
 
 def subfolders(paths):
@@ -222,7 +129,6 @@ def check_admin_replaced(server):
 
 
 def check(server, shape, count, is_full):
-    server.log_in()
     check_large_file(server, int(os.environ.get("LARGE_FILE_MIB", 64)))
 
     make_files, pair_counts = SHAPES[shape]
@@ -268,15 +174,10 @@ def check(server, shape, count, is_full):
 
 
 def main(shape="forms", count="2000", fill=""):
-    server = Server()
-    server.start()
-    try:
+    with running_server() as server:
         check(server, shape, int(count), fill == "full")
         check_masters(server)
         check_admin_replaced(server)
-    finally:
-        server.kill()
 
 
-if __name__ == "__main__":
-    main(*sys.argv[1:])
+main(*sys.argv[1:])

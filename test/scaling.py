@@ -1,4 +1,4 @@
-#!/usr/bin/env python3
+#!/usr/bin/env -S python3 -B
 """Checks that the built server isn't far slower when folders have much in common.
 
 Each time is compared with that of an easy case of the same size, so the machine's speed doesn't
@@ -6,31 +6,12 @@ matter. Run it in an empty folder, with PROGRAM and PORT set.
 """
 import json
 import random
-import sys
-import time
 from itertools import combinations, product
 
-sys.dont_write_bytecode = True
-from real_server import MAX_MASTERS, Server
+from support.server import MAX_MASTERS, MAX_RETIREMENTS, running_server
+from support.timing import best_time, check_slowdowns
 
-MAX_SLOWDOWN = 10
-MAX_RETIREMENTS = 1000
 REPORT_FILES = 4000
-
-
-def best_time(server, method, path, body=None):
-    times = []
-    for _ in range(3):
-        began = time.monotonic()
-        server.send(method, path, body and json.dumps(body)).read()
-        times.append(time.monotonic() - began)
-    return min(times)
-
-
-def check_slowdowns(easy_time, times):
-    for case, seconds in times.items():
-        print(f"{seconds / easy_time:6.1f} times as long: {case}", flush=True)
-    assert max(times.values()) <= MAX_SLOWDOWN * easy_time, "a case is too slow"
 
 
 def time_preview(server, in_common):
@@ -115,18 +96,12 @@ def check_plan(server):
 
 
 def main():
-    server = Server()
-    server.start()
-    try:
-        server.log_in()
+    with running_server() as server:
         check_plan(server)  # This is first, since a plan reads the whole store.
         check_retirements(server)
         for depth, (per_folder, stock) in product([2, 28], [(4, 24), (8, 24), (100, 120)]):
             check_report(server, depth, per_folder, stock)
         check_masters(server)
-    finally:
-        server.kill()
 
 
-if __name__ == "__main__":
-    main()
+main()

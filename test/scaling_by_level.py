@@ -1,15 +1,13 @@
-#!/usr/bin/env python3
+#!/usr/bin/env -S python3 -B
 """Checks that the built server's report isn't far slower when deep folders have a file at each level.
 
 Run it in an empty folder, with PROGRAM and PORT set.
 """
 import random
-import sys
 from itertools import product
 
-sys.dont_write_bytecode = True
-from real_server import Server
-from scaling import best_time, check_slowdowns
+from support.server import running_server
+from support.timing import best_time, check_slowdowns
 
 # The files at the bottom of a folder, by the folder's number.
 BOTTOMS = {
@@ -44,14 +42,9 @@ def check_small_files(server, bottom, small_file, folders=60, depth=10):
 
 
 def main():
-    server = Server()
-    server.start()
-    try:
-        server.log_in()
+    with running_server() as server:
         for bottom, small_file in product(BOTTOMS, SMALL_FILES):
             check_small_files(server, bottom, small_file)
-    finally:
-        server.kill()
 
 
 main()

@@ -1,14 +1,12 @@
-#!/usr/bin/env python3
+#!/usr/bin/env -S python3 -B
 """Checks that sending a file again isn't far slower when thousands of others have its content.
 
 Run it in an empty folder, with PROGRAM and PORT set.
 """
-import sys
 import time
 
-sys.dont_write_bytecode = True
-from real_server import Server
-from scaling import check_slowdowns
+from support.server import running_server
+from support.timing import check_slowdowns
 
 COPIES = 16_000
 
@@ -25,13 +23,8 @@ def check_sending_again(server):
 
 
 def main():
-    server = Server()
-    server.start()
-    try:
-        server.log_in()
+    with running_server() as server:
         check_sending_again(server)
-    finally:
-        server.kill()
 
 
 main()
