@@ -14,9 +14,9 @@ run() {
   rm -r data
 }
 
-run forms 4096
+run members 4096
 run letters 1
-run snapshots 1
+run daily 1
 run deep 1
 "$top/slow/small_files.py"
 "$top/slow/long_paths.py"

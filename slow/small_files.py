@@ -3,33 +3,22 @@
 
 Run it in an empty folder, with PROGRAM and PORT set.
 """
-import random
 import shutil
 import sys
 from pathlib import Path
 
 sys.path.append(str(Path(__file__).resolve().parent.parent / "test"))
 from support.server import running_server
+from support.stores import daily_copies, form_files, selections
 from support.timing import best_time
 
 MAX_SLOWDOWN = 4
 DEPTH = 10
 
 
-def forms(folders, stock):
-    rng = random.Random(1)
-    return [{f: f"form {f}" for f in rng.sample(range(stock), 100)} for _ in range(folders)]
-
-
-def daily_copies(days):
-    return [{f: f"file {f} version {(day + 199 - f) // 200}" for f in range(200)} for day in range(days)]
-
-
-def check(folders, small_file, near_pairs):
+def check_small_files(folders, small_file, near_pairs):
     with running_server() as server:
-        server.upload_in_parallel(
-            [(f"{i}/{'sub/' * DEPTH}{name}", text) for i, files in enumerate(folders) for name, text in files.items()]
-        )
+        server.upload_in_parallel(form_files("", folders, DEPTH))
         before = best_time(server, "GET", "/matches")
         paths = [f"{i}/{'sub/' * level}desktop.ini" for i in range(len(folders)) for level in range(DEPTH)]
         server.upload_in_parallel([(path, small_file(path)) for path in paths])
@@ -42,6 +31,6 @@ def check(folders, small_file, near_pairs):
     shutil.rmtree("data")
 
 
-check(forms(500, stock=120), lambda path: path, near_pairs=50)
-check(daily_copies(500), lambda _: "ini", near_pairs=50)
-check(forms(1800, stock=200), lambda _: "ini", near_pairs=0)
+check_small_files(selections(500, 100, stock=120), lambda path: path, near_pairs=50)
+check_small_files(daily_copies(500, 200), lambda _: "ini", near_pairs=50)
+check_small_files(selections(1800, 100, stock=200), lambda _: "ini", near_pairs=0)

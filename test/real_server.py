@@ -11,7 +11,7 @@ import subprocess
 import sys
 
 from support.server import LOGIN, MAX_FILES, MAX_MASTERS, running_server
-from support.stores import deep, forms, letters, snapshots
+from support.stores import daily_copies, deep, form_files, letters, members
 
 MIB = 1 << 20
 LONGEST_PATH = "long/".ljust(1024, "n")
@@ -19,9 +19,9 @@ DESKS = [f"desks/{i}" for i in range(MAX_MASTERS)]
 
 # Each shape, with how many identical, contained and near pairs the report should list.
 SHAPES = {
-    "forms": (forms, [1, 0, 50]),
+    "members": (members, [1, 0, 50]),
     "letters": (letters, [0, 0, 0]),
-    "snapshots": (snapshots, [0, 50, 50]),
+    "daily": (lambda count: form_files("old/", daily_copies(count // 200, 200), depth=0), [0, 50, 50]),
     "deep": (deep, [0, 0, 0]),
 }
 
@@ -173,7 +173,7 @@ def check(server, shape, count, is_full):
         server.send("POST", f"/retirements/{retirement['id']}/restore", iter([])).read()
 
 
-def main(shape="forms", count="2000", fill=""):
+def main(shape="members", count="2000", fill=""):
     with running_server() as server:
         check(server, shape, int(count), fill == "full")
         check_masters(server)

@@ -5,10 +5,10 @@ Each time is compared with that of an easy case of the same size, so the machine
 matter. Run it in an empty folder, with PROGRAM and PORT set.
 """
 import json
-import random
 from itertools import combinations, product
 
 from support.server import MAX_MASTERS, MAX_RETIREMENTS, running_server
+from support.stores import form_files, selections
 from support.timing import best_time, check_slowdowns
 
 REPORT_FILES = 4000
@@ -43,12 +43,8 @@ def check_retirements(server):
 
 def check_report(server, depth, per_folder, stock):
     """Times folders that each have a selection of the same stock of files, this far down."""
-    case, rng = f"{per_folder}-of-{stock}-at-depth-{depth}", random.Random(1)
-    files = [
-        (f"{folder}/{'sub/' * depth}{form}", f"form {form}")
-        for folder in range(REPORT_FILES // per_folder)
-        for form in rng.sample(range(stock), per_folder)
-    ]
+    case = f"{per_folder}-of-{stock}-at-depth-{depth}"
+    files = form_files("", selections(REPORT_FILES // per_folder, per_folder, stock), depth)
     server.upload_in_parallel([(f"easy-{case}/{path}", path) for path, _ in files])
     server.upload_in_parallel([(f"{case}/{path}", content) for path, content in files])
     easy_time = best_time(server, "GET", f"/matches?under=easy-{case}")

@@ -7,13 +7,17 @@ import random
 from itertools import product
 
 from support.server import running_server
+from support.stores import daily_copies, form_files, selections, tied_copies
 from support.timing import best_time, check_slowdowns
 
-# The files at the bottom of a folder, by the folder's number.
+FOLDERS = 60
+DEPTH = 10
+
+# The forms at the bottom of each folder.
 BOTTOMS = {
-    "unlike": lambda rng, i: rng.sample(range(200), 100),
-    "daily": lambda rng, i: range(i, i + 100),
-    "tied": lambda rng, i: [*range(99), 1000 + i],
+    "unlike": selections(FOLDERS, 100, stock=200),
+    "daily": daily_copies(FOLDERS, 100),
+    "tied": tied_copies(FOLDERS, 100),
 }
 
 # The name and the content of the small file at each level above those.
@@ -25,16 +29,14 @@ SMALL_FILES = {
 }
 
 
-def check_small_files(server, bottom, small_file, folders=60, depth=10):
+def check_small_files(server, bottom, small_file):
     """Times deep folders that have a small file at each level, against the same ones without."""
     case, rng = f"{bottom}-with-{small_file}", random.Random(1)
-    server.upload_in_parallel(
-        [(f"{case}/{i}/{'sub/' * depth}{f}", f"form {f}") for i in range(folders) for f in BOTTOMS[bottom](rng, i)]
-    )
+    server.upload_in_parallel(form_files(f"{case}/", BOTTOMS[bottom], DEPTH))
     easy_time = best_time(server, "GET", f"/matches?under={case}")
 
     files = []
-    for i, level in product(range(folders), range(depth)):
+    for i, level in product(range(FOLDERS), range(DEPTH)):
         name, content = SMALL_FILES[small_file](rng, i, level)
         files.append((f"{case}/{i}/{'sub/' * level}{name}", content))
     server.upload_in_parallel(files)
