@@ -10,7 +10,7 @@ import os
 import subprocess
 import sys
 
-from support.server import LOGIN, MAX_FILES, MAX_MASTERS, running_server
+from support.server import LOGIN, MAX_FILES, MAX_MASTERS, MAX_RETIREMENTS, running_server
 from support.stores import daily_copies, deep, form_files, letters, members
 
 MIB = 1 << 20
@@ -51,6 +51,21 @@ def check_upload_refused(server):
     assert server.refusal("PUT", "/files/keep/extra", "one too many") == (507, "too_many_files")
 
 
+def fill_store(server, files, is_full):
+    others = [(LONGEST_PATH, "can't be rescued")] + [(f"{desk}/file", desk) for desk in DESKS]
+    server.upload_in_parallel(files + others)
+    if is_full:
+        stored = len(files) + len(others) + 1  # with the large file
+        server.upload((f"keep/{i}", f"filler {i}") for i in range(stored, MAX_FILES))
+        check_upload_refused(server)
+
+
+def check_report(server, pair_counts):
+    report = server.call("GET", "/matches")
+    assert [len(report[kind]) for kind in ("identical", "contained", "near")] == pair_counts
+    server.call("GET", "/matches?similarity=1&limit=1000")
+
+
 def check_last_retirement_refused(server, folders):
     fair, last = [{"retire": folder, "keep": "keep"} for folder in folders], f"retirements[{len(folders)}]"
     for retire, keep, refusal in [
@@ -88,6 +103,38 @@ def check_undo(server):
     assert retire_and_undo(server, "desks") == (len(DESKS), len(DESKS))
 
 
+def check_retirement_survives_a_kill(server, sent, is_full):
+    """Retires "old", and returns that retirement."""
+    check_last_retirement_refused(server, ["old"])
+    order = {"retirements": [{"retire": "old", "keep": "keep"}]}
+    order["fingerprint"] = server.call("POST", "/retirements/preview", order)["fingerprint"]
+    [retirement] = server.call("POST", "/retirements", order)["retirements"]
+    server.kill()
+    server.start()
+    if is_full:
+        check_upload_refused(server)
+
+    assert not server.hashes_under("old")
+    assert set(server.hashes_under("").values()) >= set(sent.values())
+    return retirement
+
+
+def check_restore(server, retirement, sent):
+    restore = f"/retirements/{retirement['id']}/restore"
+    assert server.refusal("POST", restore, iter([b"to=back"]))[0] == 400  # An iterator is sent in chunks.
+    server.call("POST", restore)
+    assert server.hashes_under("").items() >= sent.items()
+
+
+def check_largest_batch(server, sent):
+    folders = subfolders(sent)[:MAX_RETIREMENTS]
+    check_last_retirement_refused(server, folders[: MAX_RETIREMENTS - 1])
+    done = server.call("POST", "/retirements", {"retirements": [{"retire": f, "keep": "keep"} for f in folders]})
+    assert set(server.hashes_under("").values()) >= set(sent.values())
+    for retirement in done["retirements"]:
+        server.send("POST", f"/retirements/{retirement['id']}/restore", iter([])).read()
+
+
 def check_masters(server):
     # This gives the master a copy of everything in "old", even of what "backup" has, and it keeps them all.
     server.call("PUT", "/masters/keep")
@@ -109,7 +156,7 @@ def check_masters(server):
         server.send("DELETE", f"/masters/{master}").read()
     assert apply_plan(server) == ["old"]
 
-    rescued = subfolders(server.hashes_under("keep"))[:1000]
+    rescued = subfolders(server.hashes_under("keep"))[:MAX_RETIREMENTS]
     server.call("POST", "/retirements", {"retirements": [{"retire": f, "keep": "keep"} for f in rescued]})
     assert set(server.hashes_under("keep").values()) == contents
 
@@ -128,54 +175,20 @@ def check_admin_replaced(server):
     server.log_in("chebet")
 
 
-def check(server, shape, count, is_full):
-    check_large_file(server, int(os.environ.get("LARGE_FILE_MIB", 64)))
-
-    make_files, pair_counts = SHAPES[shape]
-    files = list(make_files(count))
-    others = [(LONGEST_PATH, "can't be rescued")] + [(f"{desk}/file", desk) for desk in DESKS]
-    server.upload_in_parallel(files + others)
-
-    if is_full:
-        stored = len(files) + len(others) + 1  # with the large file
-        server.upload((f"keep/{i}", f"filler {i}") for i in range(stored, MAX_FILES))
-        check_upload_refused(server)
-
-    report = server.call("GET", "/matches")
-    assert [len(report[kind]) for kind in ("identical", "contained", "near")] == pair_counts
-    server.call("GET", "/matches?similarity=1&limit=1000")
-
-    check_undo(server)
-    check_last_retirement_refused(server, ["old"])
-    order = {"retirements": [{"retire": "old", "keep": "keep"}]}
-    order["fingerprint"] = server.call("POST", "/retirements/preview", order)["fingerprint"]
-    [retirement] = server.call("POST", "/retirements", order)["retirements"]
-    server.kill()
-    server.start()
-    if is_full:
-        check_upload_refused(server)
-
-    sent = {path: hashlib.sha256(content.encode()).hexdigest() for path, content in files}
-    assert not server.hashes_under("old")
-    assert set(server.hashes_under("").values()) >= set(sent.values())
-
-    restore = f"/retirements/{retirement['id']}/restore"
-    assert server.refusal("POST", restore, iter([b"to=back"]))[0] == 400  # An iterator is sent in chunks.
-    server.call("POST", restore)
-    assert server.hashes_under("").items() >= sent.items()
-
-    # As many retirements as one request may have.
-    folders = subfolders(sent)[:1000]
-    check_last_retirement_refused(server, folders[:999])
-    done = server.call("POST", "/retirements", {"retirements": [{"retire": f, "keep": "keep"} for f in folders]})
-    assert set(server.hashes_under("").values()) >= set(sent.values())
-    for retirement in done["retirements"]:
-        server.send("POST", f"/retirements/{retirement['id']}/restore", iter([])).read()
-
-
 def main(shape="members", count="2000", fill=""):
+    make_files, pair_counts = SHAPES[shape]
+    files, is_full = list(make_files(int(count))), fill == "full"
+    sent = {path: hashlib.sha256(content.encode()).hexdigest() for path, content in files}
+
+    # Each check starts from the store that the one before it left.
     with running_server() as server:
-        check(server, shape, int(count), fill == "full")
+        check_large_file(server, int(os.environ.get("LARGE_FILE_MIB", 64)))
+        fill_store(server, files, is_full)
+        check_report(server, pair_counts)
+        check_undo(server)
+        retirement = check_retirement_survives_a_kill(server, sent, is_full)
+        check_restore(server, retirement, sent)
+        check_largest_batch(server, sent)
         check_masters(server)
         check_admin_replaced(server)
 
