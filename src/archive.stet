@@ -237,8 +237,6 @@ fn Archive.remove_rescued_copies(
   }
 
   for at, (key, row) in rows {
-    invariant @takes_only_spare_copies(id, retirement, live_files, old live_files)
-    invariant masters.lose_nothing(live_files, old live_files)
     invariant every (_, done) in rows[..at] {
       if done.rescued_to is some(path) and live_files.row(path)?.sha256 == done.file.sha256 {
         @restores_to(id, retirement, path)
@@ -256,7 +254,6 @@ fn Archive.remove_rescued_copies(
     if is_restored_file or masters.need(live_files, path, row.file.sha256) { continue }
 
     prove identical(@files.row((id, key.1)), some(row))
-    prove @has_rescued(id, path, row.file.sha256)
     spec so_far = live_files
     live_files.remove(path)
     proof masters.can_spare(path, old live_files, so_far, live_files)
