@@ -1,12 +1,12 @@
-// What's done with a file that's sent again. The stored one may have been damaged on the disk,
-// which only a download can tell, so the new one always takes its place.
+// Saves an upload, and mends a file that's sent again. The stored one may have been damaged on the
+// disk, which only a download can tell, so the new one always takes its place.
 import server/attachments { File }
 import ./archive { Archive, RetiredFile }
 import ./live
 import ./shelters
 import ./tree_path { TreePath }
 
-// Saves an upload. Returns false if the path had this content already, and so has been mended.
+// Returns false if the path had this content already, and so has been mended.
 pub fn add_or_replace(
   edit files: live.Files,
   edit archive: Archive,

@@ -11,7 +11,7 @@ with scenarios
 
 type Damage = cut_short(at: u32) | altered(at: u32) | lengthened | deleted
 
-// Where the files that hold this content are on the server's disk.
+// Where the files that begin with this content are on the server's disk.
 fn stored_files(content: Str) -> List<Text> {
   scenarios.main_host().edit_disk(disk => disk.files.keys().filter(name => {
     name.starts_with("data/blobs/")
