@@ -22,6 +22,8 @@ pub fn hired(name: Str, role: Str) -> TestClient {
   log_in(name)
 }
 
+// Files.
+
 // Every step takes a plain path, and escapes it with this.
 pub fn in_url(path: Str) -> Text { path.percent_encode().replace("%2F", "/") }
 
